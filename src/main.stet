@@ -1,0 +1,39 @@
+// A UDP broker that keeps each hunter subscribed to the nearest survey marks that they haven't
+// found. README.md describes the protocol.
+import cli
+import net
+import serving
+import system
+import tasks
+import server/config
+import server/saved_state
+import ./journal { database }
+import ./server
+
+data Options is cli.Cli {
+  listen: net.Address,  // where hunters send their datagrams
+  data: cli.File?,      // the folder that holds the reports (data by default)
+}
+
+fn run(options: Options) {
+  socket = net.listen_udp(options.listen.host, options.listen.port)
+  Console.line("listening on {options.listen}")
+  was_told_to_stop = tasks.cancel_when(
+    () => {
+      server.serve(socket)
+      tasks.is_canceled()
+    },
+    () => { _ = Signal.wait_for_term() },
+  )
+  if not was_told_to_stop { fail config.exit_error(1, "the socket failed") }
+}
+
+// The exit code is 2 for a bad setting, 3 if the data is in use, 4 if it's damaged, and 1 for any
+// other failure.
+fn main() {
+  system.private_file_modes()  // so that this machine's other users can't read what it saves
+  options = cli.read<Options>("marks")
+  _serving = serving.begin()
+  data: Path = options.data?.path() else "data"
+  with saved_state.Store = database.open_in(data) { database.upkeep().run(() => run(options)) }
+}

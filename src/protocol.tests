@@ -1,0 +1,12 @@
+test "a place can be anywhere on Earth, and nowhere else" {
+  expect parse_place("-90", "180") == Place { latitude: -90, longitude: 180 }
+  expect parse_place("0.0000001", "-180.0") == Place { latitude: 0.0000001, longitude: -180 }
+  expect parse_place("1e-05", "1e1") == Place { latitude: 0.00001, longitude: 10 }
+  expect parse_place(each("90.0000001", "-91", "nan", "1e2", "0.00000001", ""), "0") is none
+  expect parse_place("0", each("180.0000001", "-181", "99999999999999999999")) is none
+}
+
+test "a command with a missing, extra or bad word is refused" {
+  text = each("", "LISTED 1 2", "LISTED 1 2 3 4", "LISTED -1 2 3", "LISTED 4294967296 2 3")
+  expect parse_command(text) is none
+}
