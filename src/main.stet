@@ -7,20 +7,22 @@ import system
 import tasks
 import server/config
 import server/saved_state
+import ./gate { Gate }
 import ./journal { database }
 import ./server
 
 data Options is cli.Cli {
   listen: net.Address,  // where hunters send their datagrams
+  hunters: cli.File,    // lists the hunters, with a line of "NAME 0 TOKEN" for each
   data: cli.File?,      // the folder that holds the reports (data by default)
 }
 
-fn run(options: Options) {
+fn run(options: Options, gate: Gate) {
   socket = net.listen_udp(options.listen.host, options.listen.port)
   Console.line("listening on {options.listen}")
   was_told_to_stop = tasks.cancel_when(
     () => {
-      server.serve(socket)
+      server.serve(socket, gate)
       tasks.is_canceled()
     },
     () => { _ = Signal.wait_for_term() },
@@ -33,7 +35,10 @@ fn run(options: Options) {
 fn main() {
   system.private_file_modes()  // so that this machine's other users can't read what it saves
   options = cli.read<Options>("marks")
+  gate = Gate(config.tokens_from_file(options.hunters.path()))
   _serving = serving.begin()
   data: Path = options.data?.path() else "data"
-  with saved_state.Store = database.open_in(data) { database.upkeep().run(() => run(options)) }
+  with saved_state.Store = database.open_in(data) {
+    database.upkeep().run(() => run(options, gate))
+  }
 }

@@ -6,41 +6,98 @@ import server/scenarios {
 
 with scenarios
 
+fn token_of(name: Str) -> Text { "secret-token-of-{name}" }
+
 fn with_server(scenario: fn()) {
-  scenarios.run(main, settings: ["--listen", "127.0.0.1:8090"], scenario)
+  hunters = ["ann", "bo", "cy"].map(name => "{name} 0 {token_of(name)}\n").join("")
+  scenarios.run(
+    main,
+    settings: ["--listen", "127.0.0.1:8090", "--hunters", "hunters"],
+    files: [("hunters", hunters)],
+    scenario,
+  )
 }
 
 // Sends a datagram, unless it's empty, and returns the next one that arrives in time.
-fn send(socket: Str, text: Str, limit: Duration = 2s) -> Text {
+fn exchange(socket: Str, text: Str, limit: Duration = 2s) -> Text {
   udp_connect_to(socket, 8090)
   write_bytes(socket, text, limit).bytes().utf8_lossy()
 }
 
+// Each socket has an address of its own.
+data Phone { socket: Text, token: Text, cookie: Text }
+
+fn connect(name: Str, socket: Str = "") -> Phone {
+  address = "{name} {socket}"
+  reply = exchange(address, "{token_of(name)} - HELLO")
+  cookie = reply.trim().strip_prefix("COOKIE ") else panic("a first request is challenged")
+  Phone { socket: address, token: token_of(name), cookie }
+}
+
+fn Phone.send(self, command: Str, limit: Duration = 2s) -> Text {
+  exchange(@socket, "{@token} {@cookie} {command}", limit)
+}
+
+// ## Who may send
+
+test "a wrong token can do nothing" {
+  with_server(() => {
+    ann = connect("ann")
+    expect Phone { ..ann, token: token_of("eve") }.send("LISTED 7 1 1") == "ERR token\n"
+    expect ann.send("LISTED 7 2 2") == "OK LISTED 7\n"
+  })
+}
+
+test "a request from a forged address does nothing, and gets only a small challenge" {
+  with_server(() => {
+    ann = connect("ann")
+    reply = Phone { ..ann, socket: "victim" }.send("LISTED 7 1 1")
+    expect reply.starts_with("COOKIE ") and not reply.contains(ann.cookie)
+    expect exchange("victim", "x".repeat(16) + " - ".pad_end(reply.size - 16, 'x')) == reply
+    expect exchange("victim", "x".repeat(16) + " - ".pad_end(reply.size - 17, 'x')) == ""
+    expect ann.send("LISTED 7 2 2") == "OK LISTED 7\n"
+  })
+}
+
+test "a bad command is refused, and a datagram that isn't a request is ignored" {
+  with_server(() => {
+    ann = connect("ann")
+    expect ann.send("LISTED 7 91 0") == "ERR syntax\n"
+    expect ann.send("LISTED 7 1 1".pad_end(600)) == ""
+    expect exchange("broker", "ERR taken LISTED 4000000000\n") == ""
+  })
+}
+
+// ## Reports
+
 test "a confirmed listing survives a power failure" {
   with_server(() => {
-    expect send("ann", "LISTED 7 51.5 -0.12") == "OK LISTED 7\n"
+    expect connect("ann").send("LISTED 7 51.5 -0.12") == "OK LISTED 7\n"
     power_loss()
     start([])
-    expect send("ann", "LISTED 7 51.5 -0.13") == "ERR taken LISTED 7\n"
-    expect send("ann", "LISTED 7 51.50 -0.12") == "OK LISTED 7\n"
+    ann = connect("ann")
+    expect ann.send("LISTED 7 51.5 -0.13") == "ERR taken LISTED 7\n"
+    expect ann.send("LISTED 7 51.50 -0.12") == "OK LISTED 7\n"
   })
 }
 
 test "a report that can't be saved isn't confirmed" {
   with_server(() => {
+    ann = connect("ann")
     set_disk_fault(:full)
-    expect send("ann", "LISTED 7 1 1") == "ERR retry LISTED 7\n"
+    expect ann.send("LISTED 7 1 1") == "ERR retry LISTED 7\n"
     set_disk_fault(:ok)
-    expect send("ann", "LISTED 7 2 2") == "OK LISTED 7\n"
+    expect ann.send("LISTED 7 2 2") == "OK LISTED 7\n"
   })
 }
 
 test "a shutdown waits for a report that's being saved" {
   with_server(() => {
+    ann = connect("ann")
     since = checkpoint()
     set_disk_fault(:slow(1s))
     (reply, _) = tasks.all(
-      () => send("ann", "LISTED 7 1 1", limit: 10s),
+      () => ann.send("LISTED 7 1 1", limit: 10s),
       () => {
         wait(100ms)
         send_sigterm()

@@ -3,8 +3,24 @@ import ./journal { MarkNumber, Report }
 import ./place { Degrees, Latitude, Longitude, Place }
 
 pub const max_request_size = 512
+pub const cookie_size = 16
+const min_token_size = 16
 
+// Anything shorter is ignored, so that a challenge is never larger than the request that it
+// answers, and is no use for flooding a forged sender.
+const min_request_size = challenge("0".repeat(cookie_size)).size
+
+pub data Request { token: Str, cookie: Str, command: Str }
 pub type Command = report(Report)
+
+// No reply of the broker's passes for a request, so two brokers can't be set answering each other.
+pub fn parse_request(datagram: [u8]) -> Request? {
+  if datagram.size < min_request_size { return none }
+  (token, rest) = (try datagram.utf8()).cut(' ')
+  (cookie, command) = (try rest).cut(' ')
+  if token.size < min_token_size { return none }
+  Request { token, cookie, command: try command }
+}
 
 fn parse_mark(word: Str) -> MarkNumber? { MarkNumber.of(try word.parse_digits(10)) }
 
@@ -25,9 +41,13 @@ pub fn parse_command(text: Str) -> Command? {
   }
 }
 
+pub fn challenge(cookie: Str) -> Text { "COOKIE {cookie}\n" }
+
+pub fn rejection(reason: Str) -> Text { "ERR {reason}\n" }
+
 // Replies may arrive in any order, so each says which report it's about.
 fn subject(report: Report) -> Text { "{report.event.name.upper_ascii()} {report.mark}" }
 
 pub fn confirmation(report: Report) -> Text { "OK {subject(report)}\n" }
 
-pub fn refusal(report: Report, reason: Str) -> Text { "ERR {reason} {subject(report)}\n" }
+pub fn refusal(report: Report, reason: Str) -> Text { rejection("{reason} {subject(report)}") }

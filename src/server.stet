@@ -2,22 +2,26 @@
 import error
 import net
 import tasks
+import server/rate
 import server/rules
+import ./gate { Gate }
 import ./journal { database, Refusal, Report }
 import ./protocol
 
 // A request has this long to be saved and answered, and a shutdown waits for it.
 const request_timeout = 4s
 
+const requests_per_hunter = rate.Rate { name: "requests", n: 1_000, per: 1s, burst: 1_000 }
+
 data Datagram { sender: net.Peer, bytes: List<u8> }
 
 // Returns when it's canceled, or if the socket fails.
-pub fn serve(socket: net.Socket) {
+pub fn serve(socket: net.Socket, gate: Gate) {
   tasks.workers<Datagram>(
     limits: tasks.request_limits,
     () => next_datagram(socket),
     datagram => tasks.uncanceled(request_timeout, () => {
-      if respond(datagram) is some(reply) { _ = Udp.reply(socket, datagram.sender, reply) }
+      if respond(gate, datagram) is some(reply) { _ = Udp.reply(socket, datagram.sender, reply) }
     }),
   )
 }
@@ -31,8 +35,17 @@ fn next_datagram(socket: net.Socket) -> tasks.Next<Datagram> {
   }
 }
 
-fn respond(datagram: Datagram) -> Text? {
-  match try protocol.parse_command(try datagram.bytes.utf8()) {
+fn respond(gate: Gate, datagram: Datagram) -> Text? {
+  request = try protocol.parse_request(datagram.bytes)
+  hunter = match gate.admit(request, datagram.sender) {
+    :admitted(name) => name
+    :needs_cookie(cookie) => return protocol.challenge(cookie)
+    :unknown_token => return protocol.rejection("token")
+  }
+
+  if not rate.spend(requests_per_hunter, hunter, 1) { return protocol.rejection("busy") }
+  command = protocol.parse_command(request.command) else return protocol.rejection("syntax")
+  match command {
     :report(report) => submit(report)
   }
 }
