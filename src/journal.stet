@@ -5,26 +5,35 @@ import ./place { Place }
 
 pub type MarkNumber = u32
 
-pub type Event = listed(Place)
+pub type Event = listed(Place) | recovered | destroyed
 pub data Report { mark: MarkNumber, event: Event }
 
-pub table Refusal | word: Str {
-  taken           | "taken"  // The number belongs to a mark at another place.
+pub data Entry { hunter: Text, report: Report }
+
+pub type Refusal =
+  | taken    // The number belongs to a mark at another place.
+  | unknown  // No mark has the number.
+  | gone     // The mark has been destroyed.
+
+data Facts {
+  listed: store.Index<MarkNumber>,
+  recovered: store.Index<(Text, MarkNumber)>,
+  destroyed: store.Index<MarkNumber>,
 }
 
-data Facts { listed: store.Index<MarkNumber> }
-
 // The keys are unique, so the store itself won't save a fact twice.
-Facts is store.Indexes<Int, Report> {
-  fn add_keys(edit self, _number: Int, report: Report) {
-    match report.event {
-      :listed(_) => @listed.add_unique(report.mark)
+Facts is store.Indexes<Int, Entry> {
+  fn add_keys(edit self, _number: Int, entry: Entry) {
+    match entry.report.event {
+      :listed(_) => @listed.add_unique(entry.report.mark)
+      :recovered => @recovered.add_unique((entry.hunter, entry.report.mark))
+      :destroyed => @destroyed.add_unique(entry.report.mark)
     }
   }
 }
 
-// Reports are numbered from 1, with no gaps.
-pub type Journal { reports: store.Table<Int, Report, store.InMemory, Facts> = store.Table() }
+// Entries are numbered from 1, with no gaps.
+pub type Journal { entries: store.Table<Int, Entry, store.InMemory, Facts> = store.Table() }
 
 pub Journal is store.Tables
 
@@ -32,18 +41,33 @@ pub const database = saved_state.Database<Journal>.new()
 
 pub Journal is saved_state.Stored {
   fn rules(before: Journal, after: Journal, edit tx: saved_state.Tx) {
-    is_kept = after.reports.all_old_rows(before.reports, _ => false)
+    is_kept = after.entries.all_old_rows(before.entries, _ => false)
     tx.guard_rule("a report is never changed or removed", is_kept)
   }
 }
 
 // Adds a report, unless it repeats an earlier one. A repeat succeeds, since its sender may have
 // missed the first reply.
-pub fn Journal.record(edit self, report: Report) fails Refusal {
-  if @reports.find(it => it.listed, report.mark) is some((_, listing)) {
-    if listing.event != report.event { fail :taken }
-    return
+pub fn Journal.record(edit self, hunter: Str, report: Report) fails Refusal {
+  if @is_news(hunter, report) {
+    @entries.insert(@entries.size() + 1, Entry { hunter, report })
+  }
+}
+
+fn Journal.is_news(self, hunter: Str, report: Report) -> Bool fails Refusal {
+  (_, listing) = @entries.find(it => it.listed, report.mark) else {
+    if report.event is not :listed(_) { fail :unknown }
+    return true
   }
 
-  @reports.insert(@reports.size() + 1, report)
+  is_destroyed = @entries.count_by(it => it.destroyed, report.mark) > 0
+  match report.event {
+    :listed(_) => if listing.report == report { false } else { fail :taken }
+    :destroyed => not is_destroyed
+    :recovered => {
+      if @entries.count_by(it => it.recovered, (hunter, report.mark)) > 0 { return false }
+      if is_destroyed { fail :gone }
+      true
+    }
+  }
 }

@@ -81,6 +81,25 @@ test "a confirmed listing survives a power failure" {
   })
 }
 
+test "a refusal names the report and the reason" {
+  with_server(() => {
+    ann = connect("ann")
+    expect ann.send("RECOVERED 7") == "ERR unknown RECOVERED 7\n"
+    expect ann.send("LISTED 7 1 1") == "OK LISTED 7\n"
+    expect ann.send("RECOVERED 7") == "OK RECOVERED 7\n"
+    expect ann.send("DESTROYED 7") == "OK DESTROYED 7\n"
+    expect connect("bo").send("RECOVERED 7") == "ERR gone RECOVERED 7\n"
+  })
+}
+
+test "of hunters who list one number at once in different places, just one succeeds" {
+  with_server(() => {
+    phones = ["ann", "bo", "cy"].map(name => connect(name))
+    replies = simulate(only: [], () => tasks.map_index(3, i => phones[i].send("LISTED 7 {i} 0")))
+    expect replies.sorted() == ["ERR taken LISTED 7\n", "ERR taken LISTED 7\n", "OK LISTED 7\n"]
+  })
+}
+
 test "a report that can't be saved isn't confirmed" {
   with_server(() => {
     ann = connect("ann")

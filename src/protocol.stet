@@ -37,6 +37,8 @@ pub fn parse_command(text: Str) -> Command? {
       mark: try parse_mark(mark),
       event: :listed(try parse_place(latitude, longitude)),
     })
+    ["RECOVERED", mark] => :report(Report { mark: try parse_mark(mark), event: :recovered })
+    ["DESTROYED", mark] => :report(Report { mark: try parse_mark(mark), event: :destroyed })
     else => none
   }
 }

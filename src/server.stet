@@ -46,15 +46,15 @@ fn respond(gate: Gate, datagram: Datagram) -> Text? {
   if not rate.spend(requests_per_hunter, hunter, 1) { return protocol.rejection("busy") }
   command = protocol.parse_command(request.command) else return protocol.rejection("syntax")
   match command {
-    :report(report) => submit(report)
+    :report(report) => submit(hunter, report)
   }
 }
 
 // Confirms a report only once it's on disk.
-fn submit(report: Report) -> Text {
-  database.change(rules.no_caller(), (saved, _) => saved.record(report)) catch e {
+fn submit(hunter: Str, report: Report) -> Text {
+  database.change(rules.no_caller(), (saved, _) => saved.record(hunter, report)) catch e {
     match e {
-      Refusal(reason) => return protocol.refusal(report, reason.word)
+      Refusal(reason) => return protocol.refusal(report, reason.name)
       error.Error(failure) => {
         Log.line("can't save a report: {failure}")
         return protocol.refusal(report, "retry")

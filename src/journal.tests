@@ -1,0 +1,42 @@
+const listing = Report { mark: 7, event: :listed(Place { latitude: 1, longitude: 2 }) }
+const recovery = Report { mark: 7, event: :recovered }
+const destruction = Report { mark: 7, event: :destroyed }
+
+test "a report that's repeated, however late, succeeds and adds nothing" {
+  var journal = Journal {}
+  for _ in 0..2 {
+    for report in [listing, recovery, destruction] { journal.record("ann", report) }
+  }
+
+  journal.record("bo", listing)
+  journal.record("bo", destruction)
+  expect journal.entries.all().map(row => row.value().report) == [listing, recovery, destruction]
+}
+
+test "each hunter can recover a mark, until it's destroyed" {
+  var journal = Journal {}
+  journal.record("ann", listing)
+  journal.record("ann", recovery)
+  journal.record("bo", recovery)
+  journal.record("bo", destruction)
+  expect journal.record("cy", recovery) fails :gone
+  expect journal.entries.size() == 4
+}
+
+test "a mark has to be listed first, and its number is never used again" {
+  var journal = Journal {}
+  expect journal.record("ann", each(recovery, destruction)) fails :unknown
+  journal.record("ann", listing)
+  journal.record("ann", destruction)
+  elsewhere = Report { mark: 7, event: :listed(Place { latitude: 2, longitude: 1 }) }
+  expect journal.record("ann", elsewhere) fails :taken
+}
+
+test "the store refuses a change that removes a report" {
+  var before = Journal {}
+  before.record("ann", listing)
+  var after = copy before, tx = saved_state.fake_tx("", Moment.epoch())
+  after.entries.remove(1)
+  saved_state.run_rules(before, after, edit tx)
+  expect tx.broken_rule is not none
+}
