@@ -1,0 +1,128 @@
+// Finds the marks that are nearest to a point, in a tree of nested boxes.
+import ./journal { MarkNumber }
+import ./place { Place }
+import ./space { Bounds, Point, squared_distance }
+
+const max_leaf_size = 16
+const coordinate_bits = 31
+const max_depth = 3 * coordinate_bits + 32
+
+pub data Mark { number: MarkNumber, place: Place, point: Point }
+
+pub fn Mark.new(number: MarkNumber, place: Place) -> Mark {
+  Mark { number, place, point: space.point_at(place) }
+}
+
+// Whether `a` comes before `b` for a hunter at `from`.
+pub fn is_nearer(from: Point, a: Mark, b: Mark) -> Bool {
+  to_a = squared_distance(from, a.point)
+  to_b = squared_distance(from, b.point)
+  to_a < to_b or (to_a == to_b and a.number < b.number)
+}
+
+// The halves are shared between copies, so a draft of the broker's state copies almost nothing.
+type Content = leaf(List<Mark>) | fork(low: Frozen<Atlas>, high: Frozen<Atlas>)
+
+pub type Atlas { bounds: Bounds, content: Content }
+
+pub fn Atlas.new() -> Atlas { leaf([]) }
+
+fn leaf(take marks: List<Mark>) -> Atlas {
+  var bounds = space.empty_bounds
+  for mark in marks { bounds = bounds.including(mark.point) }
+  Atlas { bounds, content: :leaf(marks) }
+}
+
+type Depth = Int where 0 <= it <= max_depth
+
+// Each level halves space along the next axis, so the depth doesn't depend on the order in which
+// marks are listed. The last levels divide marks that share a point, by their numbers. This only
+// affects speed, since a search goes by the boxes.
+fn goes_high(mark: Mark, depth: Depth) -> Bool {
+  require depth < max_depth
+
+  if depth >= 3 * coordinate_bits {
+    return ((mark.number >> (depth - 3 * coordinate_bits)) & 1) == 1
+  }
+
+  coordinate = [mark.point.x, mark.point.y, mark.point.z][depth % 3]
+  unsigned = coordinate + (1 << (coordinate_bits - 1))
+  ((unsigned >> (coordinate_bits - 1 - depth / 3)) & 1) == 1
+}
+
+pub fn Atlas.add(edit self, mark: Mark) { self = @with_mark(mark, 0) }
+
+fn Atlas.with_mark(self, mark: Mark, depth: Depth) -> Atlas {
+  content: Content = match @content {
+    :leaf(marks) => leaf_or_fork((copy marks) + [mark], depth)
+    :fork(low, high) => if goes_high(mark, depth) {
+      :fork(low, Frozen.of(high.with_mark(mark, depth + 1)))
+    } else {
+      :fork(Frozen.of(low.with_mark(mark, depth + 1)), high)
+    }
+  }
+
+  Atlas { bounds: @bounds.including(mark.point), content }
+}
+
+// If a half is still too large, the next mark that's added to it divides it again.
+fn leaf_or_fork(take marks: List<Mark>, depth: Depth) -> Content {
+  if marks.size <= max_leaf_size or depth == max_depth { return :leaf(marks) }
+  :fork(
+    Frozen.of(leaf(marks.filter(mark => not goes_high(mark, depth)))),
+    Frozen.of(leaf(marks.filter(mark => goes_high(mark, depth)))),
+  )
+}
+
+pub type Limit = Size where it >= 1
+
+// Returns the nearest `limit` eligible marks, or all of them if there are fewer, nearest first.
+pub fn Atlas.nearest(
+  self,
+  from: Point,
+  limit: Limit,
+  is_eligible: pure fn(MarkNumber) -> Bool uses nothing,
+) -> List<Mark> {
+  var best = List<Mark>()
+  @search(edit best, from, limit, is_eligible)
+  best
+}
+
+fn Atlas.search(
+  self,
+  edit best: List<Mark>,
+  from: Point,
+  limit: Limit,
+  is_eligible: pure fn(MarkNumber) -> Bool uses nothing,
+) {
+  // A box that's exactly as far as the last mark is searched, since it may hold a lower number.
+  if best.size == limit
+      and @bounds.squared_distance(from) > squared_distance(from, best[limit - 1].point) {
+    return
+  }
+
+  match @content {
+    :leaf(marks) => {
+      for mark in marks {
+        if best.size == limit and not is_nearer(from, mark, best[limit - 1]) { continue }
+        if is_eligible(mark.number) { admit(edit best, from, limit, mark) }
+      }
+    }
+    :fork(low, high) => {
+      if low.bounds.squared_distance(from) <= high.bounds.squared_distance(from) {
+        low.search(edit best, from, limit, is_eligible)
+        high.search(edit best, from, limit, is_eligible)
+      } else {
+        high.search(edit best, from, limit, is_eligible)
+        low.search(edit best, from, limit, is_eligible)
+      }
+    }
+  }
+}
+
+// Puts a mark in its place among the best, and drops the last if there are then too many.
+fn admit(edit best: List<Mark>, from: Point, limit: Limit, mark: Mark) {
+  if best.has(mark) { return }
+  best.insert(best.find_where(other => is_nearer(from, mark, other)) else best.size, mark)
+  best.truncate(limit)
+}

@@ -1,0 +1,53 @@
+import random
+
+// The search goes by points alone, so these marks needn't be on the ground.
+fn mark_at(number: Int, point: Point) -> Mark {
+  Mark { number: MarkNumber(number), place: Place { latitude: 0, longitude: 0 }, point }
+}
+
+fn random_point(edit rng: random.Rng, spread: Int) -> Point {
+  Point {
+    x: rng.below(2 * spread + 1) - spread,
+    y: rng.below(2 * spread + 1) - spread,
+    z: rng.below(2 * spread + 1) - spread,
+  }
+}
+
+fn plain_nearest(marks: [Mark], from: Point, limit: Limit) -> List<Mark> {
+  in_order = marks.sorted_by(mark => {
+    Point { x, y, z } = mark.point
+    ((x - from.x).pow(2) + (y - from.y).pow(2) + (z - from.z).pow(2), mark.number)
+  })
+
+  copy in_order.first_items(limit)
+}
+
+// With a small spread, most marks tie, and many share a point.
+test "a search agrees with sorting every mark" (seed: u32, count: u8) {
+  var rng = random.new(seed), atlas = Atlas()
+  spread = rng.choice([0, 1, 4, 1_000, 640_000_000]) else panic("there are choices")
+  var marks = List.filled_by(2 * Int(count), i => mark_at(i, random_point(edit rng, spread)))
+  rng.shuffle(edit marks)
+  for mark in marks { atlas.add(mark) }
+
+  eligible = marks.filter(mark => mark.number % 3 != 0)
+  for limit in [1, 5, 18] {
+    from = random_point(edit rng, spread)
+    expect atlas.nearest(from, limit, number => number % 3 != 0)
+      == plain_nearest(eligible, from, limit)
+  }
+}
+
+fn Atlas.largest_leaf(self) -> Int {
+  match @content {
+    :leaf(marks) => marks.size
+    :fork(low, high) => max(low.largest_leaf(), high.largest_leaf())
+  }
+}
+
+test "leaves stay small when marks come in a row, or all at one point" {
+  step = each(0, 100)
+  var atlas = Atlas()
+  for i in 0..2_000 { atlas.add(mark_at(i, Point { x: i * step, y: 0, z: 0 })) }
+  expect atlas.largest_leaf() <= max_leaf_size + max_depth
+}

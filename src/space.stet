@@ -1,0 +1,61 @@
+// Places as points in space, in whole centimeters from the Earth's center. Distances between them
+// compare exactly, and the poles and the date line need no special cases.
+import ./place { Place }
+
+// These define the WGS 84 ellipsoid.
+const equatorial_radius = 637_813_700.0
+const flattening = 1.0 / 298.257223563
+
+const max_coordinate = 640_000_000
+
+pub type Coordinate = Int where -max_coordinate <= it <= max_coordinate
+pub type SquaredLength = Int where 0 <= it <= 12 * max_coordinate * max_coordinate
+pub data Point { x: Coordinate, y: Coordinate, z: Coordinate }
+
+fn round_to_coordinate(centimeters: F64) -> Coordinate {
+  centimeters.round().to_int(-max_coordinate, max_coordinate) else panic("a place is on Earth")
+}
+
+// Returns the point at sea level.
+pub fn point_at(place: Place) -> Point {
+  latitude = F64(place.latitude).to_radians()
+  longitude = F64(place.longitude).to_radians()
+  eccentricity_squared = flattening * (2.0 - flattening)
+  normal = equatorial_radius / (1.0 - eccentricity_squared * latitude.sin().powi(2)).sqrt()
+  Point {
+    x: round_to_coordinate(normal * latitude.cos() * longitude.cos()),
+    y: round_to_coordinate(normal * latitude.cos() * longitude.sin()),
+    z: round_to_coordinate(normal * (1.0 - eccentricity_squared) * latitude.sin()),
+  }
+}
+
+pub fn squared_distance(a: Point, b: Point) -> SquaredLength {
+  (dx, dy, dz) = (a.x - b.x, a.y - b.y, a.z - b.z)
+  dx * dx + dy * dy + dz * dz
+}
+
+// A box whose sides are parallel to the axes.
+pub data Bounds { low: Point, high: Point }
+
+pub const empty_bounds = Bounds {
+  low: Point { x: max_coordinate, y: max_coordinate, z: max_coordinate },
+  high: Point { x: -max_coordinate, y: -max_coordinate, z: -max_coordinate },
+}
+
+pub fn Bounds.including(self, point: Point) -> Bounds {
+  Bounds {
+    low: Point { x: min(@low.x, point.x), y: min(@low.y, point.y), z: min(@low.z, point.z) },
+    high: Point { x: max(@high.x, point.x), y: max(@high.y, point.y), z: max(@high.z, point.z) },
+  }
+}
+
+// Nothing in the box is nearer to `from` than this.
+pub fn Bounds.squared_distance(self, from: Point) -> SquaredLength {
+  closest = Point {
+    x: max(@low.x, min(from.x, @high.x)),
+    y: max(@low.y, min(from.y, @high.y)),
+    z: max(@low.z, min(from.z, @high.z)),
+  }
+
+  squared_distance(from, closest)
+}
