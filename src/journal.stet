@@ -46,6 +46,10 @@ pub Journal is saved_state.Stored {
   }
 }
 
+pub fn Journal.entries_after(self, number: Int, limit: Size) -> List<Entry> {
+  @entries.all().after(number).limit(limit).values()
+}
+
 // Adds a report, unless it repeats an earlier one. A repeat succeeds, since its sender may have
 // missed the first reply.
 pub fn Journal.record(edit self, hunter: Str, report: Report) fails Refusal {

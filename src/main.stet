@@ -10,14 +10,17 @@ import server/saved_state
 import ./gate { Gate }
 import ./journal { database }
 import ./server
+import ./view { SetSize }
 
 data Options is cli.Cli {
-  listen: net.Address,  // where hunters send their datagrams
-  hunters: cli.File,    // lists the hunters, with a line of "NAME 0 TOKEN" for each
-  data: cli.File?,      // the folder that holds the reports (data by default)
+  listen: net.Address,   // where hunters send their datagrams
+  hunters: cli.File,     // lists the hunters, with a line of "NAME 0 TOKEN" for each
+  data: cli.File?,       // the folder that holds the reports (data by default)
+  nearest: SetSize = 5,  // how many marks each hunter follows
 }
 
 fn run(options: Options, gate: Gate) {
+  server.catch_up()
   socket = net.listen_udp(options.listen.host, options.listen.port)
   Console.line("listening on {options.listen}")
   was_told_to_stop = tasks.cancel_when(
@@ -38,7 +41,8 @@ fn main() {
   gate = Gate(config.tokens_from_file(options.hunters.path()))
   _serving = serving.begin()
   data: Path = options.data?.path() else "data"
-  with saved_state.Store = database.open_in(data) {
+  with saved_state.Store = database.open_in(data),
+      server.Shared = server.new_state(options.nearest) {
     database.upkeep().run(() => run(options, gate))
   }
 }

@@ -12,7 +12,7 @@ fn with_server(scenario: fn()) {
   hunters = ["ann", "bo", "cy"].map(name => "{name} 0 {token_of(name)}\n").join("")
   scenarios.run(
     main,
-    settings: ["--listen", "127.0.0.1:8090", "--hunters", "hunters"],
+    settings: ["--listen", "127.0.0.1:8090", "--hunters", "hunters", "--nearest", "2"],
     files: [("hunters", hunters)],
     scenario,
   )
@@ -124,5 +124,63 @@ test "a shutdown waits for a report that's being saved" {
     )
     expect reply == "OK LISTED 7\n"
     expect since.exit_codes() == [0]
+  })
+}
+
+// ## Checking in
+
+// Marks 1 to 4 are in a row along the equator, where a thousandth of a degree is 111.3 m.
+fn list_row() {
+  cy = connect("cy")
+  for i in 1..=4 { expect cy.send("LISTED {i} 0 0.00{i}") == "OK LISTED {i}\n" }
+}
+
+fn numbers_in(update: Str) -> List<Int> {
+  update.lines().filter_map(line => (try (try line.strip_prefix("MARK ")).words().first()).to_int())
+}
+
+test "a hunter is told the nearest marks, and a radius" {
+  with_server(() => {
+    ann = connect("ann")
+    expect ann.send("AT 1 0 0") == "SET 1 20000000\n"
+    list_row()
+    expect ann.send("AT 2 0 0") == "SET 2 222\nMARK 1 0 0.001 111\nMARK 2 0 0.002 223\n"
+    expect numbers_in(ann.send("AT 3 0 0.0019")) == [2, 1]
+    expect numbers_in(ann.send("AT 4 0 0.0021")) == [2, 3]
+  })
+}
+
+test "a found mark leaves its finder's set, and a destroyed one everyone's, for good" {
+  with_server(() => {
+    list_row()
+    expect connect("ann").send("RECOVERED 1") == "OK RECOVERED 1\n"
+    expect connect("cy").send("DESTROYED 2") == "OK DESTROYED 2\n"
+    if each(false, true) {
+      power_loss()
+      start([])
+    }
+
+    expect connect("cy").send("LISTED 2 0 0.002") == "OK LISTED 2\n"
+    expect numbers_in(connect("ann").send("AT 1 0 0")) == [3, 4]
+    expect numbers_in(connect("bo").send("AT 1 0 0")) == [1, 3]
+  })
+}
+
+test "a delayed or repeated position is refused" {
+  with_server(() => {
+    ann = connect("ann")
+    expect ann.send("AT 9 0 0").starts_with("SET 9 ")
+    expect ann.send("AT {each(0, 8, 9)} 1 1") == "STALE 9\n"
+    expect connect("bo").send("AT 1 0 0").starts_with("SET 1 ")
+  })
+}
+
+test "a position that's delayed across a restart is refused" {
+  with_server(() => {
+    ann = connect("ann")
+    expect ann.send("AT 9 0 0").starts_with("SET 9 ")
+    power_loss()
+    start([])
+    expect ann.send("AT 8 1 1").starts_with("COOKIE ")
   })
 }

@@ -1,6 +1,9 @@
 // The text of the datagrams. README.md describes it.
+import ./broker { PositionNumber }
 import ./journal { MarkNumber, Report }
 import ./place { Degrees, Latitude, Longitude, Place }
+import ./space
+import ./view { View }
 
 pub const max_request_size = 512
 pub const cookie_size = 16
@@ -11,7 +14,7 @@ const min_token_size = 16
 const min_request_size = challenge("0".repeat(cookie_size)).size
 
 pub data Request { token: Str, cookie: Str, command: Str }
-pub type Command = report(Report)
+pub type Command = check_in(PositionNumber, Place) | report(Report)
 
 // No reply of the broker's passes for a request, so two brokers can't be set answering each other.
 pub fn parse_request(datagram: [u8]) -> Request? {
@@ -21,6 +24,8 @@ pub fn parse_request(datagram: [u8]) -> Request? {
   if token.size < min_token_size { return none }
   Request { token, cookie, command: try command }
 }
+
+fn parse_count(word: Str) -> Int? { Int.of(try word.parse_digits(10)) }
 
 fn parse_mark(word: Str) -> MarkNumber? { MarkNumber.of(try word.parse_digits(10)) }
 
@@ -33,6 +38,10 @@ fn parse_place(latitude: Str, longitude: Str) -> Place? {
 
 pub fn parse_command(text: Str) -> Command? {
   match text.words().list() {
+    ["AT", position, latitude, longitude] => :check_in(
+      try PositionNumber.of(try parse_count(position)),
+      try parse_place(latitude, longitude),
+    )
     ["LISTED", mark, latitude, longitude] => :report(Report {
       mark: try parse_mark(mark),
       event: :listed(try parse_place(latitude, longitude)),
@@ -53,3 +62,21 @@ fn subject(report: Report) -> Text { "{report.event.name.upper_ascii()} {report.
 pub fn confirmation(report: Report) -> Text { "OK {subject(report)}\n" }
 
 pub fn refusal(report: Report, reason: Str) -> Text { rejection("{reason} {subject(report)}") }
+
+pub fn stale(newest: PositionNumber) -> Text { "STALE {newest}\n" }
+
+fn place_text(place: Place) -> Text {
+  [place.latitude.text(), place.longitude.text()]
+    .map(text => text.without_trailing_zeros())
+    .join(" ")
+}
+
+pub fn update(position: PositionNumber, view: View) -> Text {
+  var text = "SET {position} {view.radius}\n"
+  for mark in view.marks {
+    meters = (space.squared_distance(view.from, mark.point).isqrt() + 50) / 100
+    text.add("MARK {mark.number} {place_text(mark.place)} {meters}\n")
+  }
+
+  text
+}

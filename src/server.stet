@@ -1,17 +1,44 @@
 // Receives datagrams, and answers each in a task of its own.
 import error
 import net
+import shared_state { SharedState }
 import tasks
 import server/rate
 import server/rules
+import ./broker { Broker, PositionNumber }
 import ./gate { Gate }
 import ./journal { database, Refusal, Report }
+import ./place { Place }
 import ./protocol
+import ./view { SetSize }
 
 // A request has this long to be saved and answered, and a shutdown waits for it.
 const request_timeout = 4s
 
 const requests_per_hunter = rate.Rate { name: "requests", n: 1_000, per: 1s, burst: 1_000 }
+
+const entries_per_change = 1_000
+
+pub shared port Shared = SharedState<Broker>
+
+pub fn new_state(set_size: SetSize) -> SharedState<Broker> {
+  shared_state.new(Broker(set_size), Broker.visit_tables)
+}
+
+// Gives the broker each saved entry that it hasn't had. Whichever task gets here first does the
+// work, so the entries are applied once each, and in order.
+pub fn catch_up() {
+  saved = database.state()
+  loop {
+    is_done = shared_state.change(Shared, (broker, _) => {
+      entries = saved.entries_after(broker.entries_applied, entries_per_change)
+      for entry in entries { broker.apply(entry) }
+      entries.size < entries_per_change
+    })
+
+    if is_done { return }
+  }
+}
 
 data Datagram { sender: net.Peer, bytes: List<u8> }
 
@@ -46,11 +73,23 @@ fn respond(gate: Gate, datagram: Datagram) -> Text? {
   if not rate.spend(requests_per_hunter, hunter, 1) { return protocol.rejection("busy") }
   command = protocol.parse_command(request.command) else return protocol.rejection("syntax")
   match command {
+    :check_in(position, place) => check_in(hunter, position, place)
     :report(report) => submit(hunter, report)
   }
 }
 
-// Confirms a report only once it's on disk.
+fn check_in(hunter: Str, position: PositionNumber, place: Place) -> Text {
+  view = shared_state.change(
+    Shared,
+    (broker, _) => broker.check_in(hunter, position, place),
+  ) catch stale {
+    return protocol.stale(stale.newest)
+  }
+
+  protocol.update(position, view)
+}
+
+// Confirms a report only once it's on disk, and the broker has taken it in.
 fn submit(hunter: Str, report: Report) -> Text {
   database.change(rules.no_caller(), (saved, _) => saved.record(hunter, report)) catch e {
     match e {
@@ -62,5 +101,6 @@ fn submit(hunter: Str, report: Report) -> Text {
     }
   }
 
+  catch_up()
   protocol.confirmation(report)
 }
