@@ -4,15 +4,16 @@ import ./catalog { Catalog }
 import ./journal { Entry }
 import ./place { Place }
 import ./space
-import ./view { SetSize, View }
-
-// A hunter gives each position a higher number than the last.
-pub type PositionNumber = Int where it >= 0
+import ./subscription { PositionNumber, Stamp, Subscription, Update }
+import ./view { SetSize }
 
 pub type Broker {
   set_size: SetSize,
   pub readonly entries_applied: Int = 0,
   catalog: Catalog = Catalog(),
+  subscriptions: Table<Text, Subscription> = Table(),
+
+  // These outlast the subscriptions, so that a delayed position can't start a new one.
   newest_positions: Table<Text, PositionNumber> = Table(),
 }
 
@@ -20,16 +21,41 @@ pub fn Broker.new(set_size: SetSize) -> Broker { Broker { set_size } }
 
 pub fn Broker.visit_tables(edit self, edit visitor: Visitor) {
   @catalog.visit_tables(edit visitor)
+  @subscriptions.visit(edit visitor)
   @newest_positions.visit(edit visitor)
 }
 
 pub data Stale { newest: PositionNumber }
 
-pub fn Broker.check_in(edit self, hunter: Str, position: PositionNumber, place: Place) -> View
-    fails Stale {
+pub fn Broker.check_in(
+  edit self,
+  hunter: Str,
+  position: PositionNumber,
+  place: Place,
+  now: MonotonicTime,
+) fails Stale {
   if @newest_positions.get(hunter) is some(newest) and position <= newest { fail Stale { newest } }
   @newest_positions.put(hunter, position)
-  @catalog.view_for(hunter, space.point_at(place), @set_size)
+  view = @catalog.view_for(hunter, space.point_at(place), @set_size)
+  @subscriptions.put(hunter, Subscription(position, view, now))
+}
+
+pub fn Broker.acknowledge(edit self, hunter: Str, stamp: Stamp) {
+  if edit @subscriptions.get_to_edit(hunter) is some(subscription) {
+    subscription.acknowledge(stamp)
+  }
+}
+
+// Returns the hunter's update, if one is due.
+pub fn Broker.take_update(edit self, hunter: Str, now: MonotonicTime) -> Update? {
+  edit subscription = @subscriptions.get_to_edit(hunter) else return none
+  subscription.take_update(now)
+}
+
+// Ends the subscriptions that have lapsed, and returns the hunters whose updates are due.
+pub fn Broker.sweep(edit self, now: MonotonicTime) -> List<Text> {
+  @subscriptions.retain((_, subscription) => not subscription.has_lapsed(now))
+  @subscriptions.keys_where((_, subscription) => subscription.is_due(now))
 }
 
 // Takes in the journal's next entry.

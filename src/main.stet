@@ -8,6 +8,7 @@ import tasks
 import server/config
 import server/saved_state
 import ./gate { Gate }
+import ./hub
 import ./journal { database }
 import ./server
 import ./view { SetSize }
@@ -20,7 +21,7 @@ data Options is cli.Cli {
 }
 
 fn run(options: Options, gate: Gate) {
-  server.catch_up()
+  hub.catch_up()
   socket = net.listen_udp(options.listen.host, options.listen.port)
   Console.line("listening on {options.listen}")
   was_told_to_stop = tasks.cancel_when(
@@ -41,8 +42,7 @@ fn main() {
   gate = Gate(config.tokens_from_file(options.hunters.path()))
   _serving = serving.begin()
   data: Path = options.data?.path() else "data"
-  with saved_state.Store = database.open_in(data),
-      server.Shared = server.new_state(options.nearest) {
+  with saved_state.Store = database.open_in(data), hub.Hub = hub.new(options.nearest) {
     database.upkeep().run(() => run(options, gate))
   }
 }

@@ -38,6 +38,20 @@ fn Phone.send(self, command: Str, limit: Duration = 2s) -> Text {
   exchange(@socket, "{@token} {@cookie} {command}", limit)
 }
 
+fn Phone.receive(self, limit: Duration = 500ms) -> Text { exchange(@socket, "", limit) }
+
+fn Phone.acknowledge(self, update: Str) {
+  ["SET", position, revision, ..] = update.words().list() else panic("not an update: {update}")
+  expect @send("ACK {position} {revision}", limit: 1ms) == ""
+}
+
+// Returns the update, once it has been acknowledged.
+fn Phone.check_in(self, position_and_place: Str) -> Text {
+  update = @send("AT {position_and_place}")
+  @acknowledge(update)
+  update
+}
+
 // ## Who may send
 
 test "a wrong token can do nothing" {
@@ -141,12 +155,12 @@ fn numbers_in(update: Str) -> List<Int> {
 
 test "a hunter is told the nearest marks, and a radius" {
   with_server(() => {
+    expect connect("bo").check_in("1 0 0") == "SET 1 0 20000000\n"
     ann = connect("ann")
-    expect ann.send("AT 1 0 0") == "SET 1 20000000\n"
     list_row()
-    expect ann.send("AT 2 0 0") == "SET 2 222\nMARK 1 0 0.001 111\nMARK 2 0 0.002 223\n"
-    expect numbers_in(ann.send("AT 3 0 0.0019")) == [2, 1]
-    expect numbers_in(ann.send("AT 4 0 0.0021")) == [2, 3]
+    expect ann.check_in("2 0 0") == "SET 2 0 222\nMARK 1 0 0.001 111\nMARK 2 0 0.002 223\n"
+    expect numbers_in(ann.check_in("3 0 0.0019")) == [2, 1]
+    expect numbers_in(ann.check_in("4 0 0.0021")) == [2, 3]
   })
 }
 
@@ -161,26 +175,55 @@ test "a found mark leaves its finder's set, and a destroyed one everyone's, for 
     }
 
     expect connect("cy").send("LISTED 2 0 0.002") == "OK LISTED 2\n"
-    expect numbers_in(connect("ann").send("AT 1 0 0")) == [3, 4]
-    expect numbers_in(connect("bo").send("AT 1 0 0")) == [1, 3]
+    expect numbers_in(connect("ann").check_in("1 0 0")) == [3, 4]
+    expect numbers_in(connect("bo").check_in("1 0 0")) == [1, 3]
   })
 }
 
 test "a delayed or repeated position is refused" {
   with_server(() => {
     ann = connect("ann")
-    expect ann.send("AT 9 0 0").starts_with("SET 9 ")
+    expect ann.check_in("9 0 0").starts_with("SET 9 ")
     expect ann.send("AT {each(0, 8, 9)} 1 1") == "STALE 9\n"
-    expect connect("bo").send("AT 1 0 0").starts_with("SET 1 ")
+    expect connect("bo").check_in("1 0 0").starts_with("SET 1 ")
   })
 }
 
 test "a position that's delayed across a restart is refused" {
   with_server(() => {
     ann = connect("ann")
-    expect ann.send("AT 9 0 0").starts_with("SET 9 ")
+    expect ann.check_in("9 0 0").starts_with("SET 9 ")
     power_loss()
     start([])
     expect ann.send("AT 8 1 1").starts_with("COOKIE ")
+  })
+}
+
+// ## Lost datagrams
+
+test "an update is sent again, less and less often, until it's acknowledged" {
+  with_server(() => {
+    ann = connect("ann")
+    update = ann.send("AT 2 0 0")
+    expect ann.send("ACK {each("1 0", "2 1", "3 0")}", limit: 1ms) == ""
+    for delay in [1s, 2s, 4s] {
+      expect ann.receive(delay - 500ms) == ""
+      expect ann.receive(1s) == update
+    }
+
+    ann.acknowledge(update)
+    expect ann.receive(2m) == ""
+  })
+}
+
+test "updates follow a hunter to a new address, and a delayed position can't pull them back" {
+  with_server(() => {
+    wifi = connect("ann", socket: "wifi")
+    mobile = connect("ann", socket: "mobile")
+    _ = wifi.check_in("1 0 0")
+    update = mobile.send("AT 3 0 0")
+    expect wifi.send("AT 2 0 0") == "STALE 3\n"
+    expect mobile.receive(2s) == update
+    expect wifi.receive(10s) == ""
   })
 }

@@ -1,9 +1,8 @@
 // The text of the datagrams. README.md describes it.
-import ./broker { PositionNumber }
 import ./journal { MarkNumber, Report }
 import ./place { Degrees, Latitude, Longitude, Place }
 import ./space
-import ./view { View }
+import ./subscription { PositionNumber, Stamp, Update }
 
 pub const max_request_size = 512
 pub const cookie_size = 16
@@ -14,7 +13,7 @@ const min_token_size = 16
 const min_request_size = challenge("0".repeat(cookie_size)).size
 
 pub data Request { token: Str, cookie: Str, command: Str }
-pub type Command = check_in(PositionNumber, Place) | report(Report)
+pub type Command = check_in(PositionNumber, Place) | acknowledge(Stamp) | report(Report)
 
 // No reply of the broker's passes for a request, so two brokers can't be set answering each other.
 pub fn parse_request(datagram: [u8]) -> Request? {
@@ -27,6 +26,8 @@ pub fn parse_request(datagram: [u8]) -> Request? {
 
 fn parse_count(word: Str) -> Int? { Int.of(try word.parse_digits(10)) }
 
+fn parse_position(word: Str) -> PositionNumber? { PositionNumber.of(try parse_count(word)) }
+
 fn parse_mark(word: Str) -> MarkNumber? { MarkNumber.of(try word.parse_digits(10)) }
 
 fn parse_place(latitude: Str, longitude: Str) -> Place? {
@@ -38,10 +39,12 @@ fn parse_place(latitude: Str, longitude: Str) -> Place? {
 
 pub fn parse_command(text: Str) -> Command? {
   match text.words().list() {
-    ["AT", position, latitude, longitude] => :check_in(
-      try PositionNumber.of(try parse_count(position)),
-      try parse_place(latitude, longitude),
-    )
+    ["AT", position, latitude, longitude] =>
+      :check_in(try parse_position(position), try parse_place(latitude, longitude))
+    ["ACK", position, revision] => :acknowledge(Stamp {
+      position: try parse_position(position),
+      revision: try parse_count(revision),
+    })
     ["LISTED", mark, latitude, longitude] => :report(Report {
       mark: try parse_mark(mark),
       event: :listed(try parse_place(latitude, longitude)),
@@ -71,8 +74,9 @@ fn place_text(place: Place) -> Text {
     .join(" ")
 }
 
-pub fn update(position: PositionNumber, view: View) -> Text {
-  var text = "SET {position} {view.radius}\n"
+pub fn update_text(update: Update) -> Text {
+  Update { stamp, view } = update
+  var text = "SET {stamp.position} {stamp.revision} {view.radius}\n"
   for mark in view.marks {
     meters = (space.squared_distance(view.from, mark.point).isqrt() + 50) / 100
     text.add("MARK {mark.number} {place_text(mark.place)} {meters}\n")

@@ -1,49 +1,42 @@
-// Receives datagrams, and answers each in a task of its own.
+// Answers each datagram in a task of its own, and sends the updates that fall due.
 import error
 import net
-import shared_state { SharedState }
 import tasks
 import server/rate
 import server/rules
-import ./broker { Broker, PositionNumber }
 import ./gate { Gate }
+import ./hub
 import ./journal { database, Refusal, Report }
-import ./place { Place }
 import ./protocol
-import ./view { SetSize }
 
 // A request has this long to be saved and answered, and a shutdown waits for it.
 const request_timeout = 4s
 
+const sweep_interval = 250ms
 const requests_per_hunter = rate.Rate { name: "requests", n: 1_000, per: 1s, burst: 1_000 }
-
-const entries_per_change = 1_000
-
-pub shared port Shared = SharedState<Broker>
-
-pub fn new_state(set_size: SetSize) -> SharedState<Broker> {
-  shared_state.new(Broker(set_size), Broker.visit_tables)
-}
-
-// Gives the broker each saved entry that it hasn't had. Whichever task gets here first does the
-// work, so the entries are applied once each, and in order.
-pub fn catch_up() {
-  saved = database.state()
-  loop {
-    is_done = shared_state.change(Shared, (broker, _) => {
-      entries = saved.entries_after(broker.entries_applied, entries_per_change)
-      for entry in entries { broker.apply(entry) }
-      entries.size < entries_per_change
-    })
-
-    if is_done { return }
-  }
-}
 
 data Datagram { sender: net.Peer, bytes: List<u8> }
 
 // Returns when it's canceled, or if the socket fails.
 pub fn serve(socket: net.Socket, gate: Gate) {
+  tasks.cancel_when(() => answer_requests(socket, gate), () => push_updates(socket))
+}
+
+fn push_updates(socket: net.Socket) {
+  while tasks.sleep(sweep_interval) is :woke {
+    tasks.isolated(() => {
+      // A report may have been saved though its request failed.
+      hub.catch_up()
+      for (address, update) in hub.take_due_updates() {
+        _ = Udp.reply(socket, address, protocol.update_text(update))
+      }
+    }) catch stop {
+      Log.line("a sweep was stopped: {stop}")
+    }
+  }
+}
+
+fn answer_requests(socket: net.Socket, gate: Gate) {
   tasks.workers<Datagram>(
     limits: tasks.request_limits,
     () => next_datagram(socket),
@@ -73,20 +66,19 @@ fn respond(gate: Gate, datagram: Datagram) -> Text? {
   if not rate.spend(requests_per_hunter, hunter, 1) { return protocol.rejection("busy") }
   command = protocol.parse_command(request.command) else return protocol.rejection("syntax")
   match command {
-    :check_in(position, place) => check_in(hunter, position, place)
+    :check_in(position, place) => {
+      update = hub.check_in(hunter, datagram.sender, position, place) catch stale {
+        return protocol.stale(stale.newest)
+      }
+
+      protocol.update_text(update)
+    }
+    :acknowledge(stamp) => {
+      hub.acknowledge(hunter, stamp)
+      none
+    }
     :report(report) => submit(hunter, report)
   }
-}
-
-fn check_in(hunter: Str, position: PositionNumber, place: Place) -> Text {
-  view = shared_state.change(
-    Shared,
-    (broker, _) => broker.check_in(hunter, position, place),
-  ) catch stale {
-    return protocol.stale(stale.newest)
-  }
-
-  protocol.update(position, view)
 }
 
 // Confirms a report only once it's on disk, and the broker has taken it in.
@@ -101,6 +93,6 @@ fn submit(hunter: Str, report: Report) -> Text {
     }
   }
 
-  catch_up()
+  hub.catch_up()
   protocol.confirmation(report)
 }

@@ -1,0 +1,67 @@
+// Shares the broker among tasks, and joins it to the clock, the journal and hunters' addresses.
+import net
+import shared_state { SharedState, Table, Visitor }
+import ./broker { Broker }
+import ./journal { database }
+import ./place { Place }
+import ./subscription { PositionNumber, Stamp, Update }
+import ./view { SetSize }
+
+const entries_per_change = 1_000
+
+pub shared port Hub = SharedState<State>
+
+pub type State {
+  broker: Broker,
+  addresses: Table<Text, net.Peer> = Table(),  // where each hunter's newest position came from
+}
+
+fn State.visit_tables(edit self, edit visitor: Visitor) {
+  @broker.visit_tables(edit visitor)
+  @addresses.visit(edit visitor)
+}
+
+pub fn new(set_size: SetSize) -> SharedState<State> {
+  shared_state.new(State { broker: Broker(set_size) }, State.visit_tables)
+}
+
+// Gives the broker each saved entry that it hasn't had. Whichever task gets here first does the
+// work, so the entries are applied once each, and in order.
+pub fn catch_up() {
+  saved = database.state()
+  loop {
+    is_done = shared_state.change(Hub, (state, _) => {
+      entries = saved.entries_after(state.broker.entries_applied, entries_per_change)
+      for entry in entries { state.broker.apply(entry) }
+      entries.size < entries_per_change
+    })
+
+    if is_done { return }
+  }
+}
+
+pub fn check_in(hunter: Str, sender: net.Peer, position: PositionNumber, place: Place) -> Update {
+  now = Clock.monotonic()
+  shared_state.change(Hub, (state, _) => {
+    state.broker.check_in(hunter, position, place, now)
+    state.addresses.put(hunter, sender)
+    state.broker.take_update(hunter, now) else panic("a new position makes an update due")
+  })
+}
+
+pub fn acknowledge(hunter: Str, stamp: Stamp) {
+  shared_state.change(Hub, (state, _) => state.broker.acknowledge(hunter, stamp))
+}
+
+pub fn take_due_updates() -> List<(net.Peer, Update)> {
+  now = Clock.monotonic()
+  shared_state.change(Hub, (state, _) => {
+    var due = List<(net.Peer, Update)>()
+    for hunter in state.broker.sweep(now) {
+      update = state.broker.take_update(hunter, now) else panic("the sweep found it due")
+      due.push((state.addresses.at(hunter), update))
+    }
+
+    due
+  })
+}
