@@ -1,10 +1,10 @@
 // The state that's kept in memory. It follows the journal, so it only shows what has been saved.
 import shared_state { Table, Visitor }
 import ./catalog { Catalog }
-import ./journal { Entry }
+import ./journal { Entry, Report }
 import ./place { Place }
 import ./space
-import ./subscription { PositionNumber, Stamp, Subscription, Update }
+import ./subscription { PositionNumber, ReportCopy, Stamp, Subscription, Update }
 import ./view { SetSize }
 
 pub type Broker {
@@ -37,12 +37,16 @@ pub fn Broker.check_in(
   if @newest_positions.get(hunter) is some(newest) and position <= newest { fail Stale { newest } }
   @newest_positions.put(hunter, position)
   view = @catalog.view_for(hunter, space.point_at(place), @set_size)
-  @subscriptions.put(hunter, Subscription(position, view, now))
+  if edit @subscriptions.get_to_edit(hunter) is some(subscription) {
+    subscription.move(position, view, now)
+  } else {
+    @subscriptions.put(hunter, Subscription(position, view, now))
+  }
 }
 
-pub fn Broker.acknowledge(edit self, hunter: Str, stamp: Stamp) {
+pub fn Broker.acknowledge(edit self, hunter: Str, stamp: Stamp, now: MonotonicTime) {
   if edit @subscriptions.get_to_edit(hunter) is some(subscription) {
-    subscription.acknowledge(stamp)
+    subscription.acknowledge(stamp, now)
   }
 }
 
@@ -59,7 +63,26 @@ pub fn Broker.sweep(edit self, now: MonotonicTime) -> List<Text> {
 }
 
 // Takes in the journal's next entry.
-pub fn Broker.apply(edit self, entry: Entry) {
+pub fn Broker.apply(edit self, entry: Entry, now: MonotonicTime) {
   @entries_applied += 1
   @catalog.apply(entry)
+  report_copy = ReportCopy { number: @entries_applied, report: entry.report }
+  for hunter in @hunters_near(entry.report) {
+    edit subscription = @subscriptions.at_to_edit(hunter)
+    view = @catalog.view_for(hunter, subscription.view.from, @set_size)
+    subscription.hear(report_copy, view, now)
+  }
+}
+
+// Those whose set or radius the report might affect. Losing a mark from outside a set can only make
+// its radius safer.
+fn Broker.hunters_near(self, report: Report) -> List<Text> {
+  match report.event {
+    :listed(place) => {
+      point = space.point_at(place)
+      @subscriptions.keys_where((_, subscription) => subscription.view.reaches(point))
+    }
+    :recovered | :destroyed =>
+      @subscriptions.keys_where((_, subscription) => subscription.view.has(report.mark))
+  }
 }

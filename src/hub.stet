@@ -7,8 +7,6 @@ import ./place { Place }
 import ./subscription { PositionNumber, Stamp, Update }
 import ./view { SetSize }
 
-const entries_per_change = 1_000
-
 pub shared port Hub = SharedState<State>
 
 pub type State {
@@ -26,14 +24,16 @@ pub fn new(set_size: SetSize) -> SharedState<State> {
 }
 
 // Gives the broker each saved entry that it hasn't had. Whichever task gets here first does the
-// work, so the entries are applied once each, and in order.
+// work, so the entries are applied once each, and in order. One entry may touch every hunter, so
+// each is a change of its own, and a task that runs out of time has still made progress.
 pub fn catch_up() {
   saved = database.state()
   loop {
+    now = Clock.monotonic()
     is_done = shared_state.change(Hub, (state, _) => {
-      entries = saved.entries_after(state.broker.entries_applied, entries_per_change)
-      for entry in entries { state.broker.apply(entry) }
-      entries.size < entries_per_change
+      entry = saved.entry(state.broker.entries_applied + 1) else return true
+      state.broker.apply(entry, now)
+      false
     })
 
     if is_done { return }
@@ -50,7 +50,8 @@ pub fn check_in(hunter: Str, sender: net.Peer, position: PositionNumber, place: 
 }
 
 pub fn acknowledge(hunter: Str, stamp: Stamp) {
-  shared_state.change(Hub, (state, _) => state.broker.acknowledge(hunter, stamp))
+  now = Clock.monotonic()
+  shared_state.change(Hub, (state, _) => state.broker.acknowledge(hunter, stamp, now))
 }
 
 pub fn take_due_updates() -> List<(net.Peer, Update)> {

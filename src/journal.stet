@@ -46,9 +46,7 @@ pub Journal is saved_state.Stored {
   }
 }
 
-pub fn Journal.entries_after(self, number: Int, limit: Size) -> List<Entry> {
-  @entries.all().after(number).limit(limit).values()
-}
+pub fn Journal.entry(self, number: Int) -> Entry? { @entries.get(number) }
 
 // Adds a report, unless it repeats an earlier one. A repeat succeeds, since its sender may have
 // missed the first reply.

@@ -52,6 +52,12 @@ fn Phone.check_in(self, position_and_place: Str) -> Text {
   update
 }
 
+fn Phone.take_push(self) -> Text {
+  update = @receive()
+  @acknowledge(update)
+  update
+}
+
 // ## Who may send
 
 test "a wrong token can do nothing" {
@@ -225,5 +231,54 @@ test "updates follow a hunter to a new address, and a delayed position can't pul
     expect wifi.send("AT 2 0 0") == "STALE 3\n"
     expect mobile.receive(2s) == update
     expect wifi.receive(10s) == ""
+  })
+}
+
+// ## Copies
+
+test "each kind of report is copied to the hunters whose sets it touches, and no others" {
+  with_server(() => {
+    list_row()
+    (ann, bo, cy) = (connect("ann"), connect("bo"), connect("cy"))
+    expect numbers_in(ann.check_in("1 0 0")) == [1, 2]
+    expect numbers_in(bo.check_in("1 0 0.005")) == [4, 3]
+
+    expect cy.send("RECOVERED 1") == "OK RECOVERED 1\n"
+    expect ann.take_push()
+      == "SET 1 1 222\nMARK 1 0 0.001 111\nMARK 2 0 0.002 223\nREPORT 5 RECOVERED 1\n"
+
+    expect cy.send("DESTROYED 1") == "OK DESTROYED 1\n"
+    expect ann.take_push()
+      == "SET 1 2 333\nMARK 2 0 0.002 223\nMARK 3 0 0.003 334\nREPORT 6 DESTROYED 1\n"
+
+    expect cy.send("LISTED 9 0 -0.001") == "OK LISTED 9\n"
+    expect ann.take_push()
+      == "SET 1 3 111\nMARK 9 0 -0.001 111\nMARK 2 0 0.002 223\nREPORT 7 LISTED 9 0 -0.001\n"
+
+    expect cy.send("LISTED 9 0 -0.001") == "OK LISTED 9\n"
+    expect ann.receive(5s) == "" and bo.receive() == ""
+  })
+}
+
+test "a new mark just outside a set narrows its radius, and isn't copied" {
+  with_server(() => {
+    list_row()
+    ann = connect("ann")
+    _ = ann.check_in("1 0 0")
+    expect connect("cy").send("LISTED 9 0 -0.003") == "OK LISTED 9\n"
+    expect ann.take_push() == "SET 1 1 55\nMARK 1 0 0.001 111\nMARK 2 0 0.002 223\n"
+  })
+}
+
+test "a copy that was lost comes with the next update" {
+  with_server(() => {
+    list_row()
+    ann = connect("ann")
+    first = ann.check_in("1 0 0")
+    expect connect("cy").send("DESTROYED 1") == "OK DESTROYED 1\n"
+    _ = ann.receive()
+    ann.acknowledge(first)
+    expect ann.check_in("2 50 50").ends_with("REPORT 5 DESTROYED 1\n")
+    expect not ann.check_in("3 50 50").contains("REPORT")
   })
 }

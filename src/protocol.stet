@@ -74,12 +74,22 @@ fn place_text(place: Place) -> Text {
     .join(" ")
 }
 
+fn report_text(report: Report) -> Text {
+  :listed(place) = report.event else return subject(report)
+  "{subject(report)} {place_text(place)}"
+}
+
 pub fn update_text(update: Update) -> Text {
-  Update { stamp, view } = update
+  Update { stamp, view, copies, missed } = update
   var text = "SET {stamp.position} {stamp.revision} {view.radius}\n"
   for mark in view.marks {
     meters = (space.squared_distance(view.from, mark.point).isqrt() + 50) / 100
     text.add("MARK {mark.number} {place_text(mark.place)} {meters}\n")
+  }
+
+  if missed > 0 { text.add("MISSED {missed}\n") }
+  for each in copies {
+    text.add("REPORT {each.number} {report_text(each.report)}\n")
   }
 
   text

@@ -1,3 +1,7 @@
+import ./atlas
+import ./subscription { copies_per_update, ReportCopy }
+import ./view { View }
+
 test "a place can be anywhere on Earth, and nowhere else" {
   expect parse_place("-90", "180") == Place { latitude: -90, longitude: 180 }
   expect parse_place("0.0000001", "-180.0") == Place { latitude: 0.0000001, longitude: -180 }
@@ -9,4 +13,20 @@ test "a place can be anywhere on Earth, and nowhere else" {
 test "a command with a missing, extra or bad word is refused" {
   text = each("", "LISTED 1 2", "LISTED 1 2 3 4", "LISTED -1 2 3", "LISTED 4294967296 2 3")
   expect parse_command(text) is none
+}
+
+test "the largest update fits in a datagram that no network has to split" {
+  place = Place { latitude: -89.9999999, longitude: -179.9999999 }
+  mark = atlas.Mark(u32.max_value(), place)
+  from = space.point_at(Place { latitude: 90, longitude: 0 })
+  most = Int.max_value()
+  report = Report { mark: mark.number, event: :listed(place) }
+  update = Update {
+    stamp: Stamp { position: most, revision: most },
+    view: View { from, marks: List.filled(10, mark), radius: 20_000_000, horizon: none },
+    copies: List.filled(copies_per_update, ReportCopy { number: most, report }),
+    missed: most,
+  }
+
+  expect update_text(update).size <= 1_200
 }

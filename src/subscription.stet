@@ -1,10 +1,13 @@
 // What one hunter has been told, and what they have yet to acknowledge. An update has the whole of
 // their view, so only the latest one ever needs to be sent again.
+import ./journal { Report }
 import ./view { View }
 
 const lifetime = 30m  // after the latest check-in
 const first_retry_delay = 1s
 const max_retry_delay = 64s
+const max_waiting_copies = 256
+pub const copies_per_update = 8  // This keeps a datagram under 1,200 bytes.
 
 // A hunter gives each position a higher number than the last.
 pub type PositionNumber = Int where it >= 0
@@ -13,13 +16,21 @@ pub type PositionNumber = Int where it >= 0
 pub data Stamp { position: PositionNumber, revision: Int }
 pub Stamp is Ordered
 
-pub data Update { stamp: Stamp, view: View }
+// `number` is the report's place in the journal.
+pub data ReportCopy { number: Int, report: Report }
+
+pub data Update { stamp: Stamp, view: View, copies: List<ReportCopy>, missed: Int }
+
+// A copy is in every update from `since` on, so acknowledging any of those settles it.
+data Waiting { report_copy: ReportCopy, since: Stamp? = none }
 
 type Delivery = acknowledged | due(at: MonotonicTime, retry_delay: Duration)
 
 pub type Subscription {
   pub readonly stamp: Stamp,
   pub readonly view: View,
+  waiting: List<Waiting> = [],  // oldest first
+  missed: Int = 0,              // how many copies were dropped to make room
   delivery: Delivery,
   lapses_at: MonotonicTime,
 }
@@ -37,6 +48,46 @@ pub fn Subscription.new(
   }
 }
 
+pub fn Subscription.move(edit self, position: PositionNumber, take view: View, now: MonotonicTime) {
+  @view = view
+  @lapses_at = now + lifetime
+  @issue(Stamp { position, revision: 0 }, now)
+}
+
+// `view` is the view from the same position, now that the report has taken effect.
+pub fn Subscription.hear(edit self, report_copy: ReportCopy, take view: View, now: MonotonicTime) {
+  mark = report_copy.report.mark
+  touches_set = @view.has(mark) or view.has(mark)
+
+  // A wider radius isn't worth waking a phone for.
+  if not touches_set and view.radius >= @view.radius { return }
+  if touches_set { @enqueue(report_copy) }
+  @view = view
+  @revise(now)
+}
+
+fn Subscription.enqueue(edit self, report_copy: ReportCopy) {
+  if @waiting.size >= max_waiting_copies {
+    _ = @waiting.remove(0)
+    @missed += 1
+  }
+
+  @waiting.push(Waiting { report_copy })
+}
+
+fn Subscription.revise(edit self, now: MonotonicTime) {
+  @issue(Stamp { ..@stamp, revision: @stamp.revision + 1 }, now)
+}
+
+// Starts a new update, which takes the place of any that's still unacknowledged.
+fn Subscription.issue(edit self, stamp: Stamp, now: MonotonicTime) {
+  @stamp = stamp
+  @delivery = :due(now, first_retry_delay)
+  for i in 0..min(@waiting.size, copies_per_update) {
+    if @waiting[i].since is none { @waiting[i].since = stamp }
+  }
+}
+
 pub fn Subscription.has_lapsed(self, now: MonotonicTime) -> Bool { now >= @lapses_at }
 
 pub fn Subscription.is_due(self, now: MonotonicTime) -> Bool {
@@ -48,9 +99,17 @@ pub fn Subscription.take_update(edit self, now: MonotonicTime) -> Update? {
   :due(at, retry_delay) = @delivery else return none
   if now < at { return none }
   @delivery = :due(now + retry_delay, min(retry_delay * 2, max_retry_delay))
-  Update { stamp: @stamp, view: @view }
+  copies = @waiting.first_items(copies_per_update).map(waiting => waiting.report_copy)
+  Update { stamp: @stamp, view: @view, copies, missed: @missed }
 }
 
-pub fn Subscription.acknowledge(edit self, stamp: Stamp) {
-  if stamp == @stamp { @delivery = :acknowledged }
+pub fn Subscription.acknowledge(edit self, stamp: Stamp, now: MonotonicTime) {
+  if stamp > @stamp { return }
+  count_before = @waiting.size
+  @waiting.retain(waiting => not (waiting.since is some(since) and since <= stamp))
+  if count_before > copies_per_update and @waiting.size < count_before {
+    @revise(now)  // There's room for copies that haven't been sent yet.
+  } else if stamp == @stamp {
+    @delivery = :acknowledged
+  }
 }

@@ -43,7 +43,9 @@ pub fn survey(
   View { from, marks, radius: max(leeway - rounding_allowance, 0) / 100, horizon }
 }
 
-// Whether a mark that comes or goes here could make any difference.
+pub fn View.has(self, number: MarkNumber) -> Bool { @marks.any(mark => mark.number == number) }
+
+// Whether a new mark at this point could change the set, here or anywhere within the radius.
 pub fn View.reaches(self, point: Point) -> Bool {
   horizon = @horizon else return true
   squared_distance(@from, point) <= horizon
