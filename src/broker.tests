@@ -1,3 +1,7 @@
+import random
+import ./journal { Event, Journal, MarkNumber }
+import ./place { Degrees, Latitude, Longitude }
+
 const origin = Place { latitude: 0, longitude: 0 }
 
 test "a subscription lapses half an hour after its check-in, and a delayed one can't revive it" {
@@ -9,4 +13,183 @@ test "a subscription lapses half an hour after its check-in, and a delayed one c
   expect broker.sweep(start + 40m).is_empty()
   expect broker.check_in("ann", 4, origin, start + 1h) fails Stale { newest: 5 }
   expect broker.sweep(start + 1h).is_empty()
+}
+
+// ## A plain model of the spec
+
+// It shares only `point_at` with the code, since that defines where a place is.
+data Model {
+  set_size: Int,
+  standing: Map<MarkNumber, Place> = Map(),
+  found: Set<(Text, MarkNumber)> = Set(),
+}
+
+fn Model.set_of(self, hunter: Str, place: Place) -> List<MarkNumber> {
+  from = space.point_at(place)
+  ranked = @standing.filter_map((number, spot) => {
+    if @found.has((Text(hunter), number)) { return none }
+    to = space.point_at(spot)
+    ((to.x - from.x).pow(2) + (to.y - from.y).pow(2) + (to.z - from.z).pow(2), number)
+  })
+
+  ranked.sorted().first_items(@set_size).map(pair => pair.1)
+}
+
+fn Model.apply(edit self, hunter: Str, report: Report) {
+  match report.event {
+    :listed(place) => @standing[report.mark] = place
+    :recovered => @found.add((Text(hunter), report.mark))
+    :destroyed => _ = @standing.swap_remove(report.mark)
+  }
+}
+
+// A client that follows README.md, and what the model says of it.
+data Phone {
+  name: Text,
+  newest: (PositionNumber, Place)? = none,  // of the positions that reached the broker
+  copies_owed: List<Int> = [],
+  shown: Update? = none,
+  copies_seen: List<Int> = [],
+}
+
+fn Phone.receive(edit self, update: Update) {
+  if @shown is none or (@shown is some(shown) and update.stamp > shown.stamp) { @shown = update }
+  for each in update.copies {
+    if each.number > (@copies_seen.last() else 0) { @copies_seen.push(each.number) }
+  }
+}
+
+type Packet =
+  | position(phone: Int, PositionNumber, Place)
+  | ack(phone: Int, Stamp)
+  | update(phone: Int, Update)
+  | report(phone: Int, Report)
+
+type World {
+  model: Model,
+  broker: Broker,
+  now: MonotonicTime,
+  journal: Journal = Journal.new(),
+  phones: List<Phone> = [Phone { name: "ann" }, Phone { name: "bo" }, Phone { name: "cy" }],
+  in_flight: List<Packet> = [],
+}
+
+fn World.deliver(edit self, packet: Packet) {
+  match packet {
+    :position(i, number, place) => {
+      is_newer = number > (@phones[i].newest?.0 else -1)
+      if is_newer { @phones[i].newest = (number, place) }
+      @broker.check_in(@phones[i].name, number, place, @now) catch _ {
+        expect not is_newer
+        return
+      }
+
+      expect is_newer
+    }
+    :ack(i, stamp) => @broker.acknowledge(@phones[i].name, stamp, @now)
+    :update(i, update) => {
+      @phones[i].receive(update)
+      @in_flight.push(:ack(i, update.stamp))
+    }
+    :report(i, report) => @submit(copy @phones[i].name, report)
+  }
+}
+
+fn World.submit(edit self, hunter: Str, report: Report) {
+  @journal.record(hunter, report) catch _ { return }
+  number = @broker.entries_applied + 1
+  entry = @journal.entry(number) else return
+  @broker.apply(entry, @now)
+
+  before = copy @model
+  @model.apply(hunter, report)
+  for edit phone in @phones {
+    (_, place) = phone.newest else continue
+    sets = before.set_of(phone.name, place) + @model.set_of(phone.name, place)
+    if sets.has(report.mark) { phone.copies_owed.push(number) }
+  }
+}
+
+fn World.tick(edit self, time: Duration) {
+  @now += time
+  for hunter in @broker.sweep(@now) {
+    i = @phones.find_where(phone => phone.name == hunter) else panic("every hunter has a phone")
+    @in_flight.push(:update(i, @broker.take_update(hunter, @now) else panic("it's due")))
+  }
+}
+
+// The grid is coarse and centered on the origin, so that there are ties.
+fn grid_place(row: Int, column: Int) -> Place {
+  Place {
+    latitude: Latitude(Degrees.units(10_000 * (row - 3))),
+    longitude: Longitude(Degrees.units(10_000 * (column - 3))),
+  }
+}
+
+fn World.take_random_step(edit self, edit rng: random.Rng, step: PositionNumber) {
+  phone = rng.below(3)
+  place = grid_place(rng.below(7), rng.below(7))
+  event: Event = match rng.below(6) {
+    0 => :destroyed
+    1 => :recovered
+    else => :listed(place)
+  }
+
+  match rng.below(12) {
+    0 => @in_flight.push(:position(phone, step, place))
+    1..=3 => @in_flight.push(:report(phone, Report { mark: MarkNumber(rng.below(40)), event }))
+    4 => @tick(2s)
+    else => {
+      if @in_flight.is_empty() { return }
+
+      // Any packet may be next, and it may be lost or repeated.
+      packet = @in_flight.swap_remove(rng.below(@in_flight.size))
+      fate = rng.below(5)
+      if fate == 0 { @in_flight.push(packet) }
+      if fate != 1 { @deliver(packet) }
+    }
+  }
+}
+
+fn World.settle(edit self) {
+  loop {
+    while @in_flight.pop() is some(packet) { @deliver(packet) }
+    @tick(64s)
+    if @in_flight.is_empty() { return }
+  }
+}
+
+fn World.check(self, phone: Phone) {
+  expect phone.copies_seen == phone.copies_owed
+  (position, place) = phone.newest else return
+  shown = phone.shown else panic("{phone.name} was told nothing")
+  set = @model.set_of(phone.name, place)
+  expect shown.stamp.position == position
+  expect shown.view.marks.map(mark => mark.number) == set
+
+  // A unit of latitude or longitude is at most 1.114 cm here.
+  reach = min(shown.view.radius, 100_000) * 100_000 / 1_114
+  for (north, east) in [(5, 0), (3, 4), (0, 5), (-4, 3), (-5, 0), (-3, -4), (0, -5), (4, -3)] {
+    edge = Place {
+      latitude: Latitude(place.latitude + Degrees.units(reach * north / 5)),
+      longitude: Longitude(place.longitude + Degrees.units(reach * east / 5)),
+    }
+
+    expect @model.set_of(phone.name, edge).sorted() == set.sorted()
+  }
+}
+
+test "over a bad network, each phone gets the model's set and copies, and a safe radius" (
+  seed: u32,
+) {
+  var rng = random.new(seed)
+  set_size = SetSize(1 + rng.below(10))
+  var world = World { model: Model { set_size }, broker: Broker(set_size), now: Clock.monotonic() }
+  for step in 1..=400 {
+    world.take_random_step(edit rng, step)
+    if step % 100 == 0 {
+      world.settle()
+      for phone in world.phones { world.check(phone) }
+    }
+  }
 }

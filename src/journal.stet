@@ -37,6 +37,8 @@ pub type Journal { entries: store.Table<Int, Entry, store.InMemory, Facts> = sto
 
 pub Journal is store.Tables
 
+pub fn Journal.new() -> Journal { Journal {} }
+
 pub const database = saved_state.Database<Journal>.new()
 
 pub Journal is saved_state.Stored {

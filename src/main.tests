@@ -282,3 +282,59 @@ test "a copy that was lost comes with the next update" {
     expect not ann.check_in("3 50 50").contains("REPORT")
   })
 }
+
+// ## Races and faults
+
+test "a report and a check-in at the same time leave the right set, with a copy if it changed" {
+  with_server(() => {
+    list_row()
+    (ann, bo, cy) = (connect("ann"), connect("bo"), connect("cy"))
+    (first, destroyed, listed) = simulate(
+      only: [],
+      () => tasks.all(
+        () => ann.send("AT 1 0 0"),
+        () => bo.send("DESTROYED 1"),
+        () => cy.send("LISTED 9 0 0.0015"),
+      ),
+    )
+    expect destroyed == "OK DESTROYED 1\n" and listed == "OK LISTED 9\n"
+
+    // Nothing has been acknowledged, so the latest update is sent again.
+    var latest = ann.receive(2s)
+    for _ in 0..2 { latest = ann.receive(10s) }
+    expect numbers_in(latest) == [9, 2]
+    expect latest.contains("DESTROYED 1") == numbers_in(first).has(1)
+    expect latest.contains("LISTED 9") == not numbers_in(first).has(9)
+  })
+}
+
+test "whatever fails, a confirmed report is kept, and one that's sent again counts once" {
+  with_server(() => {
+    list_row()
+    cy = connect("cy")
+    reply = simulate(() => cy.send("DESTROYED 1"))
+    wait(1s)
+
+    set = numbers_in(connect("ann").check_in("1 0 0"))
+    expect set == [2, 3] or (set == [1, 2] and reply != "OK DESTROYED 1\n")
+
+    // The first reply may still be on its way to the old socket.
+    expect connect("cy", socket: "new").send("DESTROYED 1") == "OK DESTROYED 1\n"
+    power_loss()
+    start([])
+    bo = connect("bo")
+    expect numbers_in(bo.check_in("1 0 0")) == [2, 3]
+    expect bo.send("RECOVERED 2") == "OK RECOVERED 2\n"
+    expect bo.take_push().ends_with("REPORT 6 RECOVERED 2\n")
+  })
+}
+
+test "hunters can check in while the disk is full" {
+  with_server(() => {
+    list_row()
+    ann = connect("ann")
+    set_disk_fault(:full)
+    expect ann.send("DESTROYED 1") == "ERR retry DESTROYED 1\n"
+    expect numbers_in(ann.check_in("1 0 0")) == [1, 2]
+  })
+}
