@@ -205,6 +205,17 @@ test "a position that's delayed across a restart is refused" {
   })
 }
 
+test "a hunter who checks in too often is told to wait, and others aren't" {
+  with_server(() => {
+    (ann, bo) = (connect("ann"), connect("bo"))
+    for position in 1..=20 { _ = ann.send("AT {position} 0 0", limit: 1ms) }
+    expect ann.send("AT 21 0 0", limit: 1ms) == "ERR busy\n"
+    expect bo.check_in("1 0 0").starts_with("SET 1 ")
+    wait(200ms)
+    expect ann.check_in("21 0 0").starts_with("SET 21 ")
+  })
+}
+
 // ## Lost datagrams
 
 test "an update is sent again, less and less often, until it's acknowledged" {

@@ -15,6 +15,10 @@ const request_timeout = 4s
 const sweep_interval = 250ms
 const requests_per_hunter = rate.Rate { name: "requests", n: 1_000, per: 1s, burst: 1_000 }
 
+// A search from the far side of the Earth, where all marks are about equally far, can take
+// milliseconds.
+const check_ins_per_hunter = rate.Rate { name: "check-ins", n: 5, per: 1s, burst: 20 }
+
 data Datagram { sender: net.Peer, bytes: List<u8> }
 
 // Returns when it's canceled, or if the socket fails.
@@ -67,6 +71,7 @@ fn respond(gate: Gate, datagram: Datagram) -> Text? {
   command = protocol.parse_command(request.command) else return protocol.rejection("syntax")
   match command {
     :check_in(position, place) => {
+      if not rate.spend(check_ins_per_hunter, hunter, 1) { return protocol.rejection("busy") }
       update = hub.check_in(hunter, datagram.sender, position, place) catch stale {
         return protocol.stale(stale.newest)
       }
