@@ -1,7 +1,7 @@
 // Finds the marks that are nearest to a point, in a tree of nested boxes.
 import ./journal { MarkNumber }
 import ./place { Place }
-import ./space { Bounds, Point, squared_distance }
+import ./space { Bounds, Point, separation, squared_distance }
 
 const max_leaf_size = 16
 const coordinate_bits = 31
@@ -13,8 +13,18 @@ pub fn Mark.new(number: MarkNumber, place: Place) -> Mark {
   Mark { number, place, point: space.point_at(place) }
 }
 
-// Whether `a` comes before `b` for a hunter at `from`.
-pub fn is_nearer(from: Point, a: Mark, b: Mark) -> Bool {
+// The spec's order: the nearer mark comes first, and a tie goes to the lower number.
+pub spec fn precedes(from: Point, a: Mark, b: Mark) -> Bool {
+  if separation(from, a.point) == separation(from, b.point) {
+    a.number < b.number
+  } else {
+    separation(from, a.point) < separation(from, b.point)
+  }
+}
+
+fn is_nearer(from: Point, a: Mark, b: Mark) -> Bool {
+  claim result == precedes(from, a, b)
+
   to_a = squared_distance(from, a.point)
   to_b = squared_distance(from, b.point)
   to_a < to_b or (to_a == to_b and a.number < b.number)
@@ -24,12 +34,35 @@ pub fn is_nearer(from: Point, a: Mark, b: Mark) -> Bool {
 type Content = leaf(List<Mark>) | fork(low: Frozen<Atlas>, high: Frozen<Atlas>)
 
 pub type Atlas { bounds: Bounds, content: Content }
+  claim every mark: Mark {
+    if holds(@content, mark) { @bounds.contains(mark.point) }
+  }
 
-pub fn Atlas.new() -> Atlas { leaf([]) }
+spec fn holds(content: Content, mark: Mark) -> Bool {
+  match content {
+    :leaf(marks) => marks.has(mark)
+    :fork(low, high) => holds(low.content, mark) or holds(high.content, mark)
+  }
+}
+
+pub spec fn Atlas.has(self, mark: Mark) -> Bool { holds(@content, mark) }
+
+pub fn Atlas.new() -> Atlas {
+  claim every mark: Mark { not result.has(mark) }
+
+  leaf([])
+}
 
 fn leaf(take marks: List<Mark>) -> Atlas {
+  claim every mark: Mark { result.has(mark) == marks.has(mark) }
+
   var bounds = space.empty_bounds
-  for mark in marks { bounds = bounds.including(mark.point) }
+  for i, mark in marks {
+    invariant every j in 0..i { bounds.contains(marks[j].point) }
+
+    bounds = bounds.including(mark.point)
+  }
+
   Atlas { bounds, content: :leaf(marks) }
 }
 
@@ -50,9 +83,15 @@ fn goes_high(mark: Mark, depth: Depth) -> Bool {
   ((unsigned >> (coordinate_bits - 1 - depth / 3)) & 1) == 1
 }
 
-pub fn Atlas.add(edit self, mark: Mark) { self = @with_mark(mark, 0) }
+pub fn Atlas.add(edit self, mark: Mark) {
+  claim every other: Mark { @has(other) == (other == mark or (old self).has(other)) }
+
+  self = @with_mark(mark, 0)
+}
 
 fn Atlas.with_mark(self, mark: Mark, depth: Depth) -> Atlas {
+  claim every other: Mark { result.has(other) == (other == mark or @has(other)) }
+
   content: Content = match @content {
     :leaf(marks) => leaf_or_fork((copy marks) + [mark], depth)
     :fork(low, high) => if goes_high(mark, depth) {
@@ -67,6 +106,8 @@ fn Atlas.with_mark(self, mark: Mark, depth: Depth) -> Atlas {
 
 // If a half is still too large, the next mark that's added to it divides it again.
 fn leaf_or_fork(take marks: List<Mark>, depth: Depth) -> Content {
+  claim every mark: Mark { holds(result, mark) == marks.has(mark) }
+
   if marks.size <= max_leaf_size or depth == max_depth { return :leaf(marks) }
   :fork(
     Frozen.of(leaf(marks.filter(mark => not goes_high(mark, depth)))),
@@ -76,6 +117,18 @@ fn leaf_or_fork(take marks: List<Mark>, depth: Depth) -> Content {
 
 pub type Limit = Size where it >= 1
 
+// The list has at most `limit` marks, nearest first, and none twice.
+pub spec fn is_ranking(best: [Mark], from: Point, limit: Int) -> Bool {
+  best.size <= limit and every i in 0..best.size {
+    every j in i + 1..best.size { best[i] != best[j] and not precedes(from, best[j], best[i]) }
+  }
+}
+
+// The mark is in the list, or else the list is full and the mark comes before none of it.
+pub spec fn accounts_for(best: [Mark], from: Point, limit: Int, mark: Mark) -> Bool {
+  best.has(mark) or (best.size == limit and every other in best { not precedes(from, mark, other) })
+}
+
 // Returns the nearest `limit` eligible marks, or all of them if there are fewer, nearest first.
 pub fn Atlas.nearest(
   self,
@@ -83,6 +136,12 @@ pub fn Atlas.nearest(
   limit: Limit,
   is_eligible: pure fn(MarkNumber) -> Bool uses nothing,
 ) -> List<Mark> {
+  claim is_ranking(result, from, limit)
+  claim every mark in result { @has(mark) and is_eligible(mark.number) }
+  claim every mark: Mark {
+    if @has(mark) and is_eligible(mark.number) { accounts_for(result, from, limit, mark) }
+  }
+
   var best = List<Mark>()
   @search(edit best, from, limit, is_eligible)
   best
@@ -95,6 +154,18 @@ fn Atlas.search(
   limit: Limit,
   is_eligible: pure fn(MarkNumber) -> Bool uses nothing,
 ) {
+  proved require is_ranking(best, from, limit)
+  claim is_ranking(best, from, limit)
+  claim every mark in best {
+    (old best).has(mark) or (@has(mark) and is_eligible(mark.number))
+  }
+
+  claim every mark: Mark {
+    if accounts_for(old best, from, limit, mark) or (@has(mark) and is_eligible(mark.number)) {
+      accounts_for(best, from, limit, mark)
+    }
+  }
+
   // A box that's exactly as far as the last mark is searched, since it may hold a lower number.
   if best.size == limit
       and @bounds.squared_distance(from) > squared_distance(from, best[limit - 1].point) {
@@ -103,7 +174,19 @@ fn Atlas.search(
 
   match @content {
     :leaf(marks) => {
-      for mark in marks {
+      for i, mark in marks {
+        invariant is_ranking(best, from, limit)
+        invariant every other in best {
+          (old best).has(other) or (marks.has(other) and is_eligible(other.number))
+        }
+
+        invariant every other: Mark {
+          if accounts_for(old best, from, limit, other)
+              or (marks[..i].has(other) and is_eligible(other.number)) {
+            accounts_for(best, from, limit, other)
+          }
+        }
+
         if best.size == limit and not is_nearer(from, mark, best[limit - 1]) { continue }
         if is_eligible(mark.number) { admit(edit best, from, limit, mark) }
       }
@@ -122,6 +205,15 @@ fn Atlas.search(
 
 // Puts a mark in its place among the best, and drops the last if there are then too many.
 fn admit(edit best: List<Mark>, from: Point, limit: Limit, mark: Mark) {
+  proved require is_ranking(best, from, limit)
+  claim is_ranking(best, from, limit)
+  claim every other in best { other == mark or (old best).has(other) }
+  claim every other: Mark {
+    if other == mark or accounts_for(old best, from, limit, other) {
+      accounts_for(best, from, limit, other)
+    }
+  }
+
   if best.has(mark) { return }
   best.insert(best.find_where(other => is_nearer(from, mark, other)) else best.size, mark)
   best.truncate(limit)

@@ -29,7 +29,16 @@ pub fn point_at(place: Place) -> Point {
   }
 }
 
+spec fn square(n: Int) -> Int { n * n }
+
+// The square of the straight line between two points. Claims use this, and code doesn't.
+pub spec fn separation(a: Point, b: Point) -> Int {
+  square(a.x - b.x) + square(a.y - b.y) + square(a.z - b.z)
+}
+
 pub fn squared_distance(a: Point, b: Point) -> SquaredLength {
+  claim result == separation(a, b)
+
   (dx, dy, dz) = (a.x - b.x, a.y - b.y, a.z - b.z)
   dx * dx + dy * dy + dz * dz
 }
@@ -42,6 +51,10 @@ pub const empty_bounds = Bounds {
   high: Point { x: -max_coordinate, y: -max_coordinate, z: -max_coordinate },
 }
 
+pub spec fn Bounds.contains(self, point: Point) -> Bool {
+  @low.x <= point.x <= @high.x and @low.y <= point.y <= @high.y and @low.z <= point.z <= @high.z
+}
+
 pub fn Bounds.including(self, point: Point) -> Bounds {
   Bounds {
     low: Point { x: min(@low.x, point.x), y: min(@low.y, point.y), z: min(@low.z, point.z) },
@@ -49,13 +62,28 @@ pub fn Bounds.including(self, point: Point) -> Bounds {
   }
 }
 
-// Nothing in the box is nearer to `from` than this.
 pub fn Bounds.squared_distance(self, from: Point) -> SquaredLength {
+  claim every point: Point {
+    if @contains(point) { result <= separation(from, point) }
+  }
+
   closest = Point {
     x: max(@low.x, min(from.x, @high.x)),
     y: max(@low.y, min(from.y, @high.y)),
     z: max(@low.z, min(from.z, @high.z)),
   }
 
+  prove every point: Point {
+    if @contains(point) { separation(from, closest) <= separation(from, point) }
+  } by {
+    square_grows(from.x - closest.x, from.x - point.x)
+    square_grows(from.y - closest.y, from.y - point.y)
+    square_grows(from.z - closest.z, from.z - point.z)
+  }
+
   squared_distance(from, closest)
+}
+
+proof fn square_grows(a: Int, b: Int) {
+  claim if 0 <= a <= b or b <= a <= 0 { square(a) <= square(b) }
 }
