@@ -1,5 +1,7 @@
 // Places as points in space, in whole centimeters from the Earth's center. Distances between them
 // compare exactly, and the poles and the date line need no special cases.
+part proofs/space
+
 import ./place { Place }
 
 // These define the WGS 84 ellipsoid.
@@ -34,6 +36,10 @@ spec fn square(n: Int) -> Int { n * n }
 // The square of the straight line between two points. Claims use this, and code doesn't.
 pub spec fn separation(a: Point, b: Point) -> Int {
   square(a.x - b.x) + square(a.y - b.y) + square(a.z - b.z)
+}
+
+pub spec fn is_within(a: Point, b: Point, centimeters: Int) -> Bool {
+  0 <= centimeters and separation(a, b) <= square(centimeters)
 }
 
 pub fn squared_distance(a: Point, b: Point) -> SquaredLength {
@@ -82,8 +88,4 @@ pub fn Bounds.squared_distance(self, from: Point) -> SquaredLength {
   }
 
   squared_distance(from, closest)
-}
-
-proof fn square_grows(a: Int, b: Int) {
-  claim if 0 <= a <= b or b <= a <= 0 { square(a) <= square(b) }
 }

@@ -1,7 +1,9 @@
 // What a hunter is told: the nearest marks, and how far they can go before that could change.
-import ./atlas { Atlas, Mark }
+part proofs/view
+
+import ./atlas { accounts_for, Atlas, is_ranking, Mark, precedes }
 import ./journal { MarkNumber }
-import ./space { Point, SquaredLength, squared_distance }
+import ./space { is_within, Point, separation, SquaredLength, squared_distance }
 
 // How many marks after the set are looked at one by one. More would seldom widen the radius.
 const runners_up = 8
@@ -25,12 +27,30 @@ pub data View {
   horizon: SquaredLength?,  // No mark beyond this was looked at.
 }
 
+// Whether a walk to `to` stays within the radius. It allows 2 cm for rounding.
+pub spec fn View.covers(self, to: Point) -> Bool {
+  to == @from or (@radius > 0 and is_within(@from, to, 100 * @radius + 2))
+}
+
 pub fn survey(
   atlas: Atlas,
   from: Point,
   size: SetSize,
   is_eligible: pure fn(MarkNumber) -> Bool uses nothing,
 ) -> View {
+  // The set is exactly the nearest eligible marks, in order.
+  claim result.from == from and is_ranking(result.marks, from, size)
+  claim every mark in result.marks { atlas.has(mark) and is_eligible(mark.number) }
+
+  // No other eligible mark comes before one of them, here or anywhere within the radius.
+  claim every to: Point {
+    every mark: Mark {
+      if result.covers(to) and atlas.has(mark) and is_eligible(mark.number) {
+        accounts_for(result.marks, to, size, mark)
+      }
+    }
+  }
+
   shortlist = atlas.nearest(from, size + runners_up, is_eligible)
   marks = copy shortlist.first_items(size)
   horizon = if shortlist.size < size + runners_up {
@@ -40,7 +60,18 @@ pub fn survey(
   }
 
   leeway = leeway_of(from, marks, shortlist[marks.size..], horizon)
-  View { from, marks, radius: max(leeway - rounding_allowance, 0) / 100, horizon }
+  view = View { from, marks, radius: max(leeway - rounding_allowance, 0) / 100, horizon }
+  prove every to: Point {
+    every mark: Mark {
+      if view.covers(to) and accounts_for(shortlist, from, size + runners_up, mark) {
+        accounts_for(view.marks, to, size, mark)
+      }
+    }
+  } by {
+    set_is_kept(view, shortlist, size, leeway, to, mark)
+  }
+
+  view
 }
 
 pub fn View.has(self, number: MarkNumber) -> Bool { @marks.any(mark => mark.number == number) }
@@ -53,6 +84,14 @@ pub fn View.reaches(self, point: Point) -> Bool {
 
 // How far one can go before a rival, or a mark beyond the horizon, could pass one of `marks`.
 fn leeway_of(from: Point, marks: [Mark], rivals: [Mark], horizon: SquaredLength?) -> Centimeters {
+  claim every mark in marks {
+    every rival in rivals { result <= leeway_against(from, mark.point, rival.point) }
+  }
+
+  claim if horizon is some(limit) {
+    every mark in marks { result <= leeway_within(from, mark.point, limit) }
+  }
+
   var leeway: Centimeters = unlimited
   for mark in marks {
     for rival in rivals {
@@ -68,14 +107,40 @@ fn leeway_of(from: Point, marks: [Mark], rivals: [Mark], horizon: SquaredLength?
 // The distance to the plane that's halfway between the two points, less a little. Marks that share
 // a point never change places.
 fn leeway_against(from: Point, near: Point, far: Point) -> Centimeters {
+  claim stays_ahead(from, result, near, far)
+
   if near == far { return unlimited }
   lead = squared_distance(from, far) - squared_distance(from, near)
   if lead <= 0 { return 0 }
-  min((lead - 1) / (2 * (squared_distance(near, far).isqrt() + 1)), unlimited)
+  apart = squared_distance(near, far).isqrt() + 1
+  leeway = min((lead - 1) / (2 * apart), unlimited)
+  prove 2 * leeway * apart < lead
+  prove every to: Point {
+    if is_within(from, to, leeway) { separation(to, near) < separation(to, far) }
+  } by {
+    space.lead_after_walk(from, to, near, far, leeway, apart)
+  }
+
+  leeway
 }
 
 // At worst, each step leads straight away from `near`, and straight toward a mark on the horizon.
 fn leeway_within(from: Point, near: Point, horizon: SquaredLength) -> Centimeters {
-  lead = horizon.isqrt() - (squared_distance(from, near).isqrt() + 1)
-  max(lead, 0) / 2
+  claim stays_ahead_of_horizon(from, result, near, horizon)
+
+  to_near = squared_distance(from, near).isqrt() + 1
+  lead = horizon.isqrt() - to_near
+  if lead <= 0 { return 0 }
+  leeway = (lead - 1) / 2
+  prove every to: Point {
+    every far: Point {
+      if is_within(from, to, leeway) and separation(from, far) >= horizon {
+        separation(to, near) < separation(to, far)
+      }
+    }
+  } by {
+    horizon_is_safe(from, to, near, far, leeway, to_near, horizon.isqrt())
+  }
+
+  leeway
 }

@@ -1,0 +1,103 @@
+// Why a set stays the same within its radius.
+part of view
+
+spec fn stays_ahead(from: Point, leeway: Int, near: Point, far: Point) -> Bool {
+  leeway == 0 or near == far or every to: Point {
+    if is_within(from, to, leeway) { separation(to, near) < separation(to, far) }
+  }
+}
+
+spec fn stays_ahead_of_horizon(from: Point, leeway: Int, near: Point, horizon: Int) -> Bool {
+  leeway == 0 or every to: Point {
+    every far: Point {
+      if is_within(from, to, leeway) and separation(from, far) >= horizon {
+        separation(to, near) < separation(to, far)
+      }
+    }
+  }
+}
+
+proof fn horizon_is_safe(
+  from: Point,
+  to: Point,
+  near: Point,
+  far: Point,
+  walk: Int,
+  to_near: Int,
+  to_far: Int,
+) {
+  require is_within(from, to, walk), is_within(from, near, to_near)
+  require separation(from, far) >= to_far * to_far, to_near + 2 * walk < to_far
+  claim separation(to, near) < separation(to, far)
+
+  space.triangle_inequality(to, from, near, walk, to_near)
+  if is_within(to, far, walk + to_near) {
+    space.triangle_inequality(from, to, far, walk, walk + to_near)
+  }
+}
+
+proof fn shorter_walk(from: Point, to: Point, short: Int, long: Int) {
+  require is_within(from, to, short), short <= long
+  claim is_within(from, to, long)
+}
+
+proof fn rival_stays_behind(from: Point, to: Point, walk: Int, mark: Mark, rival: Mark) {
+  require walk > 0, is_within(from, to, walk), walk <= leeway_against(from, mark.point, rival.point)
+  require not precedes(from, rival, mark)
+  claim not precedes(to, rival, mark)
+
+  shorter_walk(from, to, walk, leeway_against(from, mark.point, rival.point))
+}
+
+proof fn outsider_stays_behind(
+  from: Point,
+  to: Point,
+  walk: Int,
+  mark: Mark,
+  outsider: Mark,
+  horizon: SquaredLength,
+) {
+  require walk > 0, is_within(from, to, walk), walk <= leeway_within(from, mark.point, horizon)
+  require separation(from, outsider.point) >= horizon
+  claim not precedes(to, outsider, mark)
+
+  shorter_walk(from, to, walk, leeway_within(from, mark.point, horizon))
+}
+
+proof fn set_is_kept(
+  view: View,
+  shortlist: [Mark],
+  size: SetSize,
+  leeway: Centimeters,
+  to: Point,
+  other: Mark,
+) {
+  require is_ranking(shortlist, view.from, size + runners_up)
+  require view.marks == shortlist.first_items(size)
+  require if shortlist.size == size + runners_up {
+    view.horizon is some(horizon)
+      and horizon == separation(view.from, shortlist[shortlist.size - 1].point)
+  }
+
+  require leeway == leeway_of(view.from, view.marks, shortlist[view.marks.size..], view.horizon)
+  require view.radius == 0 or 100 * view.radius + 2 <= leeway
+  require view.covers(to), accounts_for(shortlist, view.from, size + runners_up, other)
+  claim accounts_for(view.marks, to, size, other)
+
+  if view.marks.has(other) { return }
+  prove view.marks.size == size
+  prove every mark in view.marks { not precedes(view.from, other, mark) }
+  if to == view.from { return }
+  walk = 100 * view.radius + 2
+  if shortlist.has(other) {
+    prove shortlist[size..].has(other)
+    prove every mark in view.marks { not precedes(to, other, mark) } by {
+      rival_stays_behind(view.from, to, walk, mark, other)
+    }
+  } else if view.horizon is some(horizon) {
+    prove not precedes(view.from, other, shortlist[shortlist.size - 1])
+    prove every mark in view.marks { not precedes(to, other, mark) } by {
+      outsider_stays_behind(view.from, to, walk, mark, other, horizon)
+    }
+  }
+}
