@@ -1,6 +1,6 @@
 // What the reports add up to: which marks there are, and which of them each hunter may follow.
 import shared_state { Table, Visitor }
-import ./atlas { Atlas, Mark }
+import ./atlas { accounts_for, Atlas, is_ranking, Mark }
 import ./journal { Entry, MarkNumber }
 import ./space { Point }
 import ./view { SetSize, View }
@@ -20,7 +20,32 @@ pub fn Catalog.visit_tables(edit self, edit visitor: Visitor) {
   @found.visit(edit visitor)
 }
 
+// The mark has been listed and not destroyed, and the hunter hasn't found it.
+pub spec fn Catalog.offers(self, hunter: Text, mark: Mark) -> Bool {
+  @atlas.has(mark)
+    and @destroyed.get(mark.number) is none
+    and @found.get((hunter, mark.number)) is none
+}
+
 pub fn Catalog.apply(edit self, entry: Entry) {
+  // A listing adds just that mark. A destroyed mark is lost to everyone, and a recovered one only
+  // to its finder.
+  claim every hunter: Text {
+    every other: Mark {
+      was_offered = (old self).offers(hunter, other)
+      is_subject = other.number == entry.report.mark
+      match entry.report.event {
+        :listed(place) => @offers(hunter, other)
+          == (was_offered
+            or (other == Mark(entry.report.mark, place)
+              and (old self).is_eligible(hunter, other.number)))
+        :recovered =>
+          @offers(hunter, other) == (was_offered and not (is_subject and hunter == entry.hunter))
+        :destroyed => @offers(hunter, other) == (was_offered and not is_subject)
+      }
+    }
+  }
+
   mark = entry.report.mark
   match entry.report.event {
     :listed(place) => @atlas.add(Mark(mark, place))
@@ -29,10 +54,58 @@ pub fn Catalog.apply(edit self, entry: Entry) {
   }
 }
 
-fn Catalog.is_eligible(self, hunter: Str, mark: MarkNumber) -> Bool {
-  not @destroyed.has(mark) and not @found.has((Text(hunter), mark))
+fn Catalog.is_eligible(self, hunter: Text, mark: MarkNumber) -> Bool {
+  not @destroyed.has(mark) and not @found.has((hunter, mark))
 }
 
-pub fn Catalog.view_for(self, hunter: Str, from: Point, size: SetSize) -> View {
+pub fn Catalog.view_for(self, hunter: Text, from: Point, size: SetSize) -> View {
+  claim result.from == from and is_ranking(result.marks, from, size)
+  claim every mark in result.marks { @offers(hunter, mark) }
+  claim every to: Point {
+    every mark: Mark {
+      if result.covers(to) and @offers(hunter, mark) { accounts_for(result.marks, to, size, mark) }
+    }
+  }
+
   view.survey(@atlas, from, size, mark => @is_eligible(hunter, mark))
+}
+
+// A hunter who checks in from anywhere within their radius is given the same marks. The journal
+// sees to it that no two marks have one number.
+pub proof fn walking_keeps_the_set(
+  catalog: Catalog,
+  hunter: Text,
+  from: Point,
+  to: Point,
+  size: SetSize,
+  mark: Mark,
+) {
+  require catalog.view_for(hunter, from, size).covers(to)
+  require every a: Mark {
+    every b: Mark {
+      if catalog.atlas.has(a) and catalog.atlas.has(b) and a.number == b.number { a == b }
+    }
+  }
+
+  claim catalog.view_for(hunter, from, size).marks.has(mark)
+    == catalog.view_for(hunter, to, size).marks.has(mark)
+
+  before = catalog.view_for(hunter, from, size).marks
+  after = catalog.view_for(hunter, to, size).marks
+  if before.has(mark) { sets_agree(before, after, to, size, mark) }
+  if after.has(mark) { sets_agree(after, before, to, size, mark) }
+}
+
+proof fn sets_agree(first: [Mark], second: [Mark], at: Point, size: Int, mark: Mark) {
+  require first.size <= size, second.all_distinct(each => each)
+  require every a in first { accounts_for(second, at, size, a) }
+  require every b in second { accounts_for(first, at, size, b) }
+  require every a in first {
+    every b in second { a == b or a.number != b.number }
+  }
+
+  require first.has(mark)
+  claim second.has(mark)
+
+  if not second.has(mark) { pigeonhole(second, each => each, first) }
 }
