@@ -16,6 +16,14 @@ pub type Broker {
   // These outlast the subscriptions, so that a delayed position can't start a new one.
   newest_positions: Table<Text, PositionNumber> = Table(),
 }
+  // Nothing makes the broker forget a position, or go back to an older one.
+  claim every method {
+    every hunter: Text {
+      if (old self).newest_positions.get(hunter) is some(before) {
+        @newest_positions.get(hunter) is some(after) and after >= before
+      }
+    }
+  }
 
 pub fn Broker.new(set_size: SetSize) -> Broker { Broker { set_size } }
 
@@ -34,6 +42,18 @@ pub fn Broker.check_in(
   place: Place,
   now: MonotonicTime,
 ) fails Stale {
+  // A position is refused just when it's no newer than one before it, and then it changes nothing.
+  claim fails == ((old self).newest_positions.get(hunter) is some(newest) and position <= newest)
+  claim if fails { identical(self, old self) }
+
+  // Otherwise it becomes the newest, and the hunter's view is the one from there.
+  claim if succeeds {
+    @newest_positions.get(hunter) == position
+      and @subscriptions.get(hunter) is some(subscription)
+      and subscription.stamp.position == position
+      and subscription.view == @catalog.view_for(hunter, space.point_at(place), @set_size)
+  }
+
   if @newest_positions.get(hunter) is some(newest) and position <= newest { fail Stale { newest } }
   @newest_positions.put(hunter, position)
   view = @catalog.view_for(hunter, space.point_at(place), @set_size)
