@@ -57,11 +57,7 @@ fn leaf(take marks: List<Mark>) -> Atlas {
   claim every mark: Mark { result.has(mark) == marks.has(mark) }
 
   var bounds = space.empty_bounds
-  for i, mark in marks {
-    invariant every j in 0..i { bounds.contains(marks[j].point) }
-
-    bounds = bounds.including(mark.point)
-  }
+  for mark in marks { bounds = bounds.including(mark.point) }
 
   Atlas { bounds, content: :leaf(marks) }
 }
@@ -176,9 +172,6 @@ fn Atlas.search(
     :leaf(marks) => {
       for i, mark in marks {
         invariant is_ranking(best, from, limit)
-        invariant every other in best {
-          (old best).has(other) or (marks.has(other) and is_eligible(other.number))
-        }
 
         invariant every other: Mark {
           if accounts_for(old best, from, limit, other)

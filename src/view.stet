@@ -114,7 +114,6 @@ fn leeway_against(from: Point, near: Point, far: Point) -> Centimeters {
   if lead <= 0 { return 0 }
   apart = squared_distance(near, far).isqrt() + 1
   leeway = min((lead - 1) / (2 * apart), unlimited)
-  prove 2 * leeway * apart < lead
   prove every to: Point {
     if is_within(from, to, leeway) { separation(to, near) < separation(to, far) }
   } by {

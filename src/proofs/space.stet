@@ -30,8 +30,6 @@ pub proof fn triangle_inequality(a: Point, b: Point, c: Point, first: Int, secon
   claim is_within(a, c, first + second)
 
   cauchy_schwarz(between(a, b), between(b, c), first, second)
-  prove separation(a, c)
-    == separation(a, b) + separation(b, c) + 2 * dot(between(a, b), between(b, c))
 }
 
 // How much of one point's lead over another a walk can wipe out.
@@ -48,8 +46,4 @@ pub proof fn lead_after_walk(
     >= separation(from, far) - separation(from, near) - 2 * walk * apart
 
   cauchy_schwarz(between(from, to), between(near, far), walk, apart)
-  prove separation(to, far) - separation(to, near)
-    == separation(from, far)
-      - separation(from, near)
-      - 2 * dot(between(from, to), between(near, far))
 }

@@ -60,8 +60,6 @@ proof fn outsider_stays_behind(
   require walk > 0, is_within(from, to, walk), walk <= leeway_within(from, mark.point, horizon)
   require separation(from, outsider.point) >= horizon
   claim not precedes(to, outsider, mark)
-
-  shorter_walk(from, to, walk, leeway_within(from, mark.point, horizon))
 }
 
 proof fn set_is_kept(
@@ -85,17 +83,13 @@ proof fn set_is_kept(
   claim accounts_for(view.marks, to, size, other)
 
   if view.marks.has(other) { return }
-  prove view.marks.size == size
-  prove every mark in view.marks { not precedes(view.from, other, mark) }
   if to == view.from { return }
   walk = 100 * view.radius + 2
   if shortlist.has(other) {
-    prove shortlist[size..].has(other)
     prove every mark in view.marks { not precedes(to, other, mark) } by {
       rival_stays_behind(view.from, to, walk, mark, other)
     }
   } else if view.horizon is some(horizon) {
-    prove not precedes(view.from, other, shortlist[shortlist.size - 1])
     prove every mark in view.marks { not precedes(to, other, mark) } by {
       outsider_stays_behind(view.from, to, walk, mark, other, horizon)
     }
