@@ -4,11 +4,23 @@
 - **Who may report what?** The spec doesn't say. Any hunter with a token may list or destroy any mark, and one report is enough. Should that take a second witness, or a moderator?
 - **Can a destroyed mark come back?** Here it can't, so that a delayed report never revives one. A mark that was destroyed or listed by mistake has to be listed again under a new number.
 - **Does "recovered" take a mark away from everyone?** Here it has the surveyor's meaning: the reporter found the mark in place. It leaves only that hunter's set.
+- **How exact is "nearest"?** Here places are rounded to a grid of centimeters, and distances on that grid are compared exactly. So two marks whose true distances are within 4 cm of each other may come in either order, though always the same one from the same place. Marks with the same coordinates always tie.
+- **Should copies outlast a subscription?** Here they don't. A restart, or 30 minutes with no check-in, ends a subscription silently and drops its unacknowledged copies. The next check-in still gives the right set.
 
 ## Rules that must always hold
 1. My set is exactly the nearest marks that are still standing and that I haven't found. Of two that are equally far away, the one with the lower number comes first.
 2. While I stay within my radius, my set can't change unless the marks do.
 3. A position of mine that was delayed never replaces a newer one.
-4. When a report touches my set I get a copy, even if some datagrams are lost. Nobody else gets one.
+4. While I'm subscribed, I get a copy of each report that touches my set, even if some datagrams are lost, or else I'm told how many I missed. I get no others.
 5. A report that the broker has confirmed is never lost, and sending it again never makes it count twice.
-6. Nobody can act or be subscribed in my name without my token, and nobody can aim the broker's datagrams at a stranger.
+6. Nobody can act or be subscribed in my name without my token, and a forged request never gets a stranger more bytes than it had.
+
+## Other rules
+- A report touches a set if its mark is in the set just before or just after it, at the hunter's latest position. The reporter gets a copy like anyone else.
+- A copy doesn't say who made the report, since that would show where they are. Positions are never saved.
+- Updates that a report causes go out within a quarter of a second. An unacknowledged one is sent again after 1 s, and then at doubling intervals of up to 64 s.
+- Up to 256 copies wait for a hunter. After that the oldest is dropped, and `MISSED` counts the drops since the subscription began.
+- A report that would only widen a radius sends no update.
+- A hunter has one subscription, at the address of their newest position.
+- A hunter may send 1,000 requests a second. Check-ins are limited to 5 a second, after a burst of 20. Beyond that, the reply is `ERR busy`.
+- A datagram gets no reply if it's under 24 bytes, over 512, or isn't a token of at least 16 bytes, a cookie and a command.
