@@ -7,15 +7,30 @@ import ./view { SetSize, View }
 
 pub type Catalog {
   atlas: Atlas,  // every mark that was ever listed
+  listed: Table<MarkNumber, ()>,
   destroyed: Table<MarkNumber, ()>,
   found: Table<(Text, MarkNumber), ()>,
 }
+  // No two marks have one number, so a number settles every tie.
+  claim every a: Mark {
+    every b: Mark {
+      if @atlas.has(a) and @atlas.has(b) and a.number == b.number { a == b }
+    }
+  }
+  claim every mark: Mark {
+    if @atlas.has(mark) { @listed.get(mark.number) is not none }
+  }
 
 pub fn Catalog.new() -> Catalog {
-  Catalog { atlas: Atlas(), destroyed: Table(), found: Table() }
+  claim every hunter: Text {
+    every mark: Mark { not result.offers(hunter, mark) }
+  }
+
+  Catalog { atlas: Atlas(), listed: Table(), destroyed: Table(), found: Table() }
 }
 
 pub fn Catalog.visit_tables(edit self, edit visitor: Visitor) {
+  @listed.visit(edit visitor)
   @destroyed.visit(edit visitor)
   @found.visit(edit visitor)
 }
@@ -48,7 +63,12 @@ pub fn Catalog.apply(edit self, entry: Entry) {
 
   mark = entry.report.mark
   match entry.report.event {
-    :listed(place) => @atlas.add(Mark(mark, place))
+    :listed(place) => {
+      // A proof can't follow an entry through the disk, so this is checked again here.
+      if @listed.has(mark) { panic("the journal never lists a number twice") }
+      @listed.put(mark, ())
+      @atlas.add(Mark(mark, place))
+    }
     :recovered => @found.put((entry.hunter, mark), ())
     :destroyed => @destroyed.put(mark, ())
   }
@@ -70,8 +90,7 @@ pub fn Catalog.view_for(self, hunter: Text, from: Point, size: SetSize) -> View 
   view.survey(@atlas, from, size, mark => @is_eligible(hunter, mark))
 }
 
-// A hunter who checks in from anywhere within their radius is given the same marks. The journal
-// sees to it that no two marks have one number.
+// A hunter who checks in from anywhere within their radius is given the same marks.
 pub proof fn walking_keeps_the_set(
   catalog: Catalog,
   hunter: Text,
@@ -81,12 +100,6 @@ pub proof fn walking_keeps_the_set(
   mark: Mark,
 ) {
   require catalog.view_for(hunter, from, size).covers(to)
-  require every a: Mark {
-    every b: Mark {
-      if catalog.atlas.has(a) and catalog.atlas.has(b) and a.number == b.number { a == b }
-    }
-  }
-
   claim catalog.view_for(hunter, from, size).marks.has(mark)
     == catalog.view_for(hunter, to, size).marks.has(mark)
 
