@@ -1,9 +1,10 @@
 // The state that's kept in memory. It follows the journal, so it only shows what has been saved.
 import shared_state { Table, Visitor }
+import ./atlas { Mark }
 import ./catalog { Catalog }
 import ./journal { Entry, Report }
 import ./place { Place }
-import ./space
+import ./space { Point }
 import ./subscription { PositionNumber, ReportCopy, Stamp, Subscription, Update }
 import ./view { SetSize }
 
@@ -16,6 +17,12 @@ pub type Broker {
   // These outlast the subscriptions, so that a delayed position can't start a new one.
   newest_positions: Table<Text, PositionNumber> = Table(),
 }
+  // Whatever has been reported, each subscriber's set is exact and their radius is safe.
+  claim every hunter: Text {
+    if @subscriptions.get(hunter) is some(subscription) {
+      @catalog.bears_out(hunter, subscription.view, @set_size)
+    }
+  }
   // Nothing makes the broker forget a position, or go back to an older one.
   claim every method {
     every hunter: Text {
@@ -84,20 +91,47 @@ pub fn Broker.sweep(edit self, now: MonotonicTime) -> List<Text> {
 
 // Takes in the journal's next entry.
 pub fn Broker.apply(edit self, entry: Entry, now: MonotonicTime) {
+  hunters = @hunters_near(entry.report)
   @entries_applied += 1
   @catalog.apply(entry)
   report_copy = ReportCopy { number: @entries_applied, report: entry.report }
-  for hunter in @hunters_near(entry.report) {
+  for hunter in hunters {
+    invariant every other: Text {
+      if _rest.has(other) {
+        identical(@subscriptions.get(other), (old self).subscriptions.get(other))
+      } else if @subscriptions.get(other) is some(subscription) {
+        @catalog.bears_out(other, subscription.view, @set_size)
+      }
+    }
+
     edit subscription = @subscriptions.at_to_edit(hunter)
     view = @catalog.view_for(hunter, subscription.view.from, @set_size)
+    proof catalog.view_outlasts_report(
+      (old self).catalog,
+      @catalog,
+      hunter,
+      entry.report.mark,
+      subscription.view,
+      view,
+      @set_size,
+    )
     subscription.hear(report_copy, view, now)
   }
 }
 
 // Those whose set or radius the report might affect. Losing a mark from outside a set can only make
 // its radius safer.
-fn Broker.hunters_near(self, report: Report) -> List<Text> {
-  match report.event {
+fn Broker.hunters_near(self, report: Report) -> Set<Text> {
+  claim every hunter: Text {
+    if @subscriptions.get(hunter) is some(subscription) and not result.has(hunter) {
+      match report.event {
+        :listed(place) => not subscription.view.reaches(space.point_at(place))
+        :recovered | :destroyed => not subscription.view.has(report.mark)
+      }
+    }
+  }
+
+  hunters = match report.event {
     :listed(place) => {
       point = space.point_at(place)
       @subscriptions.keys_where((_, subscription) => subscription.view.reaches(point))
@@ -105,4 +139,21 @@ fn Broker.hunters_near(self, report: Report) -> List<Text> {
     :recovered | :destroyed =>
       @subscriptions.keys_where((_, subscription) => subscription.view.has(report.mark))
   }
+
+  Set.of(hunters)
+}
+
+// Whatever has been reported since they checked in, a subscriber has the set that a check-in would
+// give, from where they are or from anywhere within their radius.
+pub proof fn subscription_is_current(broker: Broker, hunter: Text, to: Point, mark: Mark) {
+  claim if broker.subscriptions.get(hunter) is some(subscription) {
+    fresh = broker.catalog.view_for(hunter, to, broker.set_size)
+    (to != subscription.view.from or subscription.view.marks == fresh.marks)
+      and (not subscription.view.covers(to)
+        or subscription.view.marks.has(mark) == fresh.marks.has(mark))
+  }
+
+  subscription = broker.subscriptions.get(hunter) else return
+  fresh = broker.catalog.view_for(hunter, to, broker.set_size)
+  catalog.views_agree(broker.catalog, hunter, subscription.view, fresh, broker.set_size, mark)
 }

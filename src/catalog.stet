@@ -1,6 +1,8 @@
 // What the reports add up to: which marks there are, and which of them each hunter may follow.
+part proofs/catalog
+
 import shared_state { Table, Visitor }
-import ./atlas { accounts_for, Atlas, is_ranking, Mark }
+import ./atlas { accounts_for, Atlas, is_ranking, Mark, precedes }
 import ./journal { Entry, MarkNumber }
 import ./space { Point }
 import ./view { SetSize, View }
@@ -78,14 +80,21 @@ fn Catalog.is_eligible(self, hunter: Text, mark: MarkNumber) -> Bool {
   not @destroyed.has(mark) and not @found.has((hunter, mark))
 }
 
-pub fn Catalog.view_for(self, hunter: Text, from: Point, size: SetSize) -> View {
-  claim result.from == from and is_ranking(result.marks, from, size)
-  claim every mark in result.marks { @offers(hunter, mark) }
-  claim every to: Point {
-    every mark: Mark {
-      if result.covers(to) and @offers(hunter, mark) { accounts_for(result.marks, to, size, mark) }
+// The view's set is exactly the hunter's nearest marks, in order, and no other mark comes before
+// one of them anywhere within its radius.
+pub spec fn Catalog.bears_out(self, hunter: Text, view: View, size: SetSize) -> Bool {
+  is_ranking(view.marks, view.from, size)
+    and view.has_safe_horizon(size)
+    and (every mark in view.marks { @offers(hunter, mark) })
+    and every to: Point {
+      every mark: Mark {
+        if view.covers(to) and @offers(hunter, mark) { accounts_for(view.marks, to, size, mark) }
+      }
     }
-  }
+}
+
+pub fn Catalog.view_for(self, hunter: Text, from: Point, size: SetSize) -> View {
+  claim result.from == from and @bears_out(hunter, result, size)
 
   view.survey(@atlas, from, size, mark => @is_eligible(hunter, mark))
 }
@@ -103,22 +112,6 @@ pub proof fn walking_keeps_the_set(
   claim catalog.view_for(hunter, from, size).marks.has(mark)
     == catalog.view_for(hunter, to, size).marks.has(mark)
 
-  before = catalog.view_for(hunter, from, size).marks
-  after = catalog.view_for(hunter, to, size).marks
-  if before.has(mark) { sets_agree(before, after, to, size, mark) }
-  if after.has(mark) { sets_agree(after, before, to, size, mark) }
-}
-
-proof fn sets_agree(first: [Mark], second: [Mark], at: Point, size: Int, mark: Mark) {
-  require first.size <= size, second.all_distinct(each => each)
-  require every a in first { accounts_for(second, at, size, a) }
-  require every b in second { accounts_for(first, at, size, b) }
-  require every a in first {
-    every b in second { a == b or a.number != b.number }
-  }
-
-  require first.has(mark)
-  claim second.has(mark)
-
-  if not second.has(mark) { pigeonhole(second, each => each, first) }
+  before = catalog.view_for(hunter, from, size)
+  views_agree(catalog, hunter, before, catalog.view_for(hunter, to, size), size, mark)
 }

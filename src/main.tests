@@ -281,6 +281,22 @@ test "a new mark just outside a set narrows its radius, and isn't copied" {
   })
 }
 
+// Ten marks on one spot fill the set and its runners-up, so the horizon is at the set itself.
+test "a new mark exactly on the horizon wins a tie by its number, or loses it" {
+  with_server(() => {
+    (ann, cy) = (connect("ann"), connect("cy"))
+    for i in 10..20 { expect cy.send("LISTED {i} 0 0.001") == "OK LISTED {i}\n" }
+    expect numbers_in(ann.check_in("1 0 0")) == [10, 11]
+
+    longitude = each("0.001", "-0.001")
+    expect cy.send("LISTED 20 0 {longitude}") == "OK LISTED 20\n"
+    expect ann.receive() == ""
+    expect cy.send("LISTED 9 0 {longitude}") == "OK LISTED 9\n"
+    expect ann.take_push()
+      == "SET 1 1 0\nMARK 9 0 {longitude} 111\nMARK 10 0 0.001 111\nREPORT 12 LISTED 9 0 {longitude}\n"
+  })
+}
+
 test "a copy that was lost comes with the next update" {
   with_server(() => {
     list_row()

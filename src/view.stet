@@ -32,6 +32,18 @@ pub spec fn View.covers(self, to: Point) -> Bool {
   to == @from or (@radius > 0 and is_within(@from, to, 100 * @radius + 2))
 }
 
+// A mark that's listed beyond the horizon passes none of the set, anywhere within the radius.
+pub spec fn View.has_safe_horizon(self, size: SetSize) -> Bool {
+  horizon = @horizon else return true
+  every to: Point {
+    every mark: Mark {
+      if @covers(to) and separation(@from, mark.point) > horizon {
+        accounts_for(@marks, to, size, mark)
+      }
+    }
+  }
+}
+
 pub fn survey(
   atlas: Atlas,
   from: Point,
@@ -51,6 +63,8 @@ pub fn survey(
     }
   }
 
+  claim result.has_safe_horizon(size)
+
   shortlist = atlas.nearest(from, size + runners_up, is_eligible)
   marks = copy shortlist.first_items(size)
   horizon = if shortlist.size < size + runners_up {
@@ -69,6 +83,12 @@ pub fn survey(
     }
   } by {
     set_is_kept(view, shortlist, size, leeway, to, mark)
+  }
+
+  prove every mark: Mark {
+    if horizon is some(limit) and separation(from, mark.point) > limit {
+      accounts_for(shortlist, from, size + runners_up, mark)
+    }
   }
 
   view
