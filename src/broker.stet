@@ -91,6 +91,22 @@ pub fn Broker.sweep(edit self, now: MonotonicTime) -> List<Text> {
 
 // Takes in the journal's next entry.
 pub fn Broker.apply(edit self, entry: Entry, now: MonotonicTime) {
+  // The report is copied to just the subscribers whose sets it touches, and nobody's subscription
+  // begins or ends.
+  claim @entries_applied == old @entries_applied + 1
+  claim every hunter: Text {
+    if (old self).subscriptions.get(hunter) is some(before) {
+      @subscriptions.get(hunter) is some(after)
+        and after.has_heard(
+          before,
+          ReportCopy { number: @entries_applied, report: entry.report },
+          now,
+        )
+    } else {
+      @subscriptions.get(hunter) is none
+    }
+  }
+
   hunters = @hunters_near(entry.report)
   @entries_applied += 1
   @catalog.apply(entry)
@@ -101,6 +117,16 @@ pub fn Broker.apply(edit self, entry: Entry, now: MonotonicTime) {
         identical(@subscriptions.get(other), (old self).subscriptions.get(other))
       } else if @subscriptions.get(other) is some(subscription) {
         @catalog.bears_out(other, subscription.view, @set_size)
+      }
+    }
+
+    invariant every other: Text {
+      if (old self).subscriptions.get(other) is some(before) {
+        _rest.has(other)
+          or (@subscriptions.get(other) is some(after)
+            and after.has_heard(before, report_copy, now))
+      } else {
+        @subscriptions.get(other) is none
       }
     }
 

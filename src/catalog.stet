@@ -63,6 +63,12 @@ pub fn Catalog.apply(edit self, entry: Entry) {
     }
   }
 
+  claim every other: Mark {
+    if entry.report.event is :listed(_) and (old self).atlas.has(other) {
+      other.number != entry.report.mark
+    }
+  }
+
   mark = entry.report.mark
   match entry.report.event {
     :listed(place) => {

@@ -54,8 +54,48 @@ pub fn Subscription.move(edit self, position: PositionNumber, take view: View, n
   @issue(Stamp { position, revision: 0 }, now)
 }
 
+// The copies that have yet to be acknowledged, oldest first.
+pub spec fn Subscription.copies(self) -> [ReportCopy] { @waiting.map(each => each.report_copy) }
+
+// How a subscription has to differ from what it was `before` a report.
+pub spec fn Subscription.has_heard(
+  self,
+  before: Subscription,
+  report_copy: ReportCopy,
+  now: MonotonicTime,
+) -> Bool {
+  mark = report_copy.report.mark
+  is_revised = @stamp.position == before.stamp.position
+    and @stamp.revision == before.stamp.revision + 1
+    and @is_due(now)
+    and @view.from == before.view.from
+    and @lapses_at == before.lapses_at
+
+  if not before.view.has(mark) and not @view.has(mark) {
+    // It gets no copy, and only changes if its radius has to be narrowed.
+    identical(self, before)
+      or (is_revised
+        and @view.radius < before.view.radius
+        and @copies() == before.copies()
+        and @missed == before.missed)
+  } else if before.copies().size < 256 {
+    is_revised and @copies() == before.copies() + [report_copy] and @missed == before.missed
+  } else {
+    is_revised
+      and @copies() == before.copies()[1..] + [report_copy]
+      and @missed == before.missed + 1
+  }
+}
+
 // `view` is the view from the same position, now that the report has taken effect.
 pub fn Subscription.hear(edit self, report_copy: ReportCopy, take view: View, now: MonotonicTime) {
+  claim if view.from == old @view.from { @has_heard(old self, report_copy, now) }
+  claim @view == view
+    or (@view == old @view
+      and not @view.has(report_copy.report.mark)
+      and not view.has(report_copy.report.mark)
+      and @view.radius <= view.radius)
+
   mark = report_copy.report.mark
   touches_set = @view.has(mark) or view.has(mark)
 
