@@ -23,6 +23,12 @@ pub type Broker {
       @catalog.bears_out(hunter, subscription.view, @set_size)
     }
   }
+  // Each subscription is at its hunter's newest position.
+  claim every hunter: Text {
+    if @subscriptions.get(hunter) is some(subscription) {
+      @newest_positions.get(hunter) == subscription.stamp().position
+    }
+  }
   // Nothing makes the broker forget a position, or go back to an older one.
   claim every method {
     every hunter: Text {
@@ -38,6 +44,17 @@ pub fn Broker.visit_tables(edit self, edit visitor: Visitor) {
   @catalog.visit_tables(edit visitor)
   @subscriptions.visit(edit visitor)
   @newest_positions.visit(edit visitor)
+}
+
+spec fn Broker.differs_only_for(self, before: Broker, hunter: Str) -> Bool {
+  identical(@catalog, before.catalog)
+    and @entries_applied == before.entries_applied
+    and @set_size == before.set_size
+    and every other: Text {
+      other == hunter
+        or (identical(@subscriptions.get(other), before.subscriptions.get(other))
+          and @newest_positions.get(other) == before.newest_positions.get(other))
+    }
 }
 
 pub data Stale { newest: PositionNumber }
@@ -57,9 +74,19 @@ pub fn Broker.check_in(
   claim if succeeds {
     @newest_positions.get(hunter) == position
       and @subscriptions.get(hunter) is some(subscription)
-      and subscription.stamp.position == position
+      and subscription.stamp().position == position
+      and subscription.is_due(now)
       and subscription.view == @catalog.view_for(hunter, space.point_at(place), @set_size)
   }
+
+  // No copy is lost by moving, and nothing changes for anyone else.
+  claim if (old self).subscriptions.get(hunter) is some(before) {
+    @subscriptions.get(hunter) is some(after)
+      and after.copies() == before.copies()
+      and after.missed() == before.missed()
+  }
+
+  claim @differs_only_for(old self, hunter)
 
   if @newest_positions.get(hunter) is some(newest) and position <= newest { fail Stale { newest } }
   @newest_positions.put(hunter, position)
@@ -72,6 +99,12 @@ pub fn Broker.check_in(
 }
 
 pub fn Broker.acknowledge(edit self, hunter: Str, stamp: Stamp, now: MonotonicTime) {
+  claim if (old self).subscriptions.get(hunter) is some(before) {
+    @subscriptions.get(hunter) is some(after) and after.has_settled(before, stamp)
+  }
+
+  claim @differs_only_for(old self, hunter)
+
   if edit @subscriptions.get_to_edit(hunter) is some(subscription) {
     subscription.acknowledge(stamp, now)
   }
@@ -79,12 +112,31 @@ pub fn Broker.acknowledge(edit self, hunter: Str, stamp: Stamp, now: MonotonicTi
 
 // Returns the hunter's update, if one is due.
 pub fn Broker.take_update(edit self, hunter: Str, now: MonotonicTime) -> Update? {
+  claim (result is not none)
+    == ((old self).subscriptions.get(hunter) is some(before) and before.is_due(now))
+  claim if result is some(update) and (old self).subscriptions.get(hunter) is some(before) {
+    @subscriptions.get(hunter) is some(after) and after.has_sent(before, update, now)
+  }
+
+  claim @differs_only_for(old self, hunter)
+
   edit subscription = @subscriptions.get_to_edit(hunter) else return none
   subscription.take_update(now)
 }
 
 // Ends the subscriptions that have lapsed, and returns the hunters whose updates are due.
 pub fn Broker.sweep(edit self, now: MonotonicTime) -> List<Text> {
+  // No subscription that's kept is changed, and no update that's due is overlooked. Which ones are
+  // kept is only tested.
+  claim every hunter: Text {
+    @subscriptions.get(hunter) is none
+      or identical(@subscriptions.get(hunter), (old self).subscriptions.get(hunter))
+  }
+
+  claim every hunter: Text {
+    if @subscriptions.get(hunter) is some(after) and after.is_due(now) { result.has(hunter) }
+  }
+
   @subscriptions.retain((_, subscription) => not subscription.has_lapsed(now))
   @subscriptions.keys_where((_, subscription) => subscription.is_due(now))
 }

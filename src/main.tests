@@ -247,6 +247,23 @@ test "updates follow a hunter to a new address, and a delayed position can't pul
 
 // ## Copies
 
+test "a subscription lasts half an hour from the latest check-in, and others' lapses don't end it" {
+  with_server(() => {
+    list_row()
+    (ann, bo, cy) = (connect("ann"), connect("bo"), connect("cy"))
+    _ = ann.check_in("1 0 0")
+    _ = bo.check_in("1 0 0")
+    wait(15m)
+    _ = ann.check_in("2 0 0")
+    wait(29m)
+    expect cy.send("DESTROYED 1") == "OK DESTROYED 1\n"
+    expect ann.take_push().ends_with("REPORT 5 DESTROYED 1\n") and bo.receive() == ""
+    wait(1m)
+    expect cy.send("DESTROYED 2") == "OK DESTROYED 2\n"
+    expect ann.receive() == ""
+  })
+}
+
 test "each kind of report is copied to the hunters whose sets it touches, and no others" {
   with_server(() => {
     list_row()

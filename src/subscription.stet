@@ -24,38 +24,67 @@ pub data Update { stamp: Stamp, view: View, copies: List<ReportCopy>, missed: In
 // A copy is in every update from `since` on, so acknowledging any of those settles it.
 data Waiting { report_copy: ReportCopy, since: Stamp? = none }
 
+fn Waiting.is_settled_by(self, stamp: Stamp) -> Bool { @since is some(since) and since <= stamp }
+
 type Delivery = acknowledged | due(at: MonotonicTime, retry_delay: Duration)
 
-pub type Subscription {
-  pub readonly stamp: Stamp,
-  pub readonly view: View,
+// This has no claims of its own, so that a change can be made in several steps.
+type Outbox {
+  stamp: Stamp,
   waiting: List<Waiting> = [],  // oldest first
   missed: Int = 0,              // how many copies were dropped to make room
   delivery: Delivery,
-  lapses_at: MonotonicTime,
 }
+
+pub type Subscription {
+  pub readonly view: View,
+  outbox: Outbox,
+  lapses_at: MonotonicTime,
+  sent: ProofOnly<List<Update>> = proof_only([]),  // every update that has been taken
+}
+  // An update is owed for as long as any copy waits.
+  claim match @outbox.delivery {
+    :acknowledged => @outbox.waiting.is_empty()
+    :due(_, retry_delay) => 0s <= retry_delay <= max_retry_delay
+  }
+  // The copies that fit in an update have been in every update since they first did.
+  claim every i, each in @outbox.waiting { (each.since is not none) == (i < copies_per_update) }
+  claim every each in @outbox.waiting {
+    if each.since is some(since) {
+      since <= @outbox.stamp
+        and every update in @sent { update.stamp < since or update.copies.has(each.report_copy) }
+    }
+  }
+  claim every update in @sent { update.stamp <= @outbox.stamp }
+
+pub spec fn Subscription.stamp(self) -> Stamp { @outbox.stamp }
+
+// The copies that have yet to be acknowledged, oldest first.
+pub spec fn Subscription.copies(self) -> [ReportCopy] {
+  @outbox.waiting.map(each => each.report_copy)
+}
+
+pub spec fn Subscription.missed(self) -> Int { @outbox.missed }
 
 pub fn Subscription.new(
   position: PositionNumber,
   take view: View,
   now: MonotonicTime,
 ) -> Subscription {
-  Subscription {
-    stamp: Stamp { position, revision: 0 },
-    view,
-    delivery: :due(now, first_retry_delay),
-    lapses_at: now + lifetime,
-  }
+  stamp = Stamp { position, revision: 0 }
+  outbox = Outbox { stamp, delivery: :due(now, first_retry_delay) }
+  Subscription { view, outbox, lapses_at: now + lifetime }
 }
 
 pub fn Subscription.move(edit self, position: PositionNumber, take view: View, now: MonotonicTime) {
+  proved require position > @stamp().position
+  claim @copies() == (old self).copies() and @missed() == (old self).missed()
+  claim @view == view and @stamp().position == position and @is_due(now)
+
   @view = view
   @lapses_at = now + lifetime
-  @issue(Stamp { position, revision: 0 }, now)
+  @outbox.issue(Stamp { position, revision: 0 }, now)
 }
-
-// The copies that have yet to be acknowledged, oldest first.
-pub spec fn Subscription.copies(self) -> [ReportCopy] { @waiting.map(each => each.report_copy) }
 
 // How a subscription has to differ from what it was `before` a report.
 pub spec fn Subscription.has_heard(
@@ -65,8 +94,8 @@ pub spec fn Subscription.has_heard(
   now: MonotonicTime,
 ) -> Bool {
   mark = report_copy.report.mark
-  is_revised = @stamp.position == before.stamp.position
-    and @stamp.revision == before.stamp.revision + 1
+  is_revised = @stamp().position == before.stamp().position
+    and @stamp().revision == before.stamp().revision + 1
     and @is_due(now)
     and @view.from == before.view.from
     and @lapses_at == before.lapses_at
@@ -77,13 +106,13 @@ pub spec fn Subscription.has_heard(
       or (is_revised
         and @view.radius < before.view.radius
         and @copies() == before.copies()
-        and @missed == before.missed)
+        and @missed() == before.missed())
   } else if before.copies().size < 256 {
-    is_revised and @copies() == before.copies() + [report_copy] and @missed == before.missed
+    is_revised and @copies() == before.copies() + [report_copy] and @missed() == before.missed()
   } else {
     is_revised
       and @copies() == before.copies()[1..] + [report_copy]
-      and @missed == before.missed + 1
+      and @missed() == before.missed() + 1
   }
 }
 
@@ -101,12 +130,12 @@ pub fn Subscription.hear(edit self, report_copy: ReportCopy, take view: View, no
 
   // A wider radius isn't worth waking a phone for.
   if not touches_set and view.radius >= @view.radius { return }
-  if touches_set { @enqueue(report_copy) }
+  if touches_set { @outbox.enqueue(report_copy) }
   @view = view
-  @revise(now)
+  @outbox.revise(now)
 }
 
-fn Subscription.enqueue(edit self, report_copy: ReportCopy) {
+fn Outbox.enqueue(edit self, report_copy: ReportCopy) {
   if @waiting.size >= max_waiting_copies {
     _ = @waiting.remove(0)
     @missed += 1
@@ -115,12 +144,23 @@ fn Subscription.enqueue(edit self, report_copy: ReportCopy) {
   @waiting.push(Waiting { report_copy })
 }
 
-fn Subscription.revise(edit self, now: MonotonicTime) {
+fn Outbox.revise(edit self, now: MonotonicTime) {
   @issue(Stamp { ..@stamp, revision: @stamp.revision + 1 }, now)
 }
 
 // Starts a new update, which takes the place of any that's still unacknowledged.
-fn Subscription.issue(edit self, stamp: Stamp, now: MonotonicTime) {
+fn Outbox.issue(edit self, stamp: Stamp, now: MonotonicTime) {
+  claim @stamp == stamp and @delivery == :due(now, first_retry_delay) and @missed == old @missed
+  claim @waiting.size == old @waiting.size
+  claim every i, each in old @waiting {
+    @waiting[i]
+      == if i < copies_per_update and each.since is none {
+        Waiting { ..each, since: stamp }
+      } else {
+        each
+      }
+  }
+
   @stamp = stamp
   @delivery = :due(now, first_retry_delay)
   for i in 0..min(@waiting.size, copies_per_update) {
@@ -131,25 +171,87 @@ fn Subscription.issue(edit self, stamp: Stamp, now: MonotonicTime) {
 pub fn Subscription.has_lapsed(self, now: MonotonicTime) -> Bool { now >= @lapses_at }
 
 pub fn Subscription.is_due(self, now: MonotonicTime) -> Bool {
-  @delivery is :due(at, _) and at <= now
+  @outbox.delivery is :due(at, _) and at <= now
+}
+
+// The update has the view and the oldest copies. Sending it settles nothing, so it's due again
+// within 64 s.
+pub spec fn Subscription.has_sent(
+  self,
+  before: Subscription,
+  update: Update,
+  now: MonotonicTime,
+) -> Bool {
+  update.stamp == before.stamp()
+    and update.view == before.view
+    and update.copies == before.copies().first_items(8)
+    and update.missed == before.missed()
+    and @sent == before.sent + [update]
+    and @copies() == before.copies()
+    and @missed() == before.missed()
+    and @view == before.view
+    and @stamp() == before.stamp()
+    and @is_due(now + 64s)
 }
 
 // Returns the update if it's time to send it, and sets the time for the next try.
 pub fn Subscription.take_update(edit self, now: MonotonicTime) -> Update? {
-  :due(at, retry_delay) = @delivery else return none
+  claim (result is not none) == (old self).is_due(now)
+  claim if result is some(update) {
+    @has_sent(old self, update, now)
+  } else {
+    identical(self, old self)
+  }
+
+  :due(at, retry_delay) = @outbox.delivery else return none
   if now < at { return none }
-  @delivery = :due(now + retry_delay, min(retry_delay * 2, max_retry_delay))
-  copies = @waiting.first_items(copies_per_update).map(waiting => waiting.report_copy)
-  Update { stamp: @stamp, view: @view, copies, missed: @missed }
+  @outbox.delivery = :due(now + retry_delay, min(retry_delay * 2, max_retry_delay))
+  copies = @outbox.waiting.first_items(copies_per_update).map(waiting => waiting.report_copy)
+  update = Update { stamp: @outbox.stamp, view: @view, copies, missed: @outbox.missed }
+  @sent = proof_only(@sent + [update])
+  update
+}
+
+// However late an acknowledgment comes, it only settles copies that its own update had, and only
+// the latest update's stops the resending.
+pub spec fn Subscription.has_settled(self, before: Subscription, stamp: Stamp) -> Bool {
+  loses_no_copy = every each in before.copies() {
+    @copies().has(each)
+      or every update in before.sent { update.stamp != stamp or update.copies.has(each) }
+  }
+
+  loses_no_copy
+    and (every each in @copies() { before.copies().has(each) })
+    and (@outbox.delivery is :due(_, _)
+      or before.outbox.delivery is :acknowledged
+      or stamp == @stamp())
+    and @view == before.view
+    and @missed() == before.missed()
+    and @stamp().position == before.stamp().position
 }
 
 pub fn Subscription.acknowledge(edit self, stamp: Stamp, now: MonotonicTime) {
-  if stamp > @stamp { return }
-  count_before = @waiting.size
-  @waiting.retain(waiting => not (waiting.since is some(since) and since <= stamp))
-  if count_before > copies_per_update and @waiting.size < count_before {
-    @revise(now)  // There's room for copies that haven't been sent yet.
-  } else if stamp == @stamp {
-    @delivery = :acknowledged
+  claim @has_settled(old self, stamp)
+
+  // Acknowledging the latest update settles all that it had, so a backlog drains.
+  claim if stamp == (old self).stamp() {
+    @copies() == (old self).copies()[min((old self).copies().size, copies_per_update)..]
+  }
+
+  if stamp > @outbox.stamp { return }
+  count_before = @outbox.waiting.size
+  spec before = @outbox.waiting
+  spec carried = min(count_before, copies_per_update)
+  @outbox.waiting.retain(waiting => not waiting.is_settled_by(stamp))
+  prove if stamp == @outbox.stamp { @outbox.waiting == before[carried..] } by {
+    prove before == before[..carried] + before[carried..]
+    prove before[..carried].filter(waiting => not waiting.is_settled_by(stamp)).is_empty()
+    prove before[carried..].filter(waiting => not waiting.is_settled_by(stamp)) == before[carried..]
+  }
+
+  if count_before > copies_per_update and @outbox.waiting.size < count_before {
+    @outbox.revise(now)  // There's room for copies that haven't been sent yet.
+  } else if stamp == @outbox.stamp {
+    @outbox.delivery = :acknowledged
   }
 }
