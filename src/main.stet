@@ -3,6 +3,7 @@
 import cli
 import net
 import serving
+import shared_state
 import system
 import tasks
 import server/config
@@ -12,6 +13,30 @@ import ./hub
 import ./journal { database }
 import ./server
 import ./view { SetSize }
+
+// Nothing is done in a hunter's name unless the gate admitted that request as theirs, and they're
+// only subscribed at the address that it admitted.
+claim before hub.check_in(hunter, address, _, _) inside server.respond {
+  Gate.admit(sender: address) returned :admitted(hunter)
+}
+
+claim before hub.acknowledge(hunter, _) inside server.respond {
+  Gate.admit returned :admitted(hunter)
+}
+
+claim before server.submit(hunter, _) inside server.respond {
+  Gate.admit returned :admitted(hunter)
+}
+
+// There's no other way to change the broker or the journal.
+claim never uses shared_state.change except [
+  hub.check_in,
+  hub.acknowledge,
+  hub.catch_up,
+  hub.take_due_updates,
+]
+
+claim never uses saved_state.Database.change except [server.submit]
 
 data Options is cli.Cli {
   listen: net.Address,   // where hunters send their datagrams

@@ -79,11 +79,55 @@ test "a request from a forged address does nothing, and gets only a small challe
   })
 }
 
+// Returns the text with each character changed in turn, cut short at each length, and made longer.
+fn near_misses(text: Str) -> List<Text> {
+  changed = List.filled_by(
+    text.size,
+    i => text[..i] + (if text[i] == '0' { "1" } else { "0" }) + text[i + 1..],
+  )
+  changed + List.filled_by(text.size, i => Text(text[..i])) + [text + "0"]
+}
+
+test "a cookie or a token that's nearly right can do nothing" {
+  with_server(() => {
+    ann = connect("ann")
+    for cookie in near_misses(ann.cookie) {
+      expect Phone { ..ann, cookie }.send("LISTED 7 1 1") == "COOKIE {ann.cookie}\n"
+    }
+
+    for token in near_misses(ann.token) {
+      expected = if token.size < 16 { "" } else { "ERR token\n" }
+      expect Phone { ..ann, token }.send("LISTED 7 1 1") == expected
+    }
+
+    expect ann.send("LISTED 7 2 2") == "OK LISTED 7\n"
+  })
+}
+
+test "an impostor can't move a subscription, or acknowledge its update" {
+  with_server(() => {
+    ann = connect("ann")
+    update = ann.send("AT 1 0 0")
+    impostor = each(
+      Phone { ..ann, socket: "victim" },
+      Phone { ..connect("ann", socket: "victim"), token: token_of("eve") },
+    )
+    for command in ["AT 2 1 1", "ACK 1 0"] {
+      expect not impostor.send(command, limit: 1ms).starts_with("SET")
+    }
+
+    expect ann.receive(2s) == update and impostor.receive(10s) == ""
+  })
+}
+
 test "a bad command is refused, and a datagram that isn't a request is ignored" {
   with_server(() => {
     ann = connect("ann")
     expect ann.send("LISTED 7 91 0") == "ERR syntax\n"
     expect ann.send("LISTED 7 1 1".pad_end(600)) == ""
+    room = 512 - "{ann.token} {ann.cookie} ".size
+    expect ann.send("LISTED 7 1 1".pad_end(room + 1)) == ""
+    expect ann.send("LISTED 7 2 2".pad_end(room)) == "OK LISTED 7\n"
     expect exchange("broker", "ERR taken LISTED 4000000000\n") == ""
   })
 }

@@ -45,6 +45,13 @@ fn answer_requests(socket: net.Socket, gate: Gate) {
     limits: tasks.request_limits,
     () => next_datagram(socket),
     datagram => tasks.uncanceled(request_timeout, () => {
+      // A request gets one reply at most, which goes back to its sender.
+      claim Udp.reply.calls.size <= 1
+      claim before Udp.reply(_, address, bytes) {
+        address == datagram.sender
+          and any respond(_, _) returned some(reply) { bytes == reply.bytes }
+      }
+
       if respond(gate, datagram) is some(reply) { _ = Udp.reply(socket, datagram.sender, reply) }
     }),
   )
@@ -60,6 +67,16 @@ fn next_datagram(socket: net.Socket) -> tasks.Next<Datagram> {
 }
 
 fn respond(gate: Gate, datagram: Datagram) -> Text? {
+  // The gate is only asked about this datagram and its sender.
+  claim before Gate.admit(_, request, sender) {
+    protocol.parse_request(datagram.bytes) == request and sender == datagram.sender
+  }
+
+  // Whoever isn't admitted is never sent more bytes than they sent.
+  claim if result is some(reply) and not Gate.admit returned :admitted(_) {
+    reply.size <= datagram.bytes.size
+  }
+
   request = try protocol.parse_request(datagram.bytes)
   hunter = match gate.admit(request, datagram.sender) {
     :admitted(name) => name

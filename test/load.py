@@ -139,6 +139,17 @@ def check_flood():
     raise AssertionError("a flood was never refused")
 
 
+def check_cookie_is_for_one_host():
+    """A scene's sockets share one address, and differ only in their ports."""
+    client = Client()
+    with socket.socket(socket.AF_INET, socket.SOCK_DGRAM) as other:
+        other.bind(("127.0.0.2", client.socket.getsockname()[1]))
+        other.settimeout(20)
+        other.sendto(f"{token(1)} {client.cookie} NONSENSE".encode(), ("127.0.0.1", PORT))
+        reply = other.recv(1200).decode()
+    assert reply.startswith("COOKIE ") and client.cookie not in reply, reply
+
+
 with open("hunters", "w") as file:
     file.writelines(f"hunter{hunter} 0 {token(hunter)}\n" for hunter in range(HUNTERS))
 catalog = sorted(random_place() for _ in range(MARKS))
@@ -152,6 +163,7 @@ try:
     time_check_ins("among the marks", 100, random_place)
     time_check_ins("on the far side of the Earth", 100 + HUNTERS, lambda: (-46, -171))
     check_crowd(100 + 2 * HUNTERS)
+    check_cookie_is_for_one_host()
     check_flood()
     broker.terminate()
     assert broker.wait(20) == 0
