@@ -44,15 +44,31 @@ pub const database = saved_state.Database<Journal>.new()
 pub Journal is saved_state.Stored {
   fn rules(before: Journal, after: Journal, edit tx: saved_state.Tx) {
     is_kept = after.entries.all_old_rows(before.entries, _ => false)
-    tx.guard_rule("a report is never changed or removed", is_kept)
+    kept_reports = tx.keeps_rule("a report is never changed or removed", is_kept)
+    proved require kept_reports
   }
 }
 
 pub fn Journal.entry(self, number: Int) -> Entry? { @entries.get(number) }
 
+// The entry says what this report does. Only a find depends on who reports it.
+spec fn Entry.states(self, hunter: Str, report: Report) -> Bool {
+  @report == report and (report.event is not :recovered or @hunter == hunter)
+}
+
+spec fn Journal.holds(self, hunter: Str, report: Report) -> Bool {
+  any number: Int {
+    @entries.row(number) is some(entry) and entry.states(hunter, report)
+  }
+}
+
 // Adds a report, unless it repeats an earlier one. A repeat succeeds, since its sender may have
 // missed the first reply.
 pub fn Journal.record(edit self, hunter: Str, report: Report) fails Refusal {
+  // A report that's accepted is in the journal, and one that was there already never counts twice.
+  claim if succeeds { @holds(hunter, report) }
+  claim if fails or (old self).holds(hunter, report) { identical(self, old self) }
+
   if @is_news(hunter, report) {
     @entries.insert(@entries.size() + 1, Entry { hunter, report })
   }

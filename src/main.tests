@@ -1,7 +1,8 @@
 // These tests run the real main on a simulated network, disk and clock.
 import tasks
 import server/scenarios {
-  checkpoint, power_loss, send_sigterm, set_disk_fault, start, udp_connect_to, wait, write_bytes,
+  checkpoint, power_loss, send_sigterm, set_disk_fault, start, stored_rows, udp_connect_to, wait,
+  write_bytes,
 }
 
 with scenarios
@@ -414,6 +415,68 @@ test "whatever fails, a confirmed report is kept, and one that's sent again coun
     expect numbers_in(bo.check_in("1 0 0")) == [2, 3]
     expect bo.send("RECOVERED 2") == "OK RECOVERED 2\n"
     expect bo.take_push().ends_with("REPORT 6 RECOVERED 2\n")
+  })
+}
+
+test "a report that's saved though its request was stopped still reaches the sets it touches" {
+  with_server(() => {
+    list_row()
+    (ann, cy) = (connect("ann"), connect("cy"))
+    _ = ann.check_in("1 0 0")
+
+    // Nobody sends anything more, so only the sweep can find it.
+    reply = simulate(replay: "task_panic(Disk.sync_yielding, 1)", () => cy.send("DESTROYED 1"))
+    expect reply == ""
+    expect ann.receive()
+      == "SET 1 1 333\nMARK 2 0 0.002 223\nMARK 3 0 0.003 334\nREPORT 5 DESTROYED 1\n"
+  })
+}
+
+test "whatever fails, a report is copied just if it was saved, unless the broker restarts" {
+  with_server(() => {
+    list_row()
+    (ann, cy) = (connect("ann"), connect("cy"))
+    _ = ann.check_in("1 0 0")
+    since = checkpoint()
+    _ = simulate(() => cy.send("DESTROYED 1"))
+    is_copied = ann.receive(10s).contains("DESTROYED 1")
+    is_saved = stored_rows("entries").size == 5
+    has_restarted = since.output().contains("listening on")
+    expect is_copied == is_saved or (is_saved and has_restarted)
+  })
+}
+
+test "a report that's saved too late for a reply still reaches the sets it touches" {
+  with_server(() => {
+    list_row()
+    (ann, cy) = (connect("ann"), connect("cy"))
+    _ = ann.check_in("1 0 0")
+
+    set_disk_fault(:slow(10s))
+    expect cy.send("DESTROYED 1", limit: 20s) == ""
+    expect ann.receive()
+      == "SET 1 1 333\nMARK 2 0 0.002 223\nMARK 3 0 0.003 334\nREPORT 5 DESTROYED 1\n"
+  })
+}
+
+test "whatever fails, a report that's been copied, or confirmed as a repeat, is kept" {
+  with_server(() => {
+    list_row()
+    (ann, bo, cy) = (connect("ann"), connect("bo"), connect("cy"))
+    _ = ann.check_in("1 0 0")
+    heard = simulate(
+      () => tasks.all(
+        () => ann.receive(2s),
+        () => bo.send("DESTROYED 1"),
+        () => cy.send("DESTROYED 1"),
+      )
+    )
+    power_loss()
+    start([])
+
+    set = numbers_in(connect("ann", socket: "new").check_in("2 0 0"))
+    was_told = heard.0.contains("DESTROYED 1") or [heard.1, heard.2].has("OK DESTROYED 1\n")
+    expect set == [2, 3] or (set == [1, 2] and not was_told)
   })
 }
 

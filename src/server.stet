@@ -4,6 +4,7 @@ import net
 import tasks
 import server/rate
 import server/rules
+import server/saved_state
 import ./gate { Gate }
 import ./hub
 import ./journal { database, Refusal, Report }
@@ -105,6 +106,12 @@ fn respond(gate: Gate, datagram: Datagram) -> Text? {
 
 // Confirms a report only once it's on disk, and the broker has taken it in.
 fn submit(hunter: Str, report: Report) -> Text {
+  claim before protocol.confirmation(confirmed) {
+    confirmed == report and saved_state.Database.change returned _ and hub.catch_up returned _
+  }
+
+  claim before journal.Journal.record(_, name, recorded) { name == hunter and recorded == report }
+
   database.change(rules.no_caller(), (saved, _) => saved.record(hunter, report)) catch e {
     match e {
       Refusal(reason) => return protocol.refusal(report, reason.name)
