@@ -1,4 +1,5 @@
 import random
+import ./ground
 import ./place { Degrees, Latitude, Longitude, Place }
 
 // The marks are numbered from 1.
@@ -41,6 +42,29 @@ test "a mark beyond the horizon counts" {
   crowd = List.filled(20, east(0.005))
   view = view_at([east(0.001)] + crowd + [east(-0.0051)], east(0), 1)
   expect view.radius == 222 and not view.reaches(space.point_at(east(-0.0051)))
+}
+
+// Each walk leads away from mark 1 and toward mark 2, so the set changes where it's halfway between
+// them. A radius is measured in a straight line, so a long one falls further short of that.
+test "a long radius, over a pole or the date line, is safe to its edge, and nearly the widest" {
+  (start, bearing) = each(
+    (Place { latitude: 89.99, longitude: 20 }, 0.0),
+    (Place { latitude: -89.99, longitude: -100 }, 180.0),
+    (Place { latitude: 0, longitude: 179.99 }, 90.0),
+    (Place { latitude: -16.8, longitude: -179.99 }, 300.0),
+  )
+  (halfway, shortfall) = each((2_000, 1), (50_000, 1), (1_000_000, 5_000))
+  places = [
+    ground.walk(start, bearing, -1_000.0),
+    ground.walk(start, bearing, F64(2 * halfway + 1_000)),
+  ]
+  view = view_at(places, start, 1)
+  expect numbers(view) == [1] and halfway - shortfall <= view.radius <= halfway
+
+  edge = ground.edge(start, bearing, view.radius)
+  expect (edge.longitude < 0) != (start.longitude < 0)
+  expect numbers(view_at(places, edge, 1)) == [1]
+  expect numbers(view_at(places, ground.edge(start, bearing, halfway + shortfall), 1)) == [2]
 }
 
 fn random_place(edit rng: random.Rng) -> Place {
