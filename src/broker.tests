@@ -1,5 +1,6 @@
 import random
 import ./journal { Event, Journal, MarkNumber }
+import ./model { Model, random_grid }
 import ./place { Degrees, Latitude, Longitude }
 
 const origin = Place { latitude: 0, longitude: 0 }
@@ -15,33 +16,7 @@ test "a subscription lapses half an hour after its check-in, and a delayed one c
   expect broker.sweep(start + 1h).is_empty()
 }
 
-// ## A plain model of the spec
-
-// It shares only `point_at` with the code, since that defines where a place is.
-data Model {
-  set_size: Int,
-  standing: Map<MarkNumber, Place> = Map(),
-  found: Set<(Text, MarkNumber)> = Set(),
-}
-
-fn Model.set_of(self, hunter: Str, place: Place) -> List<MarkNumber> {
-  from = space.point_at(place)
-  ranked = @standing.filter_map((number, spot) => {
-    if @found.has((Text(hunter), number)) { return none }
-    to = space.point_at(spot)
-    ((to.x - from.x).pow(2) + (to.y - from.y).pow(2) + (to.z - from.z).pow(2), number)
-  })
-
-  ranked.sorted().first_items(@set_size).map(pair => pair.1)
-}
-
-fn Model.apply(edit self, hunter: Str, report: Report) {
-  match report.event {
-    :listed(place) => @standing[report.mark] = place
-    :recovered => @found.add((Text(hunter), report.mark))
-    :destroyed => _ = @standing.swap_remove(report.mark)
-  }
-}
+// ## Against the plain model
 
 // A client that follows README.md, and what the model says of it.
 data Phone {
@@ -66,6 +41,7 @@ type Packet =
   | report(phone: Int, Report)
 
 type World {
+  places: List<Place>,
   model: Model,
   broker: Broker,
   now: MonotonicTime,
@@ -126,9 +102,26 @@ fn grid_place(row: Int, column: Int) -> Place {
   }
 }
 
+// Subscriptions end, with the copies that they still owed. Requests that were on their way have the
+// old cookie, so they're refused, but updates may yet arrive.
+fn World.restart(edit self) {
+  for packet in replace(edit @in_flight, []) {
+    if packet is :update(i, update) { @phones[i].receive(update) }
+  }
+
+  for edit phone in @phones {
+    expect phone.copies_seen == phone.copies_owed.first_items(phone.copies_seen.size)
+    phone.copies_owed = phone.copies_seen
+    phone.newest = none
+  }
+
+  @broker = Broker(SetSize(@model.set_size))
+  while @journal.entry(@broker.entries_applied + 1) is some(entry) { @broker.apply(entry, @now) }
+}
+
 fn World.take_random_step(edit self, edit rng: random.Rng, step: PositionNumber) {
   phone = rng.below(3)
-  place = grid_place(rng.below(7), rng.below(7))
+  place = @places[rng.below(@places.size)]
   event: Event = match rng.below(6) {
     0 => :destroyed
     1 => :recovered
@@ -166,16 +159,25 @@ fn World.check(self, phone: Phone) {
   set = @model.set_of(phone.name, place)
   expect shown.stamp.position == position
   expect shown.view.marks.map(mark => mark.number) == set
+  @model.check_radius(phone.name, place, shown.view.radius)
+}
 
-  // A unit of latitude or longitude is at most 1.114 cm here.
-  reach = min(shown.view.radius, 100_000) * 100_000 / 1_114
-  for (north, east) in [(5, 0), (3, 4), (0, 5), (-4, 3), (-5, 0), (-3, -4), (0, -5), (4, -3)] {
-    edge = Place {
-      latitude: Latitude(place.latitude + Degrees.units(reach * north / 5)),
-      longitude: Longitude(place.longitude + Degrees.units(reach * east / 5)),
+fn play(edit rng: random.Rng, take places: List<Place>, restarts_at: [Int]) {
+  set_size = SetSize(1 + rng.below(10))
+  var world = World {
+    places,
+    model: Model { set_size },
+    broker: Broker(set_size),
+    now: Clock.monotonic(),
+  }
+
+  for step in 1..=400 {
+    world.take_random_step(edit rng, step)
+    if restarts_at.has(step) { world.restart() }
+    if step % 100 == 0 {
+      world.settle()
+      for phone in world.phones { world.check(phone) }
     }
-
-    expect @model.set_of(phone.name, edge).sorted() == set.sorted()
   }
 }
 
@@ -183,13 +185,12 @@ test "over a bad network, each phone gets the model's set and copies, and a safe
   seed: u32,
 ) {
   var rng = random.new(seed)
-  set_size = SetSize(1 + rng.below(10))
-  var world = World { model: Model { set_size }, broker: Broker(set_size), now: Clock.monotonic() }
-  for step in 1..=400 {
-    world.take_random_step(edit rng, step)
-    if step % 100 == 0 {
-      world.settle()
-      for phone in world.phones { world.check(phone) }
-    }
-  }
+  play(edit rng, List.filled_by(49, i => grid_place(i / 7, i % 7)), restarts_at: [])
+}
+
+test "the same holds anywhere on Earth, at any scale, and across restarts" (seed: u32) {
+  var rng = random.new(seed)
+  restarts_at = [rng.below(400), rng.below(400)]
+  places = random_grid(edit rng)
+  play(edit rng, places, restarts_at)
 }

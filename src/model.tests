@@ -1,0 +1,51 @@
+// A plain model of the spec, and places to try it in. It shares only `point_at` with the code,
+// since that defines where a place is.
+import random
+import ./ground
+import ./journal { MarkNumber, Report }
+import ./place { Place }
+import ./space
+
+pub data Model {
+  set_size: Int,
+  standing: Map<MarkNumber, Place> = Map(),
+  found: Set<(Text, MarkNumber)> = Set(),
+}
+
+pub fn Model.set_of(self, hunter: Str, place: Place) -> List<MarkNumber> {
+  from = space.point_at(place)
+  ranked = @standing.filter_map((number, spot) => {
+    if @found.has((Text(hunter), number)) { return none }
+    to = space.point_at(spot)
+    ((to.x - from.x).pow(2) + (to.y - from.y).pow(2) + (to.z - from.z).pow(2), number)
+  })
+
+  ranked.sorted().first_items(@set_size).map(pair => pair.1)
+}
+
+pub fn Model.apply(edit self, hunter: Str, report: Report) {
+  match report.event {
+    :listed(place) => @standing[report.mark] = place
+    :recovered => @found.add((Text(hunter), report.mark))
+    :destroyed => _ = @standing.swap_remove(report.mark)
+  }
+}
+
+// Checks that the set is the same all round the edge of the radius.
+pub fn Model.check_radius(self, hunter: Str, place: Place, radius: Int) {
+  set = @set_of(hunter, place).sorted()
+  for bearing in 0..360 by 20 {
+    expect @set_of(hunter, ground.edge(place, F64(bearing), radius)).sorted() == set
+  }
+}
+
+// Returns a coarse grid around a landmark, from a few meters across to most of the Earth. It's
+// symmetric, so that there are ties.
+pub fn random_grid(edit rng: random.Rng) -> List<Place> {
+  center = rng.choice(ground.landmarks) else panic("there are landmarks")
+  spacing = rng.choice([2.0, 111.0, 30_000.0, 3_000_000.0]) else panic("there are spacings")
+  List.filled_by(49, i => {
+    (north, east) = (F64(i / 7 - 3), F64(i % 7 - 3))
+    ground.walk(center, east.atan2(north).to_degrees(), spacing * east.hypot(north))
+  })
+}
