@@ -1,9 +1,14 @@
 // These tests run the real main on a simulated network, disk and clock.
+import random
 import tasks
 import server/scenarios {
   checkpoint, power_loss, send_sigterm, set_disk_fault, start, stored_rows, udp_connect_to, wait,
   write_bytes,
 }
+import ./ground
+import ./journal { MarkNumber, Report }
+import ./model { Model, random_grid }
+import ./place { Place }
 
 with scenarios
 
@@ -487,5 +492,104 @@ test "hunters can check in while the disk is full" {
     set_disk_fault(:full)
     expect ann.send("DESTROYED 1") == "ERR retry DESTROYED 1\n"
     expect numbers_in(ann.check_in("1 0 0")) == [1, 2]
+  })
+}
+
+// ## Against the plain model
+
+// `place` is where they last checked in, and is none if the broker has restarted since.
+data Hunter { name: Text, phone: Phone, place: Place? = none, radius: Int = 0, set: List<Int> = [] }
+
+fn Hunter.show(edit self, update: Str) {
+  @radius = update.words().get(3)?.to_int() else panic("not an update: {update}")
+  @set = numbers_in(update)
+}
+
+fn words_for(place: Place) -> Text {
+  [place.latitude, place.longitude].map(part => part.text().without_trailing_zeros()).join(" ")
+}
+
+fn command_for(report: Report) -> Text {
+  match report.event {
+    :listed(place) => "LISTED {report.mark} {words_for(place)}"
+    :recovered => "RECOVERED {report.mark}"
+    :destroyed => "DESTROYED {report.mark}"
+  }
+}
+
+type Hunt { model: Model, hunters: List<Hunter>, reports: Int = 0 }
+
+fn Hunt.report(edit self, reporter: Int, report: Report) {
+  expect @hunters[reporter].phone.send(command_for(report)).starts_with("OK ")
+  before = copy @model
+  @model.apply(@hunters[reporter].name, report)
+  @reports += 1
+  wait(250ms)
+
+  for edit hunter in @hunters {
+    update = hunter.phone.receive(1ms)
+    place = hunter.place else {
+      expect update == ""
+      continue
+    }
+
+    sets = before.set_of(hunter.name, place) + @model.set_of(hunter.name, place)
+    expect update.lines().filter(line => line.starts_with("REPORT")).join("")
+      == if sets.has(report.mark) { "REPORT {@reports} {command_for(report)}" } else { "" }
+    if update != "" {
+      hunter.phone.acknowledge(update)
+      hunter.show(update)
+    }
+  }
+}
+
+fn Hunt.take_random_step(edit self, edit rng: random.Rng, places: [Place], step: Int) {
+  i = rng.below(@hunters.size)
+  place = places[rng.below(places.size)]
+  unfound = @model.set_of(@hunters[i].name, place).first()
+  match (rng.below(16), unfound) {
+    (0, _) => {
+      power_loss()
+      start([])
+      for edit hunter in @hunters {
+        hunter = Hunter { name: hunter.name, phone: connect(hunter.name) }
+      }
+    }
+    (1..=6, _) => {
+      // A hunter who has a radius often walks to its edge.
+      edit hunter = @hunters[i]
+      to = if hunter.place is some(from) and rng.below(2) == 0 {
+        ground.edge(from, 360.0 * rng.float(), hunter.radius)
+      } else {
+        place
+      }
+
+      hunter.show(hunter.phone.check_in("{step} {words_for(to)}"))
+      hunter.place = to
+    }
+    (7..=8, some(mark)) => @report(i, Report { mark, event: :recovered })
+    (9, some(mark)) => @report(i, Report { mark, event: :destroyed })
+
+    // The numbers are shuffled, so that a new mark may win a tie or lose it.
+    else => @report(i, Report { mark: MarkNumber(step * 37 % 101), event: :listed(place) })
+  }
+}
+
+test "anywhere on Earth, and through power failures, hunters are sent what the model says" (
+  seed: u32,
+) {
+  with_server(() => {
+    var rng = random.new(seed)
+    places = random_grid(edit rng)
+    hunters = ["ann", "bo", "cy"].map(name => Hunter { name, phone: connect(name) })
+    var hunt = Hunt { model: Model { set_size: 2 }, hunters }
+    for step in 1..=60 {
+      hunt.take_random_step(edit rng, places, step)
+      for hunter in hunt.hunters {
+        place = hunter.place else continue
+        expect hunter.set == hunt.model.set_of(hunter.name, place).map(number => Int(number))
+        hunt.model.check_radius(hunter.name, place, hunter.radius)
+      }
+    }
   })
 }
