@@ -1,4 +1,6 @@
 // The state that's kept in memory. It follows the journal, so it only shows what has been saved.
+part proofs/broker
+
 import shared_state { Table, Visitor }
 import ./atlas { Mark }
 import ./catalog { Catalog }
@@ -68,22 +70,26 @@ pub fn Broker.check_in(
 ) fails Stale {
   // A position is refused just when it's no newer than one before it, and then it changes nothing.
   claim fails == ((old self).newest_positions.get(hunter) is some(newest) and position <= newest)
-  claim if fails { identical(self, old self) }
+  claim if fails stale {
+    identical(self, old self) and @newest_positions.get(hunter) == stale.newest
+  }
 
   // Otherwise it becomes the newest, and the hunter's view is the one from there.
   claim if succeeds {
     @newest_positions.get(hunter) == position
       and @subscriptions.get(hunter) is some(subscription)
-      and subscription.stamp().position == position
+      and subscription.stamp() == Stamp { position, revision: 0 }
       and subscription.is_due(now)
       and subscription.view == @catalog.view_for(hunter, space.point_at(place), @set_size)
   }
 
-  // No copy is lost by moving, and nothing changes for anyone else.
+  // No copy is lost or gained by moving, and nothing changes for anyone else.
   claim if (old self).subscriptions.get(hunter) is some(before) {
     @subscriptions.get(hunter) is some(after)
       and after.copies() == before.copies()
       and after.missed() == before.missed()
+  } else if @subscriptions.get(hunter) is some(after) {
+    after.copies().is_empty() and after.missed() == 0
   }
 
   claim @differs_only_for(old self, hunter)

@@ -377,6 +377,44 @@ test "a copy that was lost comes with the next update" {
   })
 }
 
+// ## What's private
+
+test "nothing that a hunter is sent shows where another is, or who made a report" {
+  with_server(() => {
+    list_row()
+    (ann, bo, cy) = (connect("ann"), connect("bo"), connect("cy"))
+    if each<Str?>(none, "1 0 0", "7 0 0.001", "7 50 50") is some(secret) {
+      _ = ann.check_in(secret)
+    }
+
+    reporter = each(ann, cy)
+
+    expect bo.check_in("1 0 0") == "SET 1 0 222\nMARK 1 0 0.001 111\nMARK 2 0 0.002 223\n"
+    expect bo.send("AT 0 0 0") == "STALE 1\n"
+    _ = reporter.send("RECOVERED 1")
+    expect bo.take_push()
+      == "SET 1 1 222\nMARK 1 0 0.001 111\nMARK 2 0 0.002 223\nREPORT 5 RECOVERED 1\n"
+    expect bo.send("LISTED 1 0 0") == "ERR taken LISTED 1\n"
+    expect bo.send("RECOVERED 4") == "OK RECOVERED 4\n" and bo.receive(5s) == ""
+  })
+}
+
+test "positions and tokens are never saved or logged, even when the disk fails" {
+  with_server(() => {
+    list_row()
+    (ann, since, rows) = (connect("ann"), checkpoint(), stored_rows("entries"))
+    _ = ann.check_in("1 12.3456789 0")
+    set_disk_fault(:full)
+    expect ann.send("RECOVERED 1") == "ERR retry RECOVERED 1\n"
+    set_disk_fault(:ok)
+    expect stored_rows("entries") == rows
+    expect since.places_reached("can't save a report") == [:log]
+    for secret in ["3456789", ann.token, ann.cookie] {
+      expect since.places_reached(secret).is_empty()
+    }
+  })
+}
+
 // ## Races and faults
 
 test "a report and a check-in at the same time leave the right set, with a copy if it changed" {

@@ -79,7 +79,7 @@ pub fn Subscription.new(
 pub fn Subscription.move(edit self, position: PositionNumber, take view: View, now: MonotonicTime) {
   proved require position > @stamp().position
   claim @copies() == (old self).copies() and @missed() == (old self).missed()
-  claim @view == view and @stamp().position == position and @is_due(now)
+  claim @view == view and @stamp() == Stamp { position, revision: 0 } and @is_due(now)
 
   @view = view
   @lapses_at = now + lifetime
