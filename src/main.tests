@@ -273,7 +273,7 @@ test "an update is sent again, less and less often, until it's acknowledged" {
     ann = connect("ann")
     update = ann.send("AT 2 0 0")
     expect ann.send("ACK {each("1 0", "2 1", "3 0")}", limit: 1ms) == ""
-    for delay in [1s, 2s, 4s] {
+    for delay in [1s, 2s, 4s, 8s, 16s, 32s, 64s, 64s] {
       expect ann.receive(delay - 500ms) == ""
       expect ann.receive(1s) == update
     }
@@ -374,6 +374,34 @@ test "a copy that was lost comes with the next update" {
     ann.acknowledge(first)
     expect ann.check_in("2 50 50").ends_with("REPORT 5 DESTROYED 1\n")
     expect not ann.check_in("3 50 50").contains("REPORT")
+  })
+}
+
+// Each new mark is nearer than the last, so every report touches the set.
+test "a hunter who falls too far behind is told how many copies they missed, and gets the rest" {
+  with_server(() => {
+    (ann, cy) = (connect("ann"), connect("cy"))
+    _ = ann.check_in("1 0 0")
+    missed = each(0, 1, 3)
+    for i in 1..=256 + missed {
+      expect cy.send("LISTED {i} 0 0.{(300 - i).zero_pad(5)}") == "OK LISTED {i}\n"
+    }
+
+    // A new socket has none of the updates that she ignored.
+    phone = connect("ann", socket: "new")
+    var update = phone.send("AT 2 0 0"), copies = List<Text>()
+    while update != "" {
+      expect update.lines().filter(line => line.starts_with("MISSED")).join("")
+        == if missed == 0 { "" } else { "MISSED {missed}" }
+      for line in update.lines() {
+        if line.words().list() is ["REPORT", number, ..] { copies.push(number) }
+      }
+
+      phone.acknowledge(update)
+      update = phone.receive()
+    }
+
+    expect copies == List.filled_by(256, i => "{missed + i + 1}")
   })
 }
 
