@@ -67,6 +67,24 @@ test "a long radius, over a pole or the date line, is safe to its edge, and near
   expect numbers(view_at(places, ground.edge(start, bearing, halfway + shortfall), 1)) == [2]
 }
 
+// NOTES.md allows 4 cm, and each walk's end is rounded by up to 1 cm more.
+test "within 50 km, the mark that's nearer on the ground comes first" (seed: u32) {
+  var rng = random.new(seed)
+  for start in ground.landmarks {
+    meters = 50_000.0 * rng.float()
+    further = ground.walk(start, 360.0 * rng.float(), meters + 0.06)
+    nearer = ground.walk(start, 360.0 * rng.float(), meters)
+    expect numbers(view_at([further, nearer], start, 2)) == [2, 1]
+  }
+}
+
+// The Earth curves more from north to south, so a straight line cuts more off that way.
+test "1,000 km away, straight lines can order marks otherwise than the ground, by 14 m" {
+  (extra, first) = each((13.0, 2), (14.0, 1))
+  places = [ground.walk(east(0), 90.0, 1e6), ground.walk(east(0), 0.0, 1e6 + extra)]
+  expect numbers(view_at(places, east(0), 1)) == [MarkNumber(first)]
+}
+
 fn random_place(edit rng: random.Rng) -> Place {
   Place {
     latitude: Latitude(Degrees.units(470_000_000 + rng.below(200_000))),
