@@ -31,6 +31,14 @@ pub type Broker {
       @newest_positions.get(hunter) == subscription.stamp().position
     }
   }
+  // Only a report changes which marks a hunter may follow.
+  claim every method except [apply] {
+    every hunter: Text {
+      every mark: Mark {
+        @catalog.offers(hunter, mark) == (old self).catalog.offers(hunter, mark)
+      }
+    }
+  }
   // Nothing makes the broker forget a position, or go back to an older one.
   claim every method {
     every hunter: Text {
@@ -149,9 +157,10 @@ pub fn Broker.sweep(edit self, now: MonotonicTime) -> List<Text> {
 
 // Takes in the journal's next entry.
 pub fn Broker.apply(edit self, entry: Entry, now: MonotonicTime) {
+  claim @entries_applied == old @entries_applied + 1 and @catalog.has_applied(old @catalog, entry)
+
   // The report is copied to just the subscribers whose sets it touches, and nobody's subscription
   // begins or ends.
-  claim @entries_applied == old @entries_applied + 1
   claim every hunter: Text {
     if (old self).subscriptions.get(hunter) is some(before) {
       @subscriptions.get(hunter) is some(after)

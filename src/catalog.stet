@@ -44,25 +44,28 @@ pub spec fn Catalog.offers(self, hunter: Text, mark: Mark) -> Bool {
     and @found.get((hunter, mark.number)) is none
 }
 
-pub fn Catalog.apply(edit self, entry: Entry) {
-  // A listing adds just that mark. A destroyed mark is lost to everyone, and a recovered one only
-  // to its finder.
-  claim every hunter: Text {
+// A listing adds just that mark. A destroyed mark is lost to everyone, and a recovered one only to
+// its finder.
+pub spec fn Catalog.has_applied(self, before: Catalog, entry: Entry) -> Bool {
+  every hunter: Text {
     every other: Mark {
-      was_offered = (old self).offers(hunter, other)
+      was_offered = before.offers(hunter, other)
       is_subject = other.number == entry.report.mark
       match entry.report.event {
         :listed(place) => @offers(hunter, other)
           == (was_offered
             or (other == Mark(entry.report.mark, place)
-              and (old self).is_eligible(hunter, other.number)))
+              and before.is_eligible(hunter, other.number)))
         :recovered =>
           @offers(hunter, other) == (was_offered and not (is_subject and hunter == entry.hunter))
         :destroyed => @offers(hunter, other) == (was_offered and not is_subject)
       }
     }
   }
+}
 
+pub fn Catalog.apply(edit self, entry: Entry) {
+  claim @has_applied(old self, entry)
   claim every other: Mark {
     if entry.report.event is :listed(_) and (old self).atlas.has(other) {
       other.number != entry.report.mark
