@@ -8,7 +8,7 @@ import ./journal { Entry, Report }
 import ./place { Place }
 import ./space { Point }
 import ./subscription { PositionNumber, ReportCopy, Stamp, Subscription, Update }
-import ./view { SetSize }
+import ./view { SetSize, View }
 
 pub type Broker {
   set_size: SetSize,
@@ -224,13 +224,27 @@ fn Broker.hunters_near(self, report: Report) -> Set<Text> {
     }
   }
 
-  hunters = match report.event {
+  match report.event {
     :listed(place) => {
       point = space.point_at(place)
-      @subscriptions.keys_where((_, subscription) => subscription.view.reaches(point))
+      @hunters_whose(view => view.reaches(point))
     }
-    :recovered | :destroyed =>
-      @subscriptions.keys_where((_, subscription) => subscription.view.has(report.mark))
+    :recovered | :destroyed => @hunters_whose(view => view.has(report.mark))
+  }
+}
+
+fn Broker.hunters_whose(self, matches: pure fn(View) -> Bool uses nothing) -> Set<Text> {
+  claim every hunter: Text {
+    if @subscriptions.get(hunter) is some(subscription) and matches(subscription.view) {
+      result.has(hunter)
+    }
+  }
+
+  hunters = @subscriptions.keys_where((_, subscription) => matches(subscription.view))
+  prove every hunter: Text {
+    if @subscriptions.get(hunter) is some(subscription) and matches(subscription.view) {
+      hunters.has(hunter)
+    }
   }
 
   Set.of(hunters)
