@@ -94,7 +94,12 @@ pub fn survey(
   view
 }
 
-pub fn View.has(self, number: MarkNumber) -> Bool { @marks.any(mark => mark.number == number) }
+pub fn View.has(self, number: MarkNumber) -> Bool {
+  // The claims about who gets a copy rest on this.
+  claim result == any mark in @marks { mark.number == number }
+
+  @marks.any(mark => mark.number == number)
+}
 
 // Whether a new mark at this point could change the set, here or anywhere within the radius.
 pub fn View.reaches(self, point: Point) -> Bool {
