@@ -85,12 +85,6 @@ pub fn survey(
     set_is_kept(view, shortlist, size, leeway, to, mark)
   }
 
-  prove every mark: Mark {
-    if horizon is some(limit) and separation(from, mark.point) > limit {
-      accounts_for(shortlist, from, size + runners_up, mark)
-    }
-  }
-
   view
 }
 

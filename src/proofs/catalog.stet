@@ -54,14 +54,8 @@ pub proof fn view_outlasts_report(
   }
 
   if stale.has(subject) or fresh.has(subject) { return }
-  prove stale.covers(stale.from) and fresh.covers(stale.from)
-  prove every mark in stale.marks { after.offers(hunter, mark) }
-  prove every mark in fresh.marks { before.offers(hunter, mark) }
 
   rankings_agree(stale.marks, fresh.marks, stale.from, size)
-  prove every to: Point {
-    if stale.radius <= fresh.radius and stale.covers(to) { fresh.covers(to) }
-  }
 }
 
 // Two right views have the same set if one is from within the other's radius, and have it in the
@@ -79,7 +73,6 @@ pub proof fn views_agree(
   claim if first.covers(second.from) { first.marks.has(mark) == second.marks.has(mark) }
 
   if not first.covers(second.from) { return }
-  prove second.covers(second.from)
   if first.from == second.from { rankings_agree(first.marks, second.marks, first.from, size) }
   if first.marks.has(mark) {
     sets_agree(first.marks, second.marks, second.from, size, mark)
