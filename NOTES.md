@@ -5,6 +5,8 @@
 - **Can a destroyed mark come back?** Here it can't, so that a delayed report never revives one. A mark that was destroyed or listed by mistake has to be listed again under a new number.
 - **Does "recovered" take a mark away from everyone?** Here it has the surveyor's meaning: the reporter found the mark in place. It leaves only that hunter's set.
 - **How exact is "nearest"?** Here places are rounded to a grid of centimeters, and distances on that grid are compared exactly. So two marks whose true distances are within 4 cm of each other may come in either order, though always the same one from the same place. Marks with the same coordinates always tie.
+- **Is "nearest" by a straight line, or along the ground?** Here it's the straight line through the Earth, which is the true distance meant above. The two orders agree to those 4 cm for marks within 50 km. At 1,000 km, a mark can come first though it's up to 14 m further along the ground.
+- **Should a cookie expire?** Here it lasts until a restart. So a hunter who once had an address and port can go on forging requests from it, and have updates sent to whoever has it now. That's the one exception to the second half of rule 6, short of watching the traffic.
 - **Should copies outlast a subscription?** Here they don't. A restart, or 30 minutes with no check-in, ends a subscription silently and drops its unacknowledged copies. The next check-in still gives the right set.
 
 ## Rules that must always hold

@@ -54,20 +54,26 @@ An update is one datagram, and always has the whole set:
 - Behind a NAT, an update only gets through while the NAT remembers you. Its copies come with your next check-in, if you're still subscribed.
 
 ## What's proved, and what isn't
-Distance is the straight line between two places at sea level, each rounded to a grid of centimeters. These are proved for points on that grid:
-- A set, as it's worked out, is exactly the nearest marks that are listed, not destroyed and not found by that hunter, with ties going to the lower number.
-- A check-in from anywhere within the radius gives the same marks, if they haven't changed. This assumes that no two marks have one number.
-- A position is refused just when its number is no higher than one that the running broker has accepted from that hunter, and then it changes nothing. Otherwise the hunter's set becomes the one for that position.
+Distance is the straight line between two places at sea level, each rounded to a grid of centimeters. The proofs are about points on that grid, and about one run of the broker. They take Stet's libraries, such as its store, at their word. The rules are numbered as in NOTES.md.
 
-The store checks at every change that no report is altered or removed, and that no listing, find or destruction is saved twice. That's what keeps marks' numbers distinct.
+| Rule | Proved | Only tested |
+|-|-|-|
+| 1. Exact sets | After any check-ins and reports, each subscriber's set is exactly the nearest marks that are listed, not destroyed and not found by them, in order, with ties going to the lower number. | Turning degrees into points. That each saved report reaches the broker once and in order, even after a restart or if its request was stopped. |
+| 2. Safe radii | After any check-ins and reports, a check-in from anywhere within a subscriber's radius would give the same marks. A changed set or radius makes a new update due at once. | That a walk on the ground is no shorter than the line on the grid, over the poles and the date line too. That a radius is at least about half the gap to the next mark, since the proof would allow 0. |
+| 3. Delayed positions | A position is refused just when its number is no higher than one that has been accepted from that hunter, and then the broker changes nothing. A subscription is always at the newest position. | Refusing a position that was delayed across a restart, and that it can't change where updates go. |
+| 4. Copies | A report is queued for just the subscribers whose sets it touches. While they're subscribed, a copy leaves the queue only if it's counted in `MISSED`, or by an acknowledgment, which never settles a copy that its update lacked. An update has the oldest 8, and falls due again within 64 s until it's acknowledged. | That due updates are sent, on time and to the right address. That copies stay in order. When a subscription lapses. |
+| 5. Saved reports | An accepted report is in the journal, a repeat adds nothing, and no entry is ever changed or removed. A confirmation is only written after the store's change has succeeded. | Keeping reports through crashes, power cuts and disk faults. Which reports are refused, and that a repeat gets `OK`. |
+| 6. Tokens and addresses | A check-in, acknowledgment or report is only handed on in the name that its token belongs to, and only with the whole cookie for its sender's address and port. Any other request gets at most one reply, which is no larger than it was. | That `hub` then uses that name and address, that the cookie's key is new at each start, and the rate limits. |
 
-The rest is only tested:
-- turning degrees into points, the text of datagrams, and that the radius is at least about half the gap to the next mark
-- keeping subscribed sets and radii up to date as marks change, and who gets which copies, against a plain model over a network that loses, repeats and reorders
-- tokens, cookies and addresses, and refusing a position that was delayed across a restart
-- keeping confirmed reports through crashes, power cuts and disk faults
+It's also proved that one hunter's check-in makes no difference to the broker's answer to another's. That copies don't show who made a report, and that positions and tokens stay out of the journal and the log, is only tested. Nothing checks what a reply's timing shows. The text of datagrams is only tested, apart from the sizes in rule 6.
 
-test/load.py runs the built program. With a million marks and 10,000 hunters, it used 200 MB and restarted in about 2 s. A check-in took 40 µs among the marks, and 5 ms from the far side of the Earth.
+Two things are checked at run time:
+- The store refuses a change that saves a listing, a find or a destruction twice.
+- The broker checks that each listing's number is new, and panics rather than take it in if it isn't. That's how the proofs know that no two of its marks have one number.
+
+The tests compare the broker with a plain model, over a network that loses, repeats and reorders, and through restarts. They do that around the poles and the date line, with marks from 2 m to 3,000 km apart, and walk each radius to its edge.
+
+test/load.py runs the built program. With a million marks and 10,000 hunters, it used 200 to 225 MB and restarted in about 2.5 s. A check-in took 40 µs among the marks, and up to 5 ms from the far side of the Earth.
 
 ## The code
-In src/, `server` receives datagrams, `protocol` reads and writes them, and `gate` admits their senders. `journal` saves the reports, and `hub` feeds them to the `broker`, which holds a `catalog` of marks and a `subscription` for each hunter. `view` works out a set and its radius, from the tree in `atlas` and the geometry in `space`.
+In src/, `server` receives datagrams, `protocol` reads and writes them, and `gate` admits their senders. `journal` saves the reports, and `hub` feeds them to the `broker`, which holds a `catalog` of marks and a `subscription` for each hunter. `view` works out a set and its radius, from the tree in `atlas` and the geometry in `space`. Lemmas are in src/proofs/. The tests' plain model is in model.tests, and their walks on the ground are in ground.tests.
