@@ -114,7 +114,7 @@ pub fn Broker.check_in(
 
 pub fn Broker.acknowledge(edit self, hunter: Str, stamp: Stamp, now: MonotonicTime) {
   claim if (old self).subscriptions.get(hunter) is some(before) {
-    @subscriptions.get(hunter) is some(after) and after.has_settled(before, stamp)
+    @subscriptions.get(hunter) is some(after) and after.has_settled(before, stamp, now)
   }
 
   claim @differs_only_for(old self, hunter)

@@ -213,8 +213,13 @@ pub fn Subscription.take_update(edit self, now: MonotonicTime) -> Update? {
 }
 
 // However late an acknowledgment comes, it only settles copies that its own update had, and only
-// the latest update's stops the resending.
-pub spec fn Subscription.has_settled(self, before: Subscription, stamp: Stamp) -> Bool {
+// the latest update's stops or delays the resending.
+pub spec fn Subscription.has_settled(
+  self,
+  before: Subscription,
+  stamp: Stamp,
+  now: MonotonicTime,
+) -> Bool {
   loses_no_copy = every each in before.copies() {
     @copies().has(each)
       or every update in before.sent { update.stamp != stamp or update.copies.has(each) }
@@ -222,16 +227,16 @@ pub spec fn Subscription.has_settled(self, before: Subscription, stamp: Stamp) -
 
   loses_no_copy
     and (every each in @copies() { before.copies().has(each) })
-    and (@outbox.delivery is :due(_, _)
-      or before.outbox.delivery is :acknowledged
-      or stamp == @stamp())
+    and (@outbox.delivery == before.outbox.delivery
+      or @is_due(now)
+      or (@outbox.delivery is :acknowledged and stamp == @stamp()))
     and @view == before.view
     and @missed() == before.missed()
     and @stamp().position == before.stamp().position
 }
 
 pub fn Subscription.acknowledge(edit self, stamp: Stamp, now: MonotonicTime) {
-  claim @has_settled(old self, stamp)
+  claim @has_settled(old self, stamp, now)
 
   // Acknowledging the latest update settles all that it had, so a backlog drains.
   claim if stamp == (old self).stamp() {
