@@ -9,60 +9,13 @@ import math
 import os
 import random
 import socket
-import subprocess
 import time
+
+from harness import PORT, SET_SIZE, Client, start, token, write_hunters
 
 MARKS = int(os.environ.get("MARKS", 30_000))
 HUNTERS = int(os.environ.get("HUNTERS", 300))
-PORT = int(os.environ["PORT"])
-SET_SIZE = 10
 rng = random.Random(1)
-
-
-def token(hunter):
-    return f"token-of-hunter-{hunter}"
-
-
-def start():
-    began = time.time()
-    server = subprocess.Popen(
-        [os.environ["PROGRAM"], "--listen", f"127.0.0.1:{PORT}", "--hunters", "hunters",
-         "--nearest", str(SET_SIZE)],
-        stdout=subprocess.PIPE, text=True)
-    assert server.stdout.readline().startswith("listening on")
-    print(f"started in {time.time() - began:.1f} s")
-    return server
-
-
-class Client:
-    """One socket, which may speak for many hunters."""
-
-    def __init__(self):
-        self.socket = socket.socket(socket.AF_INET, socket.SOCK_DGRAM)
-        self.socket.connect(("127.0.0.1", PORT))
-        self.socket.settimeout(20)
-        self.cookie = "-"
-        self.cookie = self.ask(0, "HELLO").split()[1]
-
-    def send(self, hunter, command):
-        self.socket.send(f"{token(hunter)} {self.cookie} {command}".encode())
-
-    def receive(self):
-        return self.socket.recv(1200).decode()
-
-    def ask(self, hunter, command):
-        self.send(hunter, command)
-        return self.receive()
-
-    def check_in(self, hunter, position, place):
-        """Returns the set and the radius."""
-        update = self.ask(hunter, f"AT {position} {place[0]:.7f} {place[1]:.7f}")
-        while not update.startswith(f"SET {position} "):  # An earlier one may be sent twice.
-            assert update.startswith("SET "), update
-            update = self.receive()
-        self.send(hunter, f"ACK {position} 0")
-        head, *lines = [line.split() for line in update.splitlines()]
-        return [int(line[1]) for line in lines if line[0] == "MARK"], int(head[3])
 
 
 def meters_per_degree(latitude):
@@ -150,8 +103,7 @@ def check_cookie_is_for_one_host():
     assert reply.startswith("COOKIE ") and client.cookie not in reply, reply
 
 
-with open("hunters", "w") as file:
-    file.writelines(f"hunter{hunter} 0 {token(hunter)}\n" for hunter in range(HUNTERS))
+write_hunters(HUNTERS)
 catalog = sorted(random_place() for _ in range(MARKS))
 broker = start()
 try:

@@ -1,0 +1,60 @@
+"""Starts the built broker and talks to it, for the scripts beside this file."""
+import os
+import socket
+import subprocess
+import time
+
+PORT = int(os.environ["PORT"])
+SET_SIZE = 10
+
+
+def token(hunter):
+    return f"token-of-hunter-{hunter}"
+
+
+def write_hunters(count):
+    with open("hunters", "w") as file:
+        file.writelines(f"hunter{hunter} 0 {token(hunter)}\n" for hunter in range(count))
+
+
+def start(data="data", **settings):
+    """The settings are added to the broker's environment."""
+    began = time.time()
+    server = subprocess.Popen(
+        [os.environ["PROGRAM"], "--listen", f"127.0.0.1:{PORT}", "--hunters", "hunters",
+         "--data", data, "--nearest", str(SET_SIZE)],
+        env=os.environ | settings, stdout=subprocess.PIPE, text=True)
+    assert server.stdout.readline().startswith("listening on"), "the broker didn't start"
+    print(f"started in {time.time() - began:.1f} s")
+    return server
+
+
+class Client:
+    """One socket, which may speak for many hunters."""
+
+    def __init__(self):
+        self.socket = socket.socket(socket.AF_INET, socket.SOCK_DGRAM)
+        self.socket.connect(("127.0.0.1", PORT))
+        self.socket.settimeout(20)
+        self.cookie = "-"
+        self.cookie = self.ask(0, "HELLO").split()[1]
+
+    def send(self, hunter, command):
+        self.socket.send(f"{token(hunter)} {self.cookie} {command}".encode())
+
+    def receive(self):
+        return self.socket.recv(1200).decode()
+
+    def ask(self, hunter, command):
+        self.send(hunter, command)
+        return self.receive()
+
+    def check_in(self, hunter, position, place):
+        """Returns the set and the radius."""
+        update = self.ask(hunter, f"AT {position} {place[0]:.7f} {place[1]:.7f}")
+        while not update.startswith(f"SET {position} "):  # An earlier one may be sent twice.
+            assert update.startswith("SET "), update
+            update = self.receive()
+        self.send(hunter, f"ACK {position} 0")
+        head, *lines = [line.split() for line in update.splitlines()]
+        return [int(line[1]) for line in lines if line[0] == "MARK"], int(head[3])
