@@ -10,6 +10,8 @@ Build it with `stet build`, which writes tmp/main. Each hunter needs a line in a
 
 `--nearest` is the size of a set, from 1 to 10 (5 by default), and `--data` is the folder for the reports (data by default). The file of hunters is read at startup. Nothing is encrypted, so anyone who can watch the traffic can see tokens and positions.
 
+Every report stays in memory. Once they fill about half of the limit, which is `STET_MEMORY` or else the container's or the machine's, new ones get `ERR retry` and the log says why. Everything else goes on working.
+
 To try it from bash:
 
     exec 3<> /dev/udp/127.0.0.1/9000

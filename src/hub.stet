@@ -1,11 +1,15 @@
 // Shares the broker among tasks, and joins it to the clock, the journal and hunters' addresses.
 import net
 import shared_state { SharedState, Table, Visitor }
+import server/config
 import ./broker { Broker }
 import ./journal { database }
 import ./place { Place }
 import ./subscription { PositionNumber, Stamp, Update }
 import ./view { SetSize }
+
+// A table that doubles takes up to this much more for each row that it has.
+const spare_bytes_per_entry = 64
 
 pub shared port Hub = SharedState<State>
 
@@ -21,6 +25,13 @@ fn State.visit_tables(edit self, edit visitor: Visitor) {
 
 pub fn new(set_size: SetSize) -> SharedState<State> {
   shared_state.new(State { broker: Broker(set_size) }, State.visit_tables)
+}
+
+// A saved report is with us for good, so it's only safe to save one while the broker has the memory
+// to take it in, both now and after a restart. The store's own limit leaves none.
+pub fn has_room_for_report() -> Bool {
+  entries = shared_state.read(Hub, state => state.broker.entries_applied)
+  config.has_memory_for_growth(entries * spare_bytes_per_entry)
 }
 
 // Gives the broker each saved entry that it hasn't had. Whichever task gets here first does the

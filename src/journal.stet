@@ -74,7 +74,7 @@ pub fn Journal.record(edit self, hunter: Str, report: Report) fails Refusal {
   }
 }
 
-fn Journal.is_news(self, hunter: Str, report: Report) -> Bool fails Refusal {
+pub fn Journal.is_news(self, hunter: Str, report: Report) -> Bool fails Refusal {
   (_, listing) = @entries.find(it => it.listed, report.mark) else {
     if report.event is not :listed(_) { fail :unknown }
     return true

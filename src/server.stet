@@ -112,7 +112,11 @@ fn submit(hunter: Str, report: Report) -> Text {
 
   claim before journal.Journal.record(_, name, recorded) { name == hunter and recorded == report }
 
-  database.change(rules.no_caller(), (saved, _) => saved.record(hunter, report)) catch e {
+  has_room = hub.has_room_for_report()
+  database.change(rules.no_caller(), (saved, _) => {
+    if not has_room and saved.is_news(hunter, report) { fail error.new(507, "memory is short") }
+    saved.record(hunter, report)
+  }) catch e {
     match e {
       Refusal(reason) => return protocol.refusal(report, reason.name)
       error.Error(failure) => {
