@@ -1,12 +1,12 @@
 #!/usr/bin/env python3
-"""Sends the built broker a burst of reports whose copies to a crowd don't fit in its memory."""
+"""Sends the built broker bursts of reports whose copies to crowds don't fit in its memory."""
 import select
 import time
 
 from harness import Client, start, write_hunters
 
-HUNTERS_PER_SOCKET = 20
-LAST_REPORT = "LISTED 0 46 9"
+HUNTERS = 1_000
+SOCKETS = 50
 
 
 def take_datagrams(clients, seconds):
@@ -18,45 +18,51 @@ def take_datagrams(clients, seconds):
             yield by_socket[ready], by_socket[ready].receive()
 
 
-def build_backlog(clients):
-    """Each mark is nearer than the one before, and the hunters hear nothing of them."""
+def build_backlog(clients, crowds):
+    """Each mark is nearer to its crowd than the one before, and the hunters hear nothing."""
     reporter = Client()
-    for mark in range(1, 301):
-        reporter.send(mark, f"LISTED {mark} 46 9.{1_000 - mark:07}")
-    for _ in take_datagrams(clients + [reporter], 3):
-        pass
+    for crowd in range(crowds):
+        for step in range(300):
+            reporter.send(step, f"LISTED {1_000 * (crowd + 1) + step} {crowd} 9.{1_000 - step:07}")
+        list(take_datagrams(clients + [reporter], 0.1))
+    list(take_datagrams(clients + [reporter], 3))
 
 
-def check_recovery(clients, hunters):
-    """Once they acknowledge their updates, a new report is confirmed and reaches them all."""
-    reporter, is_confirmed, waiting = Client(), False, set(range(hunters))
+def check_recovery(clients, crowds):
+    """Once they acknowledge their updates, new reports are confirmed and reach them all."""
+    reporter = Client()
+    unconfirmed, waiting = set(range(crowds)), set(range(HUNTERS))
     for _ in range(60):
-        reporter.send(0, LAST_REPORT)
+        for crowd in unconfirmed:
+            reporter.send(0, f"LISTED {crowd} {crowd} 9")
         for client, text in take_datagrams(clients + [reporter], 1):
-            is_confirmed |= text == "OK LISTED 0\n"
-            if text.startswith("SET "):
-                _, position, revision = text.split()[:3]
-                client.send(int(position), f"ACK {position} {revision}")
-                if text.endswith(f" {LAST_REPORT}\n"):
-                    waiting.discard(int(position))
-        if is_confirmed and not waiting:
+            match text.split():
+                case ["OK", "LISTED", crowd]:
+                    unconfirmed.discard(int(crowd))
+                case ["SET", position, revision, *_]:
+                    hunter = int(position)
+                    client.send(hunter, f"ACK {position} {revision}")
+                    if f" LISTED {hunter % crowds} " in text:
+                        waiting.discard(hunter)
+        if not unconfirmed and not waiting:
             return
-    raise AssertionError(f"{len(waiting)} hunters never got the report")
+    raise AssertionError(f"{len(waiting)} hunters never got their report")
 
 
-def check_crowd(megabytes, hunters):
-    write_hunters(hunters)
-    broker = start(f"data-{megabytes}-{hunters}", STET_MEMORY=f"{megabytes}M")
+def check_crowds(megabytes, crowds):
+    broker = start(f"data-{megabytes}-{crowds}", STET_MEMORY=f"{megabytes}M")
     try:
         # A hunter's own number is their position's, which tells their updates apart.
-        clients = [Client() for _ in range(hunters // HUNTERS_PER_SOCKET)]
-        for hunter in range(hunters):
-            clients[hunter % len(clients)].check_in(hunter, hunter, (46, 9))
-        build_backlog(clients)
-        check_recovery(clients, hunters)
+        clients = [Client() for _ in range(SOCKETS)]
+        for hunter in range(HUNTERS):
+            clients[hunter % SOCKETS].check_in(hunter, hunter, (hunter % crowds, 9))
+        build_backlog(clients, crowds)
+        check_recovery(clients, crowds)
     finally:
         broker.kill()
         broker.wait()
 
 
-check_crowd(24, 1_000)
+write_hunters(HUNTERS)
+for megabytes, crowds in [(24, 1), (32, 2)]:
+    check_crowds(megabytes, crowds)
