@@ -65,15 +65,17 @@ pub fn acknowledge(hunter: Str, stamp: Stamp) {
   shared_state.change(Hub, (state, _) => state.broker.acknowledge(hunter, stamp, now))
 }
 
-pub fn take_due_updates() -> List<(net.Peer, Update)> {
+// Ends the subscriptions that have lapsed, and returns the hunters whose updates are due.
+pub fn sweep() -> List<Text> {
+  now = Clock.monotonic()
+  shared_state.change(Hub, (state, _) => state.broker.sweep(now))
+}
+
+// A change copies each subscription that it edits, with its backlog, so this takes one at a time.
+pub fn take_update(hunter: Str) -> (net.Peer, Update)? {
   now = Clock.monotonic()
   shared_state.change(Hub, (state, _) => {
-    var due = List<(net.Peer, Update)>()
-    for hunter in state.broker.sweep(now) {
-      update = state.broker.take_update(hunter, now) else panic("the sweep found it due")
-      due.push((state.addresses.at(hunter), update))
-    }
-
-    due
+    update = state.broker.take_update(hunter, now) else return none
+    (state.addresses.at(hunter), update)
   })
 }

@@ -33,7 +33,8 @@ claim never uses shared_state.change except [
   hub.check_in,
   hub.acknowledge,
   hub.catch_up,
-  hub.take_due_updates,
+  hub.sweep,
+  hub.take_update,
 ]
 
 claim never uses saved_state.Database.change except [server.submit]

@@ -29,15 +29,19 @@ pub fn serve(socket: net.Socket, gate: Gate) {
 
 fn push_updates(socket: net.Socket) {
   while tasks.sleep(sweep_interval) is :woke {
-    tasks.isolated(() => {
-      // A report may have been saved though its request failed.
-      hub.catch_up()
-      for (address, update) in hub.take_due_updates() {
-        _ = Udp.reply(socket, address, protocol.update_text(update))
-      }
-    }) catch stop {
+    // A report may have been saved though its request failed. If its copies don't fit in memory,
+    // updates must still go out, since it's their acknowledgments that make room.
+    tasks.isolated(hub.catch_up) catch stop { Log.line("can't take in a report yet: {stop}") }
+    tasks.isolated(() => send_due_updates(socket)) catch stop {
       Log.line("a sweep was stopped: {stop}")
     }
+  }
+}
+
+fn send_due_updates(socket: net.Socket) {
+  for hunter in hub.sweep() {
+    (address, update) = hub.take_update(hunter) else continue  // It's been dealt with meanwhile.
+    _ = Udp.reply(socket, address, protocol.update_text(update))
   }
 }
 
