@@ -1,0 +1,54 @@
+#!/usr/bin/env python3
+"""Checks that marks which can't be in a set don't slow down the built broker's search for it."""
+import random
+import shutil
+import time
+
+from harness import Client, start, write_hunters
+
+MARKS = 40_000
+HUNTERS = 200
+rng = random.Random(1)
+
+
+def random_place():
+    return round(rng.uniform(44, 48), 7), round(rng.uniform(6, 12), 7)
+
+
+def send_all(reports):
+    client = Client()
+    for first in range(0, len(reports), 100):
+        batch = reports[first:first + 100]
+        for i, report in enumerate(batch):
+            client.send((first + i) % HUNTERS, report)
+        assert all([client.receive().startswith("OK ") for _ in batch])
+
+
+def time_check_in(places, destroyed):
+    """Returns the best time, which a busy machine hardly changes."""
+    shutil.rmtree("data", ignore_errors=True)
+    broker = start()
+    try:
+        send_all([f"LISTED {mark} {place[0]} {place[1]}" for mark, place in places])
+        send_all([f"DESTROYED {mark}" for mark in destroyed])
+        client, times = Client(), []
+        for hunter in range(HUNTERS):
+            began = time.perf_counter()
+            client.check_in(hunter, hunter, random_place())
+            times.append(time.perf_counter() - began)
+        return min(times)
+    finally:
+        broker.kill()
+        broker.wait()
+
+
+write_hunters(HUNTERS)
+scattered = [(mark, random_place()) for mark in range(MARKS)]
+usual = time_check_in(scattered, [])
+slowdowns = {
+    "an import that was undone": time_check_in(scattered, range(MARKS)) / usual,
+    "an import with no coordinates":
+        time_check_in([(mark, (0, 0)) for mark in range(MARKS)], []) / usual,
+}
+print(slowdowns)
+assert max(slowdowns.values()) < 5, slowdowns
