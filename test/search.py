@@ -6,7 +6,7 @@ import time
 
 from harness import Client, start, write_hunters
 
-MARKS = 40_000
+MARKS = 80_000
 HUNTERS = 200
 rng = random.Random(1)
 
@@ -42,13 +42,28 @@ def time_check_in(places, destroyed):
         broker.wait()
 
 
+def draw_catalogs():
+    """Yields a name, the marks with their places, and those to destroy."""
+    scattered = [(mark, random_place()) for mark in range(MARKS)]
+    yield "all destroyed", scattered, range(MARKS)
+    yield "too few left for a set", scattered, rng.sample(range(MARKS), MARKS - 5)
+    far_away = [(MARKS + i, (-46, i / 100)) for i in range(100)]
+    yield "all destroyed but those far away", scattered + far_away, range(MARKS)
+
+    yield "one spot", [(mark, (0, 0)) for mark in range(MARKS)], []
+    yield "one spot, with round numbers", [(mark << 15, (46, 9)) for mark in range(MARKS)], []
+    spots = [random_place(), random_place()]
+    numbers = rng.sample(range(1 << 32), MARKS)
+    piles = [(mark, rng.choice(spots)) for mark in numbers]
+    yield "two spots, in any order", piles, []
+    yield "two spots, with the low numbers destroyed", piles, sorted(numbers)[:MARKS // 2]
+
+
 write_hunters(HUNTERS)
-scattered = [(mark, random_place()) for mark in range(MARKS)]
-usual = time_check_in(scattered, [])
+usual = time_check_in([(mark, random_place()) for mark in range(MARKS)], [])
 slowdowns = {
-    "an import that was undone": time_check_in(scattered, range(MARKS)) / usual,
-    "an import with no coordinates":
-        time_check_in([(mark, (0, 0)) for mark in range(MARKS)], []) / usual,
+    name: round(time_check_in(places, destroyed) / usual, 1)
+    for name, places, destroyed in draw_catalogs()
 }
 print(slowdowns)
 assert max(slowdowns.values()) < 5, slowdowns
