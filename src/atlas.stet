@@ -31,17 +31,28 @@ fn is_nearer(from: Point, a: Mark, b: Mark) -> Bool {
 }
 
 // The halves are shared between copies, so a draft of the broker's state copies almost nothing.
-type Content = leaf(List<Mark>) | fork(low: Frozen<Atlas>, high: Frozen<Atlas>)
+type Content = leaf(List<Mark>) | fork(depth: ForkDepth, low: Frozen<Atlas>, high: Frozen<Atlas>)
+
+type Depth = Int where 0 <= it <= max_depth
+type ForkDepth = Int where 0 <= it < max_depth
 
 pub type Atlas { bounds: Bounds, content: Content }
   claim every mark: Mark {
     if holds(@content, mark) { @bounds.contains(mark.point) }
   }
+  // There's just one path to a mark, so it can be removed without a search.
+  claim if @content is :fork(depth, low, high) { is_divided(depth, low.content, high.content) }
 
 spec fn holds(content: Content, mark: Mark) -> Bool {
   match content {
     :leaf(marks) => marks.has(mark)
-    :fork(low, high) => holds(low.content, mark) or holds(high.content, mark)
+    :fork(_, low, high) => holds(low.content, mark) or holds(high.content, mark)
+  }
+}
+
+spec fn is_divided(depth: ForkDepth, low: Content, high: Content) -> Bool {
+  every mark: Mark {
+    not holds(if goes_high(mark, depth) { low } else { high }, mark)
   }
 }
 
@@ -62,14 +73,16 @@ fn leaf(take marks: List<Mark>) -> Atlas {
   Atlas { bounds, content: :leaf(marks) }
 }
 
-type Depth = Int where 0 <= it <= max_depth
+fn fork(depth: ForkDepth, take low: Frozen<Atlas>, take high: Frozen<Atlas>) -> Atlas {
+  proved require is_divided(depth, low.content, high.content)
+  claim every mark: Mark { result.has(mark) == (low.has(mark) or high.has(mark)) }
+
+  Atlas { bounds: low.bounds.joined(high.bounds), content: :fork(depth, low, high) }
+}
 
 // Each level halves space along the next axis, so the depth doesn't depend on the order in which
-// marks are listed. The last levels divide marks that share a point, by their numbers. This only
-// affects speed, since a search goes by the boxes.
-fn goes_high(mark: Mark, depth: Depth) -> Bool {
-  require depth < max_depth
-
+// marks are listed. The last levels divide marks that share a point, by their numbers.
+fn goes_high(mark: Mark, depth: ForkDepth) -> Bool {
   if depth >= 3 * coordinate_bits {
     return ((mark.number >> (depth - 3 * coordinate_bits)) & 1) == 1
   }
@@ -88,27 +101,59 @@ pub fn Atlas.add(edit self, mark: Mark) {
 fn Atlas.with_mark(self, mark: Mark, depth: Depth) -> Atlas {
   claim every other: Mark { result.has(other) == (other == mark or @has(other)) }
 
-  content: Content = match @content {
+  match @content {
     :leaf(marks) => leaf_or_fork((copy marks) + [mark], depth)
-    :fork(low, high) => if goes_high(mark, depth) {
-      :fork(low, Frozen.of(high.with_mark(mark, depth + 1)))
+    :fork(at, low, high) => if goes_high(mark, at) {
+      fork(at, low, Frozen.of(high.with_mark(mark, at + 1)))
     } else {
-      :fork(Frozen.of(low.with_mark(mark, depth + 1)), high)
+      fork(at, Frozen.of(low.with_mark(mark, at + 1)), high)
     }
   }
-
-  Atlas { bounds: @bounds.including(mark.point), content }
 }
 
 // If a half is still too large, the next mark that's added to it divides it again.
-fn leaf_or_fork(take marks: List<Mark>, depth: Depth) -> Content {
-  claim every mark: Mark { holds(result, mark) == marks.has(mark) }
+fn leaf_or_fork(take marks: List<Mark>, depth: Depth) -> Atlas {
+  claim every mark: Mark { result.has(mark) == marks.has(mark) }
 
-  if marks.size <= max_leaf_size or depth == max_depth { return :leaf(marks) }
-  :fork(
+  if marks.size <= max_leaf_size or depth == max_depth { return leaf(marks) }
+  fork(
+    depth,
     Frozen.of(leaf(marks.filter(mark => not goes_high(mark, depth)))),
     Frozen.of(leaf(marks.filter(mark => goes_high(mark, depth)))),
   )
+}
+
+pub fn Atlas.remove(edit self, mark: Mark) {
+  claim every other: Mark { @has(other) == (other != mark and (old self).has(other)) }
+
+  self = @without_mark(mark)
+}
+
+fn Atlas.without_mark(self, mark: Mark) -> Atlas {
+  claim every other: Mark { result.has(other) == (other != mark and @has(other)) }
+
+  match @content {
+    :leaf(marks) => leaf(marks.filter(other => other != mark))
+    :fork(depth, low, high) => if goes_high(mark, depth) {
+      fork(depth, low, Frozen.of(high.without_mark(mark))).merged_if_small()
+    } else {
+      fork(depth, Frozen.of(low.without_mark(mark)), high).merged_if_small()
+    }
+  }
+}
+
+// Without this, a search would have to go through the empty branches that removals left.
+fn Atlas.merged_if_small(take self) -> Atlas {
+  claim every mark: Mark { result.has(mark) == @has(mark) }
+
+  if @content is :fork(_, low, high)
+      and low.content is :leaf(first)
+      and high.content is :leaf(second)
+      and first.size + second.size <= max_leaf_size {
+    return leaf((copy first) + second)
+  }
+
+  self
 }
 
 pub type Limit = Size where it >= 1
@@ -184,7 +229,7 @@ fn Atlas.search(
         if is_eligible(mark.number) { admit(edit best, from, limit, mark) }
       }
     }
-    :fork(low, high) => {
+    :fork(_, low, high) => {
       if low.bounds.squared_distance(from) <= high.bounds.squared_distance(from) {
         low.search(edit best, from, limit, is_eligible)
         high.search(edit best, from, limit, is_eligible)

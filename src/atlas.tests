@@ -30,18 +30,25 @@ test "a search agrees with sorting every mark" (seed: u32, count: u8) {
   rng.shuffle(edit marks)
   for mark in marks { atlas.add(mark) }
 
-  eligible = marks.filter(mark => mark.number % 3 != 0)
-  for limit in [1, 5, 18] {
-    from = random_point(edit rng, spread)
-    expect atlas.nearest(from, limit, number => number % 3 != 0)
-      == plain_nearest(eligible, from, limit)
+  // It's searched with all of its marks, then with some, and then with none.
+  rng.shuffle(edit marks)
+  for kept in [marks.size, rng.below(marks.size + 1), 0] {
+    for mark in marks.split_off(kept) { atlas.remove(mark) }
+    eligible = marks.filter(mark => mark.number % 3 != 0)
+    for limit in [1, 5, 18] {
+      from = random_point(edit rng, spread)
+      expect atlas.nearest(from, limit, number => number % 3 != 0)
+        == plain_nearest(eligible, from, limit)
+    }
   }
+
+  expect atlas == Atlas()  // No empty branches are left.
 }
 
 fn Atlas.largest_leaf(self) -> Int {
   match @content {
     :leaf(marks) => marks.size
-    :fork(low, high) => max(low.largest_leaf(), high.largest_leaf())
+    :fork(_, low, high) => max(low.largest_leaf(), high.largest_leaf())
   }
 }
 

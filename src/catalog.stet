@@ -4,13 +4,13 @@ part proofs/catalog
 import shared_state { Table, Visitor }
 import ./atlas { accounts_for, Atlas, is_ranking, Mark, precedes }
 import ./journal { Entry, MarkNumber }
+import ./place { Place }
 import ./space { Point }
 import ./view { SetSize, View }
 
 pub type Catalog {
-  atlas: Atlas,  // every mark that was ever listed
-  listed: Table<MarkNumber, ()>,
-  destroyed: Table<MarkNumber, ()>,
+  atlas: Atlas,                      // the marks that are still standing
+  listed: Table<MarkNumber, Place>,  // every mark that there has been
   found: Table<(Text, MarkNumber), ()>,
 }
   // No two marks have one number, so a number settles every tie.
@@ -20,7 +20,9 @@ pub type Catalog {
     }
   }
   claim every mark: Mark {
-    if @atlas.has(mark) { @listed.get(mark.number) is not none }
+    if @atlas.has(mark) {
+      @listed.get(mark.number) is some(place) and mark == Mark(mark.number, place)
+    }
   }
 
 pub fn Catalog.new() -> Catalog {
@@ -28,20 +30,17 @@ pub fn Catalog.new() -> Catalog {
     every mark: Mark { not result.offers(hunter, mark) }
   }
 
-  Catalog { atlas: Atlas(), listed: Table(), destroyed: Table(), found: Table() }
+  Catalog { atlas: Atlas(), listed: Table(), found: Table() }
 }
 
 pub fn Catalog.visit_tables(edit self, edit visitor: Visitor) {
   @listed.visit(edit visitor)
-  @destroyed.visit(edit visitor)
   @found.visit(edit visitor)
 }
 
 // The mark has been listed and not destroyed, and the hunter hasn't found it.
 pub spec fn Catalog.offers(self, hunter: Text, mark: Mark) -> Bool {
-  @atlas.has(mark)
-    and @destroyed.get(mark.number) is none
-    and @found.get((hunter, mark.number)) is none
+  @atlas.has(mark) and @found.get((hunter, mark.number)) is none
 }
 
 // A listing adds just that mark. A destroyed mark is lost to everyone, and a recovered one only to
@@ -55,7 +54,7 @@ pub spec fn Catalog.has_applied(self, before: Catalog, entry: Entry) -> Bool {
         :listed(place) => @offers(hunter, other)
           == (was_offered
             or (other == Mark(entry.report.mark, place)
-              and before.is_eligible(hunter, other.number)))
+              and before.found.get((hunter, other.number)) is none))
         :recovered =>
           @offers(hunter, other) == (was_offered and not (is_subject and hunter == entry.hunter))
         :destroyed => @offers(hunter, other) == (was_offered and not is_subject)
@@ -72,21 +71,24 @@ pub fn Catalog.apply(edit self, entry: Entry) {
     }
   }
 
+  // A number is only ever listed once, so a destroyed mark never comes back.
+  claim if entry.report.event is :listed(_) { (old self).listed.get(entry.report.mark) is none }
+
+  claim every number: MarkNumber {
+    if (old self).listed.get(number) is some(place) { @listed.get(number) == place }
+  }
+
   mark = entry.report.mark
   match entry.report.event {
     :listed(place) => {
       // A proof can't follow an entry through the disk, so this is checked again here.
       if @listed.has(mark) { panic("the journal never lists a number twice") }
-      @listed.put(mark, ())
+      @listed.put(mark, place)
       @atlas.add(Mark(mark, place))
     }
     :recovered => @found.put((entry.hunter, mark), ())
-    :destroyed => @destroyed.put(mark, ())
+    :destroyed => @atlas.remove(Mark(mark, @listed.at(mark)))
   }
-}
-
-fn Catalog.is_eligible(self, hunter: Text, mark: MarkNumber) -> Bool {
-  not @destroyed.has(mark) and not @found.has((hunter, mark))
 }
 
 // The view's set is exactly the hunter's nearest marks, in order, and no other mark comes before
@@ -105,7 +107,7 @@ pub spec fn Catalog.bears_out(self, hunter: Text, view: View, size: SetSize) -> 
 pub fn Catalog.view_for(self, hunter: Text, from: Point, size: SetSize) -> View {
   claim result.from == from and @bears_out(hunter, result, size)
 
-  view.survey(@atlas, from, size, mark => @is_eligible(hunter, mark))
+  view.survey(@atlas, from, size, mark => not @found.has((hunter, mark)))
 }
 
 // A hunter who checks in from anywhere within their radius is given the same marks.

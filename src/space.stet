@@ -61,11 +61,16 @@ pub spec fn Bounds.contains(self, point: Point) -> Bool {
   @low.x <= point.x <= @high.x and @low.y <= point.y <= @high.y and @low.z <= point.z <= @high.z
 }
 
-pub fn Bounds.including(self, point: Point) -> Bounds {
+pub fn Bounds.joined(self, other: Bounds) -> Bounds {
+  Bounds { low, high } = other
   Bounds {
-    low: Point { x: min(@low.x, point.x), y: min(@low.y, point.y), z: min(@low.z, point.z) },
-    high: Point { x: max(@high.x, point.x), y: max(@high.y, point.y), z: max(@high.z, point.z) },
+    low: Point { x: min(@low.x, low.x), y: min(@low.y, low.y), z: min(@low.z, low.z) },
+    high: Point { x: max(@high.x, high.x), y: max(@high.y, high.y), z: max(@high.z, high.z) },
   }
+}
+
+pub fn Bounds.including(self, point: Point) -> Bounds {
+  @joined(Bounds { low: point, high: point })
 }
 
 pub fn Bounds.squared_distance(self, from: Point) -> SquaredLength {
