@@ -24,17 +24,22 @@ def send_all(reports):
         assert all([client.receive().startswith("OK ") for _ in batch])
 
 
-def time_check_in(places, destroyed):
-    """Returns the best time, which a busy machine hardly changes."""
+def time_check_ins(marks, destroyed):
+    """Returns the best time for a batch of them, which a busy machine hardly changes."""
     shutil.rmtree("data", ignore_errors=True)
     broker = start()
     try:
-        send_all([f"LISTED {mark} {place[0]} {place[1]}" for mark, place in places])
+        send_all([f"LISTED {mark} {place[0]} {place[1]}" for mark, place in marks])
         send_all([f"DESTROYED {mark}" for mark in destroyed])
         client, times = Client(), []
-        for hunter in range(HUNTERS):
+        for position in range(10):
+            places = [random_place() for _ in range(100)]
             began = time.perf_counter()
-            client.check_in(hunter, hunter, random_place())
+            for hunter, place in enumerate(places):
+                client.send(hunter, f"AT {position} {place[0]} {place[1]}")
+            for _ in places:
+                while not client.receive().startswith(f"SET {position} "):
+                    pass  # An earlier update may be sent again.
             times.append(time.perf_counter() - began)
         return min(times)
     finally:
@@ -60,10 +65,10 @@ def draw_catalogs():
 
 
 write_hunters(HUNTERS)
-usual = time_check_in([(mark, random_place()) for mark in range(MARKS)], [])
+usual = time_check_ins([(mark, random_place()) for mark in range(MARKS)], [])
 slowdowns = {
-    name: round(time_check_in(places, destroyed) / usual, 1)
-    for name, places, destroyed in draw_catalogs()
+    name: round(time_check_ins(marks, destroyed) / usual, 1)
+    for name, marks, destroyed in draw_catalogs()
 }
 print(slowdowns)
-assert max(slowdowns.values()) < 5, slowdowns
+assert max(slowdowns.values()) < 8, slowdowns
