@@ -22,12 +22,15 @@ pub spec fn precedes(from: Point, a: Mark, b: Mark) -> Bool {
   }
 }
 
+// Marks are ordered by their squared distance, and then by their number.
+fn rank(from: Point, mark: Mark) -> (Int, MarkNumber) {
+  (squared_distance(from, mark.point), mark.number)
+}
+
 fn is_nearer(from: Point, a: Mark, b: Mark) -> Bool {
   claim result == precedes(from, a, b)
 
-  to_a = squared_distance(from, a.point)
-  to_b = squared_distance(from, b.point)
-  to_a < to_b or (to_a == to_b and a.number < b.number)
+  rank(from, a) < rank(from, b)
 }
 
 // The halves are shared between copies, so a draft of the broker's state copies almost nothing.
@@ -36,9 +39,9 @@ type Content = leaf(List<Mark>) | fork(depth: ForkDepth, low: Frozen<Atlas>, hig
 type Depth = Int where 0 <= it <= max_depth
 type ForkDepth = Int where 0 <= it < max_depth
 
-pub type Atlas { bounds: Bounds, content: Content }
+pub type Atlas { bounds: Bounds, lowest: MarkNumber, content: Content }
   claim every mark: Mark {
-    if holds(@content, mark) { @bounds.contains(mark.point) }
+    if holds(@content, mark) { @bounds.contains(mark.point) and @lowest <= mark.number }
   }
   // There's just one path to a mark, so it can be removed without a search.
   claim if @content is :fork(depth, low, high) { is_divided(depth, low.content, high.content) }
@@ -67,17 +70,24 @@ pub fn Atlas.new() -> Atlas {
 fn leaf(take marks: List<Mark>) -> Atlas {
   claim every mark: Mark { result.has(mark) == marks.has(mark) }
 
-  var bounds = space.empty_bounds
-  for mark in marks { bounds = bounds.including(mark.point) }
+  var bounds = space.empty_bounds, lowest = MarkNumber.max_value()
+  for mark in marks {
+    bounds = bounds.including(mark.point)
+    lowest = min(lowest, mark.number)
+  }
 
-  Atlas { bounds, content: :leaf(marks) }
+  Atlas { bounds, lowest, content: :leaf(marks) }
 }
 
 fn fork(depth: ForkDepth, take low: Frozen<Atlas>, take high: Frozen<Atlas>) -> Atlas {
   proved require is_divided(depth, low.content, high.content)
   claim every mark: Mark { result.has(mark) == (low.has(mark) or high.has(mark)) }
 
-  Atlas { bounds: low.bounds.joined(high.bounds), content: :fork(depth, low, high) }
+  Atlas {
+    bounds: low.bounds.joined(high.bounds),
+    lowest: min(low.lowest, high.lowest),
+    content: :fork(depth, low, high),
+  }
 }
 
 // Each level halves space along the next axis, so the depth doesn't depend on the order in which
@@ -188,6 +198,12 @@ pub fn Atlas.nearest(
   best
 }
 
+// None of its marks ranks before this. The number lets a search pass over most of the marks that
+// share a point.
+fn Atlas.best_rank(self, from: Point) -> (Int, MarkNumber) {
+  (@bounds.squared_distance(from), @lowest)
+}
+
 fn Atlas.search(
   self,
   edit best: List<Mark>,
@@ -207,11 +223,7 @@ fn Atlas.search(
     }
   }
 
-  // A box that's exactly as far as the last mark is searched, since it may hold a lower number.
-  if best.size == limit
-      and @bounds.squared_distance(from) > squared_distance(from, best[limit - 1].point) {
-    return
-  }
+  if best.size == limit and @best_rank(from) > rank(from, best[limit - 1]) { return }
 
   match @content {
     :leaf(marks) => {
@@ -230,7 +242,7 @@ fn Atlas.search(
       }
     }
     :fork(_, low, high) => {
-      if low.bounds.squared_distance(from) <= high.bounds.squared_distance(from) {
+      if low.best_rank(from) <= high.best_rank(from) {
         low.search(edit best, from, limit, is_eligible)
         high.search(edit best, from, limit, is_eligible)
       } else {
