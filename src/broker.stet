@@ -115,6 +115,8 @@ pub fn Broker.check_in(
 pub fn Broker.acknowledge(edit self, hunter: Str, stamp: Stamp, now: MonotonicTime) {
   claim if (old self).subscriptions.get(hunter) is some(before) {
     @subscriptions.get(hunter) is some(after) and after.has_settled(before, stamp, now)
+  } else {
+    @subscriptions.get(hunter) is none
   }
 
   claim @differs_only_for(old self, hunter)
@@ -130,6 +132,8 @@ pub fn Broker.take_update(edit self, hunter: Str, now: MonotonicTime) -> Update?
     == ((old self).subscriptions.get(hunter) is some(before) and before.is_due(now))
   claim if result is some(update) and (old self).subscriptions.get(hunter) is some(before) {
     @subscriptions.get(hunter) is some(after) and after.has_sent(before, update, now)
+  } else {
+    identical(@subscriptions.get(hunter), (old self).subscriptions.get(hunter))
   }
 
   claim @differs_only_for(old self, hunter)
