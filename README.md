@@ -10,7 +10,7 @@ Build it with `stet build`, which writes tmp/main. Each hunter needs a line in a
 
 `--nearest` is the size of a set, from 1 to 10 (5 by default), and `--data` is the folder for the reports (data by default). The file of hunters is read at startup. Nothing is encrypted, so anyone who can watch the traffic can see tokens and positions.
 
-Every report stays in memory. Once they fill about half of the limit, which is `STET_MEMORY` or else the container's or the machine's, new ones get `ERR retry` and the log says why. Everything else goes on working.
+Every report stays in memory. Once they fill about half of the limit, which is `STET_MEMORY` or else the container's or the machine's, new ones get `ERR retry` and the log says why. Everything else goes on working. A limit of 400 MB is enough for a million marks. Allow up to 100 KB more for each hunter who falls behind with their copies, or reports may have to wait until they catch up.
 
 To try it from bash:
 
@@ -41,7 +41,7 @@ A request is one datagram of text, of up to 512 bytes: `TOKEN COOKIE COMMAND`. I
 
 Places are WGS 84 degrees, with up to 7 decimals. A mark's number is from 0 to 4294967295. `OK` means that the report is on disk. Send a report again until it's answered, since a repeat does no harm.
 
-A refused report gets a reply such as `ERR taken LISTED 7`. The reason is `taken` (that number is at another place), `unknown` (no such mark), `gone` (it's been destroyed) or `retry` (it may not have been saved). Any request may get `ERR token`, `ERR syntax` or `ERR busy`.
+A refused report gets a reply such as `ERR taken LISTED 7`. The reason is `taken` (that number is at another place), `unknown` (no such mark), `gone` (it's been destroyed) or `retry` (it may not have been saved, so send it again later). Any request may get `ERR token`, `ERR syntax` or `ERR busy`.
 
 An update is one datagram, and always has the whole set:
 
@@ -50,7 +50,7 @@ An update is one datagram, and always has the whole set:
     MISSED COUNT                   only if copies have been dropped
     REPORT NUMBER DESTROYED MARK   for up to 8 copies, each as its command was written
 
-- RADIUS is in meters on the ground, around the position that the update names. Check in when you're further than that from it. It's 0 if less than a meter might change the set, and 20000000 if nothing could. It's always safe, but may not be the widest that is.
+- RADIUS is in meters on the ground, around the position that the update names. Check in when you're further than that from it. It's 20000000 if there's no other mark for you to find. It's always safe, but may not be the widest that is. It's 0 if less than a meter might change the set, or if the last mark shares its spot with eight more.
 - The broker sends a new revision when a report touches your set or narrows your radius, and repeats it until you acknowledge it. Acknowledge every update, and show the one with the highest POSITION, and then REVISION.
 - A copy comes in each update until one of them is acknowledged. Their numbers only go up, so skip those that you've seen.
 - Behind a NAT, an update only gets through while the NAT remembers you. Its copies come with your next check-in, if you're still subscribed.
@@ -62,20 +62,22 @@ Distance is the straight line between two places at sea level, each rounded to a
 |-|-|-|
 | 1. Exact sets | After any check-ins and reports, each subscriber's set is exactly the nearest marks that are listed, not destroyed and not found by them, in order, with ties going to the lower number. | Turning degrees into points. That each saved report reaches the broker once and in order, even after a restart or if its request was stopped. |
 | 2. Safe radii | After any check-ins and reports, a check-in from anywhere within a subscriber's radius would give the same marks. A changed set or radius makes a new update due at once. | That a walk on the ground is no shorter than the line on the grid, over the poles and the date line too. That a radius is at least about half the gap to the next mark, since the proof would allow 0. |
-| 3. Delayed positions | A position is refused just when its number is no higher than one that has been accepted from that hunter, and then the broker changes nothing. A subscription is always at the newest position. | Refusing a position that was delayed across a restart, and that it can't change where updates go. |
-| 4. Copies | A report is queued for just the subscribers whose sets it touches. While they're subscribed, a copy leaves the queue only if it's counted in `MISSED`, or by an acknowledgment, which never settles a copy that its update lacked. An update has the oldest 8, and falls due again within 64 s until it's acknowledged. | That due updates are sent, on time and to the right address. That copies stay in order. When a subscription lapses. |
-| 5. Saved reports | An accepted report is in the journal, a repeat adds nothing, and no entry is ever changed or removed. A confirmation is only written after the store's change has succeeded. | Keeping reports through crashes, power cuts and disk faults. Which reports are refused, and that a repeat gets `OK`. |
+| 3. Delayed positions | A position is refused as stale just when its number is no higher than one that has been accepted from that hunter, and then the broker changes nothing. A subscription is always at the newest position. | Refusing a position that was delayed across a restart, and that it can't change where updates go. |
+| 4. Copies | A report is queued for just the subscribers whose sets it touches. While they're subscribed, a copy leaves the queue only if it's counted in `MISSED`, or by an acknowledgment, which never settles a copy that its update lacked. An update has the oldest 8, and falls due again within 64 s until it's acknowledged. | That due updates are sent, on time and to the right address. That they're still sent when a backlog fills the memory. That copies stay in order. When a subscription lapses. |
+| 5. Saved reports | An accepted report is in the journal, a repeat adds nothing, and no entry is ever changed or removed. A confirmation is only written after the store's change has succeeded. | Keeping reports through crashes, power cuts and disk faults. Which reports are refused, and that a repeat gets `OK`. That the broker goes on working, and can restart, when its memory is full. |
 | 6. Tokens and addresses | A check-in, acknowledgment or report is only handed on in the name that its token belongs to, and only with the whole cookie for its sender's address and port. Any other request gets at most one reply, which is no larger than it was. | That `hub` then uses that name and address, that the cookie's key is new at each start, and the rate limits. |
+
+A cookie only shows that its holder has been at that address since the broker started. So a hunter with a token can have updates sent to an address that they've left.
 
 It's also proved that one hunter's check-in makes no difference to the broker's answer to another's. That copies don't show who made a report, and that positions and tokens stay out of the journal and the log, is only tested. Nothing checks what a reply's timing shows. The text of datagrams is only tested, apart from the sizes in rule 6.
 
 Two things are checked at run time:
 - The store refuses a change that saves a listing, a find or a destruction twice.
-- The broker checks that each listing's number is new, and panics rather than take it in if it isn't. That's how the proofs know that no two of its marks have one number.
+- The broker checks that each listing's number is new, and panics rather than take it in if it isn't. That's how the proofs know that no two of its marks have one number, and that a destroyed one never comes back.
 
 The tests compare the broker with a plain model, over a network that loses, repeats and reorders, and through restarts. They do that around the poles and the date line, with marks from 2 m to 3,000 km apart, and walk each radius to its edge.
 
-test/load.py runs the built program. With a million marks and 10,000 hunters, it used 200 to 225 MB and restarted in about 2.5 s. A check-in took 40 µs among the marks, and up to 5 ms from the far side of the Earth.
+The scripts in test/ run the built program: memory.py and backlog.py fill its memory, search.py times it among destroyed marks and marks that share a spot, and load.py gives it a large catalog and a crowd. With a million marks and 10,000 hunters, it used up to 235 MB and restarted in about 2.5 s. A check-in took 40 µs among the marks, and 3 to 10 ms from the far side of the Earth.
 
 ## The code
 In src/, `server` receives datagrams, `protocol` reads and writes them, and `gate` admits their senders. `journal` saves the reports, and `hub` feeds them to the `broker`, which holds a `catalog` of marks and a `subscription` for each hunter. `view` works out a set and its radius, from the tree in `atlas` and the geometry in `space`. Lemmas are in src/proofs/. The tests' plain model is in model.tests, and their walks on the ground are in ground.tests.
