@@ -1,9 +1,10 @@
 #!/usr/bin/env python3
 """Sends the built broker bursts of reports whose copies to crowds don't fit in its memory."""
+import contextlib
 import select
 import time
 
-from harness import Client, start, write_hunters
+from harness import Client, clock_of, start, write_hunters
 
 HUNTERS = 1_000
 SOCKETS = 50
@@ -28,11 +29,21 @@ def build_backlog(clients, crowds):
     list(take_datagrams(clients + [reporter], 3))
 
 
-def check_recovery(clients, crowds):
+def connect_after_burst(broker):
+    """A HELLO waits its turn behind seconds of work, and is lost if the socket's buffer is full."""
+    deadline = clock_of(broker) + 20
+    while clock_of(broker) < deadline:
+        with contextlib.suppress(TimeoutError):
+            return Client(timeout=2)
+    raise AssertionError("the broker stopped answering")
+
+
+def check_recovery(broker, clients, crowds):
     """Once they acknowledge their updates, new reports are confirmed and reach them all."""
-    reporter = Client()
+    reporter = connect_after_burst(broker)
     unconfirmed, waiting = set(range(crowds)), set(range(HUNTERS))
-    for _ in range(60):
+    deadline = clock_of(broker) + 60
+    while clock_of(broker) < deadline:
         for crowd in unconfirmed:
             reporter.send(0, f"LISTED {crowd} {crowd} 9")
         for client, text in take_datagrams(clients + [reporter], 1):
@@ -57,7 +68,7 @@ def check_crowds(megabytes, crowds):
         for hunter in range(HUNTERS):
             clients[hunter % SOCKETS].check_in(hunter, hunter, (hunter % crowds, 9))
         build_backlog(clients, crowds)
-        check_recovery(clients, crowds)
+        check_recovery(broker, clients, crowds)
     finally:
         broker.kill()
         broker.wait()

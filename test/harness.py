@@ -29,13 +29,22 @@ def start(data="data", **settings):
     return server
 
 
+def clock_of(broker):
+    """Seconds that don't pass while a busy machine keeps the broker waiting for a processor."""
+    try:
+        with open(f"/proc/{broker.pid}/schedstat") as file:
+            return time.monotonic() - int(file.read().split()[1]) / 1e9
+    except FileNotFoundError:  # Not every system says how long that is.
+        return time.monotonic()
+
+
 class Client:
     """One socket, which may speak for many hunters."""
 
-    def __init__(self):
+    def __init__(self, timeout=20):
         self.socket = socket.socket(socket.AF_INET, socket.SOCK_DGRAM)
         self.socket.connect(("127.0.0.1", PORT))
-        self.socket.settimeout(20)
+        self.socket.settimeout(timeout)
         self.cookie = "-"
         self.cookie = self.ask(0, "HELLO").split()[1]
 
