@@ -162,6 +162,19 @@ test "a refusal names the report and the reason" {
   })
 }
 
+test "listing a destroyed mark again is refused, and other repeats are confirmed" {
+  with_server(() => {
+    cy = connect("cy")
+    expect cy.send("LISTED 1 51.5 -0.12") == "OK LISTED 1\n"
+    expect cy.send("LISTED 3 51.51 -0.12") == "OK LISTED 3\n"
+    expect cy.send("DESTROYED 3") == "OK DESTROYED 3\n"
+    expect cy.send("LISTED 3 51.51 -0.12") == "ERR gone LISTED 3\n"
+    expect cy.send("LISTED 3 51.52 -0.12") == "ERR taken LISTED 3\n"
+    expect cy.send("DESTROYED 3") == "OK DESTROYED 3\n"
+    expect cy.send("LISTED 1 51.5 -0.12") == "OK LISTED 1\n"
+  })
+}
+
 test "of hunters who list one number at once in different places, just one succeeds" {
   with_server(() => {
     phones = ["ann", "bo", "cy"].map(name => connect(name))
