@@ -74,7 +74,11 @@ fn World.deliver(edit self, packet: Packet) {
 fn World.submit(edit self, hunter: Str, report: Report) {
   @journal.record(hunter, report) catch _ { return }
   number = @broker.entries_applied + 1
-  entry = @journal.entry(number) else return
+  entry = @journal.entry(number) else {
+    expect @model.shows(hunter, report)  // What a repeat's OK tells its sender is still true.
+    return
+  }
+
   @broker.apply(entry, @now)
 
   before = copy @model

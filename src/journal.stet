@@ -69,6 +69,11 @@ pub fn Journal.record(edit self, hunter: Str, report: Report) fails Refusal {
   claim if succeeds { @holds(hunter, report) }
   claim if fails or (old self).holds(hunter, report) { identical(self, old self) }
 
+  // So a listing is only accepted if its mark is then standing, at that place.
+  claim if succeeds and report.event is :listed(_) {
+    not @holds(hunter, Report { mark: report.mark, event: :destroyed })
+  }
+
   if @is_news(hunter, report) {
     @entries.insert(@entries.size() + 1, Entry { hunter, report })
   }

@@ -31,6 +31,14 @@ pub fn Model.apply(edit self, hunter: Str, report: Report) {
   }
 }
 
+pub fn Model.shows(self, hunter: Str, report: Report) -> Bool {
+  match report.event {
+    :listed(place) => @standing.get(report.mark) == place
+    :recovered => @found.has((Text(hunter), report.mark))
+    :destroyed => not @standing.has(report.mark)
+  }
+}
+
 // Checks that the set is the same all round the edge of the radius.
 pub fn Model.check_radius(self, hunter: Str, place: Place, radius: Int) {
   set = @set_of(hunter, place).sorted()

@@ -111,7 +111,10 @@ fn respond(gate: Gate, datagram: Datagram) -> Text? {
 // Confirms a report only once it's on disk, and the broker has taken it in.
 fn submit(hunter: Str, report: Report) -> Text {
   claim before protocol.confirmation(confirmed) {
-    confirmed == report and saved_state.Database.change returned _ and hub.catch_up returned _
+    confirmed == report
+      and journal.Journal.record returned _
+      and saved_state.Database.change returned _
+      and hub.catch_up returned _
   }
 
   claim before journal.Journal.record(_, name, recorded) { name == hunter and recorded == report }
