@@ -1,7 +1,6 @@
 # Notes
 
 ## Open questions
-- **Can a destroyed mark come back?** Here it can't, so that a delayed report never revives one. A mark that was destroyed or listed by mistake has to be listed again under a new number. Listing it again under the old one, at the same place, counts as a repeat: the reply is `OK`, and it stays destroyed. Should that be `ERR gone`, so that whoever tries it is warned?
 - **Should a cookie expire?** Here it lasts until a restart. So a hunter who once had an address and port can go on forging requests from it, and have updates sent to whoever has it now. That's the one exception to the second half of rule 6, short of watching the traffic. One request of 43 bytes got about 2,000 sent there in 8 s.
 - **Should a hunter be allowed 1,000 reports a second?** Here they are, so that a catalog can be imported. But each report is worked through for every set that it touches, and nobody is answered meanwhile. 500 at once beside a crowd of 300 held up everyone for 0.5 s, and beside 3,000 for 3.4 s. One hunter can also use up the room for reports. A lower limit for all but importers would curb both.
 
@@ -12,10 +11,12 @@
 4. While I'm subscribed, I get a copy of each report that touches my set, even if some datagrams are lost, or else I'm told how many I missed. I get no others.
 5. A report that the broker has confirmed is never lost, and sending it again never makes it count twice.
 6. Nobody can act or be subscribed in my name without my token, and a forged request never gets a stranger more bytes than it had.
+7. `OK LISTED` is only sent if that mark was standing, at that place, when the report was handled.
 
 ## Other rules
 - Any hunter may report on any mark, and one report is enough.
 - A find takes a mark only from its finder.
+- A destroyed mark never comes back. One that was destroyed or listed by mistake has to be listed again under a new number.
 - Nearest is by the straight line through the Earth, between places that are rounded to a grid of centimeters. So two marks whose distances are within 4 cm of each other may come in either order, though always the same one from the same place, and marks with the same coordinates always tie. The order along the ground agrees to those 4 cm for marks within 50 km, and to 14 m at 1,000 km.
 - A restart, or 30 minutes with no check-in, ends a subscription silently and drops its unacknowledged copies.
 - A report touches a set if its mark is in the set just before or just after it, at the hunter's latest position. The reporter gets a copy like anyone else.

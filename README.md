@@ -39,7 +39,7 @@ A request is one datagram of text, of up to 512 bytes: `TOKEN COOKIE COMMAND`. I
 | `RECOVERED MARK` | You found the mark, so it leaves your set for good. | `OK RECOVERED MARK` |
 | `DESTROYED MARK` | The mark leaves everyone's set for good. | `OK DESTROYED MARK` |
 
-Places are WGS 84 degrees, with up to 7 decimals. A mark's number is from 0 to 4294967295. `OK` means that the report is on disk. Send a report again until it's answered, since a repeat does no harm.
+Places are WGS 84 degrees, with up to 7 decimals. A mark's number is from 0 to 4294967295. `OK` means that the report is on disk. Send a report again until it's answered, since a repeat does no harm. A repeat gets `OK` too, unless it lists a mark that has been destroyed since, which gets `ERR gone`.
 
 A refused report gets a reply such as `ERR taken LISTED 7`. The reason is `taken` (that number is at another place), `unknown` (no such mark), `gone` (it's been destroyed) or `retry` (it may not have been saved, so send it again later). Any request may get `ERR token`, `ERR syntax` or `ERR busy`.
 
@@ -64,8 +64,9 @@ Distance is the straight line between two places at sea level, each rounded to a
 | 2. Safe radii | After any check-ins and reports, a check-in from anywhere within a subscriber's radius would give the same marks. A changed set or radius makes a new update due at once. | That a walk on the ground is no shorter than the line on the grid, over the poles and the date line too. That a radius is at least about half the gap to the next mark, since the proof would allow 0. |
 | 3. Delayed positions | A position is refused as stale just when its number is no higher than one that has been accepted from that hunter, and then the broker changes nothing. A subscription is always at the newest position. | Refusing a position that was delayed across a restart, and that it can't change where updates go. |
 | 4. Copies | A report is queued for just the subscribers whose sets it touches. While they're subscribed, a copy leaves the queue only if it's counted in `MISSED`, or by an acknowledgment, which never settles a copy that its update lacked. An update has the oldest 8, and falls due again within 64 s until it's acknowledged. | That due updates are sent, on time and to the right address. That they're still sent when a backlog fills the memory. That copies stay in order. When a subscription lapses. |
-| 5. Saved reports | An accepted report is in the journal, a repeat adds nothing, and no entry is ever changed or removed. A confirmation is only written after the store's change has succeeded. | Keeping reports through crashes, power cuts and disk faults. Which reports are refused, and that a repeat gets `OK`. That the broker goes on working, and can restart, when its memory is full. |
+| 5. Saved reports | An accepted report is in the journal, a repeat adds nothing, and no entry is ever changed or removed. A confirmation is only written after the store's change has succeeded. | Keeping reports through crashes, power cuts and disk faults. Which reports are refused, and which repeats get `OK`. That the broker goes on working, and can restart, when its memory is full. |
 | 6. Tokens and addresses | A check-in, acknowledgment or report is only handed on in the name that its token belongs to, and only with the whole cookie for its sender's address and port. Any other request gets at most one reply, which is no larger than it was. | That `hub` then uses that name and address, that the cookie's key is new at each start, and the rate limits. |
+| 7. Confirmed listings | A listing is only confirmed if the journal then has it, at that place, and has no destruction of that mark. | Whether the refusal is `gone` or `taken`. |
 
 A cookie only shows that its holder has been at that address since the broker started. So a hunter with a token can have updates sent to an address that they've left.
 

@@ -63,7 +63,7 @@ spec fn Journal.holds(self, hunter: Str, report: Report) -> Bool {
 }
 
 // Adds a report, unless it repeats an earlier one. A repeat succeeds, since its sender may have
-// missed the first reply.
+// missed the first reply, unless it lists a mark that has been destroyed.
 pub fn Journal.record(edit self, hunter: Str, report: Report) fails Refusal {
   // A report that's accepted is in the journal, and one that was there already never counts twice.
   claim if succeeds { @holds(hunter, report) }
@@ -80,14 +80,16 @@ pub fn Journal.record(edit self, hunter: Str, report: Report) fails Refusal {
 }
 
 pub fn Journal.is_news(self, hunter: Str, report: Report) -> Bool fails Refusal {
-  (_, listing) = @entries.find(it => it.listed, report.mark) else {
-    if report.event is not :listed(_) { fail :unknown }
-    return true
-  }
+  listing = @entries.find(it => it.listed, report.mark)
+  if listing is none and report.event is not :listed(_) { fail :unknown }
 
   is_destroyed = @entries.count_by(it => it.destroyed, report.mark) > 0
   match report.event {
-    :listed(_) => if listing.report == report { false } else { fail :taken }
+    :listed(_) => {
+      if listing is some((_, entry)) and entry.report != report { fail :taken }
+      if is_destroyed { fail :gone }
+      listing is none
+    }
     :destroyed => not is_destroyed
     :recovered => {
       if @entries.count_by(it => it.recovered, (hunter, report.mark)) > 0 { return false }

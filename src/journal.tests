@@ -2,13 +2,13 @@ const listing = Report { mark: 7, event: :listed(Place { latitude: 1, longitude:
 const recovery = Report { mark: 7, event: :recovered }
 const destruction = Report { mark: 7, event: :destroyed }
 
-test "a report that's repeated, however late, succeeds and adds nothing" {
+test "a repeat adds nothing, and succeeds however late, unless it lists a destroyed mark" {
   var journal = Journal {}
-  for _ in 0..2 {
-    for report in [listing, recovery, destruction] { journal.record("ann", report) }
-  }
-
+  for report in [listing, recovery, listing] { journal.record("ann", report) }
   journal.record("bo", listing)
+  for report in [destruction, recovery, destruction] { journal.record("ann", report) }
+
+  expect journal.record(each("ann", "bo"), listing) fails :gone
   journal.record("bo", destruction)
   expect journal.entries.all().map(row => row.value().report) == [listing, recovery, destruction]
 }

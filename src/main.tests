@@ -243,7 +243,7 @@ test "a found mark leaves its finder's set, and a destroyed one everyone's, for 
       start([])
     }
 
-    expect connect("cy").send("LISTED 2 0 0.002") == "OK LISTED 2\n"
+    expect connect("cy").send("LISTED 2 0 0.002") == "ERR gone LISTED 2\n"
     expect numbers_in(connect("ann").check_in("1 0 0")) == [3, 4]
     expect numbers_in(connect("bo").check_in("1 0 0")) == [1, 3]
   })
