@@ -33,11 +33,14 @@ fn exchange(socket: Str, text: Str, limit: Duration = 2s) -> Text {
 // Each socket has an address of its own.
 data Phone { socket: Text, token: Text, cookie: Text }
 
+fn fetch_cookie(socket: Str, token: Str) -> Text {
+  reply = exchange(socket, "{token} - HELLO")
+  reply.trim().strip_prefix("COOKIE ") else panic("a request with no cookie is challenged")
+}
+
 fn connect(name: Str, socket: Str = "") -> Phone {
-  address = "{name} {socket}"
-  reply = exchange(address, "{token_of(name)} - HELLO")
-  cookie = reply.trim().strip_prefix("COOKIE ") else panic("a first request is challenged")
-  Phone { socket: address, token: token_of(name), cookie }
+  (address, token) = ("{name} {socket}", token_of(name))
+  Phone { socket: address, token, cookie: fetch_cookie(address, token) }
 }
 
 fn Phone.send(self, command: Str, limit: Duration = 2s) -> Text {
@@ -107,6 +110,32 @@ test "a cookie or a token that's nearly right can do nothing" {
     }
 
     expect ann.send("LISTED 7 2 2") == "OK LISTED 7\n"
+  })
+}
+
+test "a cookie expires, and the subscription that it began goes on" {
+  with_server(() => {
+    cy = connect("cy")
+    for report in ["LISTED 1 51.5 -0.12", "LISTED 2 51.503 -0.12", "LISTED 3 51.51 -0.12"] {
+      expect cy.send(report).starts_with("OK ")
+    }
+
+    expect cy.send("DESTROYED 3") == "OK DESTROYED 3\n"
+    ann = connect("ann")
+    wait(4m + 50s)
+    expect ann.check_in("1 51.501 -0.12")
+      == "SET 1 0 20000000\nMARK 1 51.5 -0.12 111\nMARK 2 51.503 -0.12 223\n"
+
+    wait(5m + 20s)
+    reply = ann.send("AT 2 51.51 -0.12")
+    cookie = reply.trim().strip_prefix("COOKIE ") else panic("an old cookie is challenged")
+    expect cookie != ann.cookie
+    expect connect("bo").send("DESTROYED 2") == "OK DESTROYED 2\n"
+    update = ann.receive()
+    expect update == "SET 1 1 20000000\nMARK 1 51.5 -0.12 111\nREPORT 5 DESTROYED 2\n"
+    expect ann.receive(2s) == update
+    Phone { ..ann, cookie }.acknowledge(update)
+    expect ann.receive(2m) == ""
   })
 }
 
