@@ -2,8 +2,8 @@
 import random
 import tasks
 import server/scenarios {
-  checkpoint, power_loss, send_sigterm, set_disk_fault, start, stored_rows, udp_connect_to, wait,
-  write_bytes,
+  checkpoint, move_clock, power_loss, send_sigterm, set_disk_fault, start, stored_rows,
+  udp_connect_to, wait, write_bytes,
 }
 import ./ground
 import ./journal { MarkNumber, Report }
@@ -48,6 +48,21 @@ fn Phone.send(self, command: Str, limit: Duration = 2s) -> Text {
 }
 
 fn Phone.receive(self, limit: Duration = 500ms) -> Text { exchange(@socket, "", limit) }
+
+// Throws away whatever has arrived, and returns the last of it.
+fn Phone.drain(self) -> Text {
+  var latest = ""
+  loop {
+    datagram = @receive(1ms)
+    if datagram == "" { return latest }
+    latest = datagram
+  }
+}
+
+fn Phone.with_new_cookie(self) -> Phone {
+  _ = @drain()
+  Phone { ..self, cookie: fetch_cookie(@socket, @token) }
+}
 
 fn Phone.acknowledge(self, update: Str) {
   ["SET", position, revision, ..] = update.words().list() else panic("not an update: {update}")
@@ -136,6 +151,32 @@ test "a cookie expires, and the subscription that it began goes on" {
     expect ann.receive(2s) == update
     Phone { ..ann, cookie }.acknowledge(update)
     expect ann.receive(2m) == ""
+  })
+}
+
+test "whenever a cookie is sent, it's good for 5 minutes, and does nothing after 10" {
+  with_server(() => {
+    list_row()
+    wait(each(0s, 150s, 298s, 299s, 300s, 11m))
+    ann = connect("ann")
+    move_clock(each(1h, -1h))
+    wait(5m - 500ms)
+    update = ann.send("AT 1 0 0")
+    expect update.starts_with("SET 1 0 ")
+
+    // Using a cookie doesn't renew it, and it never comes round again.
+    for _ in 0..4 {
+      wait(5m + 500ms, jumps: 10)
+      expect ann.drain() == update
+      for command in [
+        "AT 2 1 1", "ACK 1 0", "LISTED 9 0 0", "RECOVERED 1", "DESTROYED 1", "HELLO",
+      ] {
+        reply = ann.send(command, limit: 1ms)
+        expect reply.starts_with("COOKIE ") and not reply.contains(ann.cookie)
+      }
+    }
+
+    expect stored_rows("entries").size == 4 and ann.receive(65s) == update
   })
 }
 
@@ -284,6 +325,19 @@ test "a delayed or repeated position is refused" {
     expect ann.check_in("9 0 0").starts_with("SET 9 ")
     expect ann.send("AT {each(0, 8, 9)} 1 1") == "STALE 9\n"
     expect connect("bo").check_in("1 0 0").starts_with("SET 1 ")
+  })
+}
+
+test "a delayed position is refused whichever cookie it has, even once the subscription has lapsed" {
+  with_server(() => {
+    wait(4m)
+    earlier = connect("ann")
+    wait(2m)
+    later = earlier.with_new_cookie()
+    expect each(earlier, later).check_in("9 0 0").starts_with("SET 9 ")
+    expect each(earlier, later).send("AT 8 1 1") == "STALE 9\n"
+    wait(1h, jumps: 10)
+    expect later.with_new_cookie().send("AT 8 1 1") == "STALE 9\n"
   })
 }
 
