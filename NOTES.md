@@ -1,16 +1,15 @@
 # Notes
 
 ## Open questions
-- **Should a cookie expire?** Here it lasts until a restart. So a hunter who once had an address and port can go on forging requests from it, and have updates sent to whoever has it now. That's the one exception to the second half of rule 6, short of watching the traffic. One request of 43 bytes got about 2,000 sent there in 8 s.
 - **Should a hunter be allowed 1,000 reports a second?** Here they are, so that a catalog can be imported. But each report is worked through for every set that it touches, and nobody is answered meanwhile. 500 at once beside a crowd of 300 held up everyone for 0.5 s, and beside 3,000 for 3.4 s. One hunter can also use up the room for reports. A lower limit for all but importers would curb both.
 
 ## Rules that must always hold
 1. My set is exactly the nearest marks that are still standing and that I haven't found. Of two that are equally far away, the one with the lower number comes first.
 2. While I stay within my radius, my set can't change unless the marks do.
-3. A position of mine that was delayed never replaces a newer one.
+3. A position of mine that was delayed never replaces a newer one, whichever cookie it has.
 4. While I'm subscribed, I get a copy of each report that touches my set, even if some datagrams are lost, or else I'm told how many I missed. I get no others.
 5. A report that the broker has confirmed is never lost, and sending it again never makes it count twice.
-6. Nobody can act or be subscribed in my name without my token, and a forged request never gets a stranger more bytes than it had.
+6. Nobody can act or be subscribed in my name without my token, and a forged request never gets a stranger more bytes than it had. The limit of that is a cookie's window: whoever has left an address can forge requests from it for up to 10 minutes, and a check-in among those can draw updates to it for 30 minutes more. Nothing is done on a cookie that was last sent more than 10 minutes ago.
 7. `OK LISTED` is only sent if that mark was standing, at that place, when the report was handled.
 
 ## Other rules
@@ -26,6 +25,7 @@
 - Up to 256 copies wait for a hunter. After that the oldest is dropped, and `MISSED` counts the drops since the subscription began. That includes a copy that arrived but wasn't acknowledged in time, so it can be too high, but never too low.
 - A report that would only widen a radius sends no update.
 - Requests that are on their way together may be handled in any order. So wait for a listing's `OK` before you report on that mark, or you may get `ERR unknown`.
+- A cookie's age is judged when its request is taken up, by a clock that changing the date doesn't move. Using a cookie doesn't renew it.
 - A hunter has one subscription, at the address of their newest position.
 - A hunter may send 1,000 requests a second. Check-ins are limited to 5 a second, after a burst of 20. Beyond that, the reply is `ERR busy`.
 - A datagram gets no reply if it's under 24 bytes, over 512, or isn't a token of at least 16 bytes, a cookie and a command.

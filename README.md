@@ -29,7 +29,9 @@ After three lines of `OK`, that prints:
     MARK 2 51.503 -0.12 223
 
 ## The protocol
-A request is one datagram of text, of up to 512 bytes: `TOKEN COOKIE COMMAND`. If the cookie isn't the one for the sender's address, nothing is done, and the reply is `COOKIE` and the right one. So begin with `TOKEN - HELLO`. The cookie changes when your address does, or the broker restarts. Check in again whenever you get a new one.
+A request is one datagram of text, of up to 512 bytes: `TOKEN COOKIE COMMAND`. If the cookie isn't a good one for the sender's address, nothing is done, and the reply is `COOKIE` and one that is. So begin with `TOKEN - HELLO`, and send any request again that gets that reply, even an `ACK`.
+
+A cookie is good for at least 5 minutes after the broker sends it, and for no more than 10, unless your address changes or the broker restarts. Its expiry doesn't end your subscription, stop its updates or drop its copies. But a restart does, and looks the same, so check in again whenever you get a new cookie.
 
 | Command | Meaning | Reply |
 |-|-|-|
@@ -65,10 +67,10 @@ Distance is the straight line between two places at sea level, each rounded to a
 | 3. Delayed positions | A position is refused as stale just when its number is no higher than one that has been accepted from that hunter, and then the broker changes nothing. A subscription is always at the newest position. | Refusing a position that was delayed across a restart, and that it can't change where updates go. |
 | 4. Copies | A report is queued for just the subscribers whose sets it touches. While they're subscribed, a copy leaves the queue only if it's counted in `MISSED`, or by an acknowledgment, which never settles a copy that its update lacked. An update has the oldest 8, and falls due again within 64 s until it's acknowledged. | That due updates are sent, on time and to the right address. That they're still sent when a backlog fills the memory. That copies stay in order. When a subscription lapses. |
 | 5. Saved reports | An accepted report is in the journal, a repeat adds nothing, and no entry is ever changed or removed. A confirmation is only written after the store's change has succeeded. | Keeping reports through crashes, power cuts and disk faults. Which reports are refused, and which repeats get `OK`. That the broker goes on working, and can restart, when its memory is full. |
-| 6. Tokens and addresses | A check-in, acknowledgment or report is only handed on in the name that its token belongs to, and only with the whole cookie for its sender's address and port. Any other request gets at most one reply, which is no larger than it was. | That `hub` then uses that name and address, that the cookie's key is new at each start, and the rate limits. |
+| 6. Tokens and addresses | A check-in, acknowledgment or report is only handed on in the name that its token belongs to, and only with a whole cookie for its sender's address and port, from a period that began in the last 10 minutes. A cookie is good for at least 5 minutes. Any other request gets at most one reply, which is no larger than it was. | That `hub` then uses that name and address, that the cookie's key is new at each start, that the gate is given the right time, that an old cookie differs from the good ones, and the rate limits. |
 | 7. Confirmed listings | A listing is only confirmed if the journal then has it, at that place, and has no destruction of that mark. | Whether the refusal is `gone` or `taken`. |
 
-A cookie only shows that its holder has been at that address since the broker started. So a hunter with a token can have updates sent to an address that they've left.
+That window is the limit of rule 6. A cookie only shows that its holder was at that address in the last 10 minutes. So for that long, a hunter with a token can still subscribe an address that they've left, and its updates can go on for the subscription's 30 minutes, which makes 40 in all.
 
 It's also proved that one hunter's check-in makes no difference to the broker's answer to another's. That copies don't show who made a report, and that positions and tokens stay out of the journal and the log, is only tested. Nothing checks what a reply's timing shows. The text of datagrams is only tested, apart from the sizes in rule 6.
 

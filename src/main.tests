@@ -396,14 +396,17 @@ test "updates follow a hunter to a new address, and a delayed position can't pul
 test "a subscription lasts half an hour from the latest check-in, and others' lapses don't end it" {
   with_server(() => {
     list_row()
-    (ann, bo, cy) = (connect("ann"), connect("bo"), connect("cy"))
+    (ann, bo) = (connect("ann"), connect("bo"))
     _ = ann.check_in("1 0 0")
     _ = bo.check_in("1 0 0")
     wait(15m)
-    _ = ann.check_in("2 0 0")
+    _ = connect("ann").check_in("2 0 0")
     wait(29m)
+    cy = connect("cy")
     expect cy.send("DESTROYED 1") == "OK DESTROYED 1\n"
-    expect ann.take_push().ends_with("REPORT 5 DESTROYED 1\n") and bo.receive() == ""
+    update = ann.receive()
+    ann.with_new_cookie().acknowledge(update)
+    expect update.ends_with("REPORT 5 DESTROYED 1\n") and bo.receive() == ""
     wait(1m)
     expect cy.send("DESTROYED 2") == "OK DESTROYED 2\n"
     expect ann.receive() == ""

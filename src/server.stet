@@ -73,7 +73,7 @@ fn next_datagram(socket: net.Socket) -> tasks.Next<Datagram> {
 
 fn respond(gate: Gate, datagram: Datagram) -> Text? {
   // The gate is only asked about this datagram and its sender.
-  claim before Gate.admit(_, request, sender) {
+  claim before Gate.admit(_, request, sender, _) {
     protocol.parse_request(datagram.bytes) == request and sender == datagram.sender
   }
 
@@ -83,7 +83,7 @@ fn respond(gate: Gate, datagram: Datagram) -> Text? {
   }
 
   request = try protocol.parse_request(datagram.bytes)
-  hunter = match gate.admit(request, datagram.sender) {
+  hunter = match gate.admit(request, datagram.sender, Clock.monotonic()) {
     :admitted(name) => name
     :needs_cookie(cookie) => return protocol.challenge(cookie)
     :unknown_token => return protocol.rejection("token")
