@@ -14,8 +14,11 @@ with scenarios
 
 fn token_of(name: Str) -> Text { "secret-token-of-{name}" }
 
+// Only kim and lee are keepers.
 fn with_server(scenario: fn()) {
-  hunters = ["ann", "bo", "cy"].map(name => "{name} 0 {token_of(name)}\n").join("")
+  hunters = [("ann", 0), ("bo", 0), ("cy", 0), ("kim", 1), ("lee", 1 << 30)]
+    .map(((name, number)) => "{name} {number} {token_of(name)}\n")
+    .join("")
   scenarios.run(
     main,
     settings: ["--listen", "127.0.0.1:8090", "--hunters", "hunters", "--nearest", "2"],
@@ -359,6 +362,47 @@ test "a hunter who checks in too often is told to wait, and others aren't" {
     expect bo.check_in("1 0 0").starts_with("SET 1 ")
     wait(200ms)
     expect ann.check_in("21 0 0").starts_with("SET 21 ")
+  })
+}
+
+// ## Bursts of reports
+
+// Sends the commands 100 in an instant, so that none overflows the socket, and returns the replies
+// in any order.
+fn Phone.send_burst(self, commands: [Text]) -> List<Text> {
+  tasks.map(commands, max_tasks: 100, command => @send(command))
+}
+
+fn listings(first: Int, count: Int, place: Str) -> List<Text> {
+  List.filled_by(count, i => "LISTED {first + i} {place}")
+}
+
+test "a hunter's burst of reports is cut short, and holds nothing else back" {
+  with_server(() => {
+    (ann, bo, kim) = (connect("ann"), connect("bo"), connect("kim"))
+    expect kim.send("LISTED 1 51.5 -0.12") == "OK LISTED 1\n"
+    replies = bo.send_burst(listings(100, 100, "10 10"))
+    unsaved =
+      List.filled_by(100, i => 100 + i).filter(mark => not replies.has("OK LISTED {mark}\n"))
+    expect unsaved.size == 80 and replies.count(reply => reply == "ERR busy\n") == 80
+
+    expect bo.check_in("1 10 10").starts_with("SET 1 0 ")
+    expect ann.send("RECOVERED 1") == "OK RECOVERED 1\n"
+    wait(2s)
+    expect bo.send("LISTED {unsaved[0]} 10 10") == "OK LISTED {unsaved[0]}\n"
+    expect kim.send("DESTROYED {unsaved[1]}") == "ERR unknown DESTROYED {unsaved[1]}\n"
+  })
+}
+
+test "a keeper may send 1,000 reports at once, and then 1,000 a second" {
+  with_server(() => {
+    (keeper, count) = (connect(each("kim", "lee")), each(500, 1_500))
+    began = Clock.monotonic()
+    replies = keeper.send_burst(listings(1_000, count, "-40 170"))
+    allowed = 1_000 + (Clock.monotonic() - began).ms()
+    confirmed = replies.count(reply => reply.starts_with("OK LISTED "))
+    expect min(count, 1_000) <= confirmed <= allowed < 1_500
+    expect replies.count(reply => reply == "ERR busy\n") == count - confirmed
   })
 }
 
