@@ -394,6 +394,63 @@ test "a hunter's burst of reports is cut short, and holds nothing else back" {
   })
 }
 
+// There are few marks, so these include repeats and each kind of refusal.
+fn random_report(edit rng: random.Rng) -> Text {
+  mark = rng.below(4)
+  ["LISTED {mark} 0 {rng.below(2)}", "RECOVERED {mark}", "DESTROYED {mark}"][rng.below(3)]
+}
+
+test "whatever a hunter reports, and from wherever, they get 20 at once and then one a second" (
+  seed: u32,
+) {
+  with_server(() => {
+    var rng = random.new(seed)
+    phones = ["ann", "bo"].map(name => [connect(name), connect(name, socket: "other")])
+
+    // Each hunter saves up time, to a limit, and a report costs a second of it.
+    var savings = [20s, 20s]
+    for _ in 0..6 {
+      (hunter, began) = (rng.below(2), Clock.monotonic())
+      reports = List.filled_by(rng.below(30), _ => random_report(edit rng))
+      allowed = min(reports.size, savings[hunter].seconds())
+      savings[hunter] -= 1s * allowed
+      replies = phones[hunter][rng.below(2)].send_burst(reports)
+      expect replies.count(reply => reply == "ERR busy\n") == reports.size - allowed
+      expect not replies.has("")
+
+      // The odd fraction keeps each burst well clear of the moment when a report is earned.
+      pause = [0s, 1s, 3s, 25s][rng.below(4)] + 150ms
+      wait(began + pause - Clock.monotonic())
+      for edit saved in savings { saved = min(saved + pause, 20s) }
+    }
+  })
+}
+
+test "a flood of reports that are turned away holds back no check-in or acknowledgment" {
+  with_server(() => {
+    bo = connect("bo")
+    reports = listings(100, 1_500, "10 10")
+    expect bo.send_burst(reports).count(reply => reply == "ERR busy\n") == 1_480
+    expect stored_rows("entries").size == 20
+
+    // The rest of his 1,000 requests are still his to spend.
+    expect bo.send_burst(List.filled(900, "HELLO")).all(reply => reply == "ERR syntax\n")
+    expect bo.check_in("1 10 10").starts_with("SET 1 0 ") and bo.receive(5s) == ""
+  })
+}
+
+test "reports that are turned away because of other requests don't count either" {
+  with_server(() => {
+    bo = connect("bo")
+    _ = bo.send_burst(List.filled(1_200, "HELLO"))
+    first = bo.send_burst(listings(100, 20, "10 10"))
+    refused = first.count(reply => reply == "ERR busy\n")
+    wait(100ms)
+    second = bo.send_burst(listings(200, 20, "10 10"))
+    expect refused > 0 and second.count(reply => reply.starts_with("OK ")) == refused
+  })
+}
+
 test "a keeper may send 1,000 reports at once, and then 1,000 a second" {
   with_server(() => {
     (keeper, count) = (connect(each("kim", "lee")), each(500, 1_500))
