@@ -1,7 +1,7 @@
 # Notes
 
 ## Open questions
-- **Should a hunter be allowed 1,000 reports a second?** Here they are, so that a catalog can be imported. But each report is worked through for every set that it touches, and nobody is answered meanwhile. 500 at once beside a crowd of 300 held up everyone for 0.5 s, and beside 3,000 for 3.4 s. One hunter can also use up the room for reports. A lower limit for all but importers would curb both.
+- **Should a hunter have a total of reports?** Here they only have a rate. At one a second, one hunter could still use up the room for a million marks in 12 days.
 
 ## Rules that must always hold
 1. My set is exactly the nearest marks that are still standing and that I haven't found. Of two that are equally far away, the one with the lower number comes first.
@@ -28,4 +28,7 @@
 - A cookie's age is judged when its request is taken up, by a clock that changing the date doesn't move. Using a cookie doesn't renew it.
 - A hunter has one subscription, at the address of their newest position.
 - A hunter may send 1,000 requests a second. Check-ins are limited to 5 a second, after a burst of 20. Beyond that, the reply is `ERR busy`.
+- A report that gets `ERR busy` counts toward neither the hunter's reports nor their requests. A command that gets `ERR syntax` only counts as a request. A restart gives everyone a full allowance.
+- If a hunter has several lines in the file, each token is a keeper's or not by the number on its own line.
+- Each report is worked through for every set that it touches, and nobody is answered meanwhile. So a keeper's burst, or those of many hunters at once, can still hold everyone up for seconds.
 - A datagram gets no reply if it's under 24 bytes, over 512, or isn't a token of at least 16 bytes, a cookie and a command.

@@ -3,7 +3,7 @@
 A UDP broker for people who hunt survey marks. A hunter sends a position, and gets the nearest few marks that they haven't found, with a radius within which walking can't change that set. Reports that a mark was listed, recovered or destroyed are saved, and copied to everyone whose set they touch.
 
 ## Running it
-Build it with `stet build`, which writes tmp/main. Each hunter needs a line in a file, with a name, a 0 and a random token of 16 to 400 bytes.
+Build it with `stet build`, which writes tmp/main. Each hunter needs a line in a file, with a name, a number and a random token of 16 to 400 bytes. The number is 0, or above 0 for a keeper, who looks after the catalog and may send reports fast enough to import one.
 
     echo 'ann 0 only-an-example-token' > tmp/hunters
     tmp/main --listen 127.0.0.1:9000 --hunters tmp/hunters --data tmp/data --nearest 2
@@ -45,6 +45,8 @@ Places are WGS 84 degrees, with up to 7 decimals. A mark's number is from 0 to 4
 
 A refused report gets a reply such as `ERR taken LISTED 7`. The reason is `taken` (that number is at another place), `unknown` (no such mark), `gone` (it's been destroyed) or `retry` (it may not have been saved, so send it again later). Any request may get `ERR token`, `ERR syntax` or `ERR busy`.
 
+A keeper may send 1,000 reports a second. Anyone else may send 20 at once, and then one a second, counting repeats and refused reports. A report beyond that gets `ERR busy`, isn't saved and doesn't count, so send it again later. It doesn't hold back your check-ins and acknowledgments, or anyone else's reports.
+
 An update is one datagram, and always has the whole set:
 
     SET POSITION REVISION RADIUS
@@ -72,7 +74,7 @@ Distance is the straight line between two places at sea level, each rounded to a
 
 That window is the limit of rule 6. A cookie only shows that its holder was at that address in the last 10 minutes. So for that long, a hunter with a token can still subscribe an address that they've left, and its updates can go on for the subscription's 30 minutes, which makes 40 in all.
 
-It's also proved that one hunter's check-in makes no difference to the broker's answer to another's. That copies don't show who made a report, and that positions and tokens stay out of the journal and the log, is only tested. Nothing checks what a reply's timing shows. The text of datagrams is only tested, apart from the sizes in rule 6.
+It's also proved that one hunter's check-in makes no difference to the broker's answer to another's, and that only a keeper's report can get past the check of its sender's rate. Who's a keeper, and what that check allows, is only tested. That copies don't show who made a report, and that positions and tokens stay out of the journal and the log, is only tested. Nothing checks what a reply's timing shows. The text of datagrams is only tested, apart from the sizes in rule 6.
 
 Two things are checked at run time:
 - The store refuses a change that saves a listing, a find or a destruction twice.

@@ -4,6 +4,7 @@ import net
 import sha256
 import server/auth
 import server/config
+import server/credentials
 import ./protocol { Request }
 
 // Cookies change this often. Each is good for the period in which it's sent, and for the next.
@@ -69,4 +70,9 @@ pub fn Gate.admit(self, request: Request, sender: net.Peer, now: MonotonicTime) 
   // Tokens are too long to guess, so wrong ones needn't be slowed down.
   verified = auth.verify_token_text(request.token, @tokens) else return :unknown_token
   :admitted(verified.id)
+}
+
+// A keeper's token has a number above 0 beside it in the file of hunters.
+pub fn Gate.is_keeper(self, token: Str) -> Bool {
+  auth.by_token(credentials.any_from_text(token), @tokens) is :known(caller) and caller.role > 0
 }

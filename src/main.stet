@@ -41,7 +41,7 @@ claim never uses saved_state.Database.change except [server.submit]
 
 data Options is cli.Cli {
   listen: net.Address,   // where hunters send their datagrams
-  hunters: cli.File,     // lists the hunters, with a line of "NAME 0 TOKEN" for each
+  hunters: cli.File,     // lists the hunters, as lines of "NAME 0 TOKEN", with 1 for a keeper
   data: cli.File?,       // the folder that holds the reports (data by default)
   nearest: SetSize = 5,  // how many marks each hunter follows
 }

@@ -580,11 +580,11 @@ test "a copy that was lost comes with the next update" {
 // Each new mark is nearer than the last, so every report touches the set.
 test "a hunter who falls too far behind is told how many copies they missed, and gets the rest" {
   with_server(() => {
-    (ann, cy) = (connect("ann"), connect("cy"))
+    (ann, kim) = (connect("ann"), connect("kim"))
     _ = ann.check_in("1 0 0")
     missed = each(0, 1, 3)
     for i in 1..=256 + missed {
-      expect cy.send("LISTED {i} 0 0.{(300 - i).zero_pad(5)}") == "OK LISTED {i}\n"
+      expect kim.send("LISTED {i} 0 0.{(300 - i).zero_pad(5)}") == "OK LISTED {i}\n"
     }
 
     // A new socket has none of the updates that she ignored.

@@ -20,6 +20,10 @@ const requests_per_hunter = rate.Rate { name: "requests", n: 1_000, per: 1s, bur
 // milliseconds.
 const check_ins_per_hunter = rate.Rate { name: "check-ins", n: 5, per: 1s, burst: 20 }
 
+// Each report is worked through for every set that it touches, and nobody is answered meanwhile.
+// Keepers are let off this limit, so that they can import a catalog.
+const reports_per_hunter = rate.Rate { name: "reports", n: 1, per: 1s, burst: 20 }
+
 data Datagram { sender: net.Peer, bytes: List<u8> }
 
 // Returns when it's canceled, or if the socket fails.
@@ -82,6 +86,14 @@ fn respond(gate: Gate, datagram: Datagram) -> Text? {
     reply.size <= datagram.bytes.size
   }
 
+  // Only a keeper's report is taken without being counted.
+  claim before submit(hunter, _) {
+    spend_on_report(hunter) returned true
+      or any Gate.is_keeper(_, token) returned true {
+        protocol.parse_request(datagram.bytes)?.token == token
+      }
+  }
+
   request = try protocol.parse_request(datagram.bytes)
   hunter = match gate.admit(request, datagram.sender, Clock.monotonic()) {
     :admitted(name) => name
@@ -89,8 +101,15 @@ fn respond(gate: Gate, datagram: Datagram) -> Text? {
     :unknown_token => return protocol.rejection("token")
   }
 
-  if not rate.spend(requests_per_hunter, hunter, 1) { return protocol.rejection("busy") }
-  command = protocol.parse_command(request.command) else return protocol.rejection("syntax")
+  parsed = protocol.parse_command(request.command)
+  is_allowed = if parsed is some(:report(_)) and not gate.is_keeper(request.token) {
+    spend_on_report(hunter)
+  } else {
+    rate.spend(requests_per_hunter, hunter, 1)
+  }
+
+  if not is_allowed { return protocol.rejection("busy") }
+  command = parsed else return protocol.rejection("syntax")
   match command {
     :check_in(position, place) => {
       if not rate.spend(check_ins_per_hunter, hunter, 1) { return protocol.rejection("busy") }
@@ -106,6 +125,14 @@ fn respond(gate: Gate, datagram: Datagram) -> Text? {
     }
     :report(report) => submit(hunter, report)
   }
+}
+
+// A report counts toward both limits or neither, so a flood of them can't hold back a check-in.
+fn spend_on_report(hunter: Str) -> Bool {
+  receipt = rate.try_charge(reports_per_hunter, hunter, 1) else return false
+  is_allowed = rate.spend(requests_per_hunter, hunter, 1)
+  if is_allowed { rate.commit(take receipt) } else { rate.refund(reports_per_hunter, take receipt) }
+  is_allowed
 }
 
 // Confirms a report only once it's on disk, and the broker has taken it in.

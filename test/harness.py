@@ -13,8 +13,9 @@ def token(hunter):
 
 
 def write_hunters(count):
+    """They're all keepers, since the scripts send reports by the thousand."""
     with open("hunters", "w") as file:
-        file.writelines(f"hunter{hunter} 0 {token(hunter)}\n" for hunter in range(count))
+        file.writelines(f"hunter{hunter} 1 {token(hunter)}\n" for hunter in range(count))
 
 
 def start(data="data", **settings):
