@@ -67,10 +67,11 @@ Distance is the straight line between two places at sea level, each rounded to a
 | 1. Exact sets | After any check-ins and reports, each subscriber's set is exactly the nearest marks that are listed, not destroyed and not found by them, in order, with ties going to the lower number. | Turning degrees into points. That each saved report reaches the broker once and in order, even after a restart or if its request was stopped. |
 | 2. Safe radii | After any check-ins and reports, a check-in from anywhere within a subscriber's radius would give the same marks. A changed set or radius makes a new update due at once. | That a walk on the ground is no shorter than the line on the grid, over the poles and the date line too. That a radius is at least about half the gap to the next mark, since the proof would allow 0. |
 | 3. Delayed positions | A position is refused as stale just when its number is no higher than one that has been accepted from that hunter, and then the broker changes nothing. A subscription is always at the newest position. | Refusing a position that was delayed across a restart, and that it can't change where updates go. |
-| 4. Copies | A report is queued for just the subscribers whose sets it touches. While they're subscribed, a copy leaves the queue only if it's counted in `MISSED`, or by an acknowledgment, which never settles a copy that its update lacked. An update has the oldest 8, and falls due again within 64 s until it's acknowledged. | That due updates are sent, on time and to the right address. That they're still sent when a backlog fills the memory. That copies stay in order. When a subscription lapses. |
+| 4. Copies | A report is queued for just the subscribers whose sets it touches. While they're subscribed, a copy leaves the queue only if it's counted in `MISSED`, or by an acknowledgment, which never settles a copy that its update lacked. An update has the oldest 8, and falls due again within 64 s until it's acknowledged. | That due updates are sent, on time and to the right address. That they're still sent when a backlog fills the memory. That copies stay in order. |
 | 5. Saved reports | An accepted report is in the journal, a repeat adds nothing, and no entry is ever changed or removed. A confirmation is only written after the store's change has succeeded. | Keeping reports through crashes, power cuts and disk faults. Which reports are refused, and which repeats get `OK`. That the broker goes on working, and can restart, when its memory is full. |
 | 6. Tokens and addresses | A check-in, acknowledgment or report is only handed on in the name that its token belongs to, and only with a whole cookie for its sender's address and port, from a period that began in the last 10 minutes. A cookie is good for at least 5 minutes. Any other request gets at most one reply, which is no larger than it was. | That `hub` then uses that name and address, that the cookie's key is new at each start, that the gate is given the right time, that an old cookie differs from the good ones, and the rate limits. |
 | 7. Confirmed listings | A listing is only confirmed if the journal then has it, at that place, and has no destruction of that mark. | Whether the refusal is `gone` or `taken`. |
+| 8. Half-hour subscriptions | Every accepted check-in sets its subscription to end 30 minutes later, and nothing else moves that time. A sweep ends just the subscriptions whose time is up. | That sweeps take place, and that the broker is given the right time. |
 
 That window is the limit of rule 6. A cookie only shows that its holder was at that address in the last 10 minutes. So for that long, a hunter with a token can still subscribe an address that they've left, and its updates can go on for the subscription's 30 minutes, which makes 40 in all.
 

@@ -39,6 +39,12 @@ pub type Broker {
       }
     }
   }
+  // Only a check-in or a sweep begins or ends a subscription, or changes when it will end.
+  claim every method except [check_in, answer, sweep] {
+    every hunter: Text {
+      @subscriptions.get(hunter)?.ends_at() == (old self).subscriptions.get(hunter)?.ends_at()
+    }
+  }
   // Nothing makes the broker forget a position, or go back to an older one.
   claim every method {
     every hunter: Text {
@@ -82,12 +88,13 @@ pub fn Broker.check_in(
     identical(self, old self) and @newest_positions.get(hunter) == stale.newest
   }
 
-  // Otherwise it becomes the newest, and the hunter's view is the one from there.
+  // Otherwise it becomes the newest, and the hunter has the view from there for 30 minutes.
   claim if succeeds {
     @newest_positions.get(hunter) == position
       and @subscriptions.get(hunter) is some(subscription)
       and subscription.stamp() == Stamp { position, revision: 0 }
       and subscription.is_due(now)
+      and subscription.ends_at() == now + 30m
       and subscription.view == @catalog.view_for(hunter, space.point_at(place), @set_size)
   }
 
@@ -144,18 +151,47 @@ pub fn Broker.take_update(edit self, hunter: Str, now: MonotonicTime) -> Update?
 
 // Ends the subscriptions that have lapsed, and returns the hunters whose updates are due.
 pub fn Broker.sweep(edit self, now: MonotonicTime) -> List<Text> {
-  // No subscription that's kept is changed, and no update that's due is overlooked. Which ones are
-  // kept is only tested.
+  // A subscription is kept, as it was, just if its time isn't up.
   claim every hunter: Text {
-    @subscriptions.get(hunter) is none
-      or identical(@subscriptions.get(hunter), (old self).subscriptions.get(hunter))
+    if (old self).subscriptions.get(hunter) is some(before) and now < before.ends_at() {
+      identical(@subscriptions.get(hunter), (old self).subscriptions.get(hunter))
+    } else {
+      @subscriptions.get(hunter) is none
+    }
   }
 
+  // No update that's due is overlooked.
   claim every hunter: Text {
     if @subscriptions.get(hunter) is some(after) and after.is_due(now) { result.has(hunter) }
   }
 
-  @subscriptions.retain((_, subscription) => not subscription.has_lapsed(now))
+  lapsed = @subscriptions.keys_where((_, subscription) => subscription.has_lapsed(now))
+  prove every hunter: Text {
+    lapsed.has(hunter) == (@subscriptions.get(hunter) is some(before) and now >= before.ends_at())
+  }
+
+  for done, hunter in lapsed {
+    invariant every other: Text {
+      if lapsed[..done].has(other) {
+        @subscriptions.get(other) is none
+      } else {
+        identical(@subscriptions.get(other), (old self).subscriptions.get(other))
+      }
+    }
+
+    @subscriptions.remove(hunter)
+  }
+
+  @hunters_due(now)
+}
+
+fn Broker.hunters_due(self, now: MonotonicTime) -> List<Text> {
+  claim every hunter: Text {
+    if @subscriptions.get(hunter) is some(subscription) and subscription.is_due(now) {
+      result.has(hunter)
+    }
+  }
+
   @subscriptions.keys_where((_, subscription) => subscription.is_due(now))
 }
 

@@ -514,6 +514,40 @@ test "a subscription lasts half an hour from the latest check-in, and others' la
   })
 }
 
+test "a check-in renews a subscription, whatever is waiting to be acknowledged" {
+  with_server(() => {
+    (first, second) = (connect("ann"), connect("ann", socket: "new"))
+    _ = first.check_in("3 51.501 -0.12")
+    waiting = each(1, 8, 0)
+    replies = connect("kim").send_burst(listings(4, waiting, "51.501 -0.12"))
+    expect replies.all(reply => reply.starts_with("OK "))
+
+    wait(20m, jumps: 10)
+    ann = each(first, second).with_new_cookie()
+    _ = ann.check_in("4 51.501 -0.12")
+    wait(20m, jumps: 10)
+    kim = connect("kim")
+    expect kim.send("LISTED 4 51.501 -0.12") == "OK LISTED 4\n"
+    expect kim.send("DESTROYED 4") == "OK DESTROYED 4\n"
+    wait(1s)
+    expect ann.drain().ends_with(" DESTROYED 4\n")
+  })
+}
+
+test "nothing but an accepted check-in renews a subscription" {
+  with_server(() => {
+    list_row()
+    var ann = connect("ann")
+    _ = ann.send("AT 1 0 0")
+    wait(20m, jumps: 10)
+    ann = ann.with_new_cookie()
+    for command in ["AT 1 0 0", "ACK 1 0", "RECOVERED 1"] { _ = ann.send(command) }
+    wait(10m + 1s, jumps: 10)
+    _ = ann.drain()
+    expect connect("cy").send("DESTROYED 2") == "OK DESTROYED 2\n" and ann.receive(2m) == ""
+  })
+}
+
 test "each kind of report is copied to the hunters whose sets it touches, and no others" {
   with_server(() => {
     list_row()

@@ -56,6 +56,8 @@ pub type Subscription {
     }
   }
   claim every update in @sent { update.stamp <= @outbox.stamp }
+  // Only a check-in changes when it lapses.
+  claim every method except [move] { @lapses_at == old @lapses_at }
 
 pub spec fn Subscription.stamp(self) -> Stamp { @outbox.stamp }
 
@@ -65,6 +67,8 @@ pub spec fn Subscription.copies(self) -> [ReportCopy] {
 }
 
 pub spec fn Subscription.missed(self) -> Int { @outbox.missed }
+
+pub spec fn Subscription.ends_at(self) -> MonotonicTime { @lapses_at }
 
 pub fn Subscription.new(
   position: PositionNumber,
@@ -80,6 +84,7 @@ pub fn Subscription.move(edit self, position: PositionNumber, take view: View, n
   proved require position > @stamp().position
   claim @copies() == (old self).copies() and @missed() == (old self).missed()
   claim @view == view and @stamp() == Stamp { position, revision: 0 } and @is_due(now)
+  claim @ends_at() == now + 30m
 
   @view = view
   @lapses_at = now + lifetime
