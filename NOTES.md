@@ -12,6 +12,7 @@
 6. Nobody can act or be subscribed in my name without my token, and a forged request never gets a stranger more bytes than it had. The limit of that is a cookie's window: whoever has left an address can forge requests from it for up to 10 minutes, and a check-in among those can draw updates to it for 30 minutes more. Nothing is done on a cookie that was last sent more than 10 minutes ago.
 7. `OK LISTED` is only sent if that mark was standing, at that place, when the report was handled.
 8. Every accepted check-in subscribes me for 30 minutes, unless the broker restarts.
+9. When memory is full, every new report is put off.
 
 ## Other rules
 - Any hunter may report on any mark, and one report is enough.

@@ -10,7 +10,7 @@ Build it with `stet build`, which writes tmp/main. Each hunter needs a line in a
 
 `--nearest` is the size of a set, from 1 to 10 (5 by default), and `--data` is the folder for the reports (data by default). The file of hunters is read at startup. Nothing is encrypted, so anyone who can watch the traffic can see tokens and positions.
 
-Every report stays in memory. Once they fill about half of the limit, which is `STET_MEMORY` or else the container's or the machine's, new ones get `ERR retry` and the log says why. Everything else goes on working. A limit of 400 MB is enough for a million marks. Allow up to 100 KB more for each hunter who falls behind with their copies, or reports may have to wait until they catch up.
+Every report stays in memory. Once they fill about half of the limit, which is `STET_MEMORY` or else the container's or the machine's, new ones of every kind get `ERR retry` and the log says why. Memory that's freed may let some more in later. Everything else goes on working. A limit of 400 MB is enough for a million marks. Allow up to 100 KB more for each hunter who falls behind with their copies, or reports may have to wait until they catch up.
 
 To try it from bash:
 
@@ -72,6 +72,7 @@ Distance is the straight line between two places at sea level, each rounded to a
 | 6. Tokens and addresses | A check-in, acknowledgment or report is only handed on in the name that its token belongs to, and only with a whole cookie for its sender's address and port, from a period that began in the last 10 minutes. A cookie is good for at least 5 minutes. Any other request gets at most one reply, which is no larger than it was. | That `hub` then uses that name and address, that the cookie's key is new at each start, that the gate is given the right time, that an old cookie differs from the good ones, and the rate limits. |
 | 7. Confirmed listings | A listing is only confirmed if the journal then has it, at that place, and has no destruction of that mark. | Whether the refusal is `gone` or `taken`. |
 | 8. Half-hour subscriptions | Every accepted check-in sets its subscription to end 30 minutes later, and nothing else moves that time. A sweep ends just the subscriptions whose time is up. | That sweeps take place, and that the broker is given the right time. |
+| 9. Full memory | Nothing new is saved, of any kind or from anyone, unless the runtime said that there was room when that report was taken up. | That the room is enough, and that the reply is `ERR retry`. |
 
 That window is the limit of rule 6. A cookie only shows that its holder was at that address in the last 10 minutes. So for that long, a hunter with a token can still subscribe an address that they've left, and its updates can go on for the subscription's 30 minutes, which makes 40 in all.
 

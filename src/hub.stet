@@ -30,6 +30,8 @@ pub fn new(set_size: SetSize) -> SharedState<State> {
 // A saved report is with us for good, so it's only safe to save one while the broker has the memory
 // to take it in, both now and after a restart. The store's own limit leaves none.
 pub fn has_room_for_report() -> Bool {
+  claim last config.has_memory_for_growth returned has_memory and result == has_memory
+
   entries = shared_state.read(Hub, state => state.broker.entries_applied)
   config.has_memory_for_growth(entries * spare_bytes_per_entry)
 }

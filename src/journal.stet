@@ -56,7 +56,7 @@ spec fn Entry.states(self, hunter: Str, report: Report) -> Bool {
   @report == report and (report.event is not :recovered or @hunter == hunter)
 }
 
-spec fn Journal.holds(self, hunter: Str, report: Report) -> Bool {
+pub spec fn Journal.holds(self, hunter: Str, report: Report) -> Bool {
   any number: Int {
     @entries.row(number) is some(entry) and entry.states(hunter, report)
   }

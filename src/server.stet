@@ -146,6 +146,11 @@ fn submit(hunter: Str, report: Report) -> Text {
 
   claim before journal.Journal.record(_, name, recorded) { name == hunter and recorded == report }
 
+  // While memory is short, the journal is only given repeats, which add nothing.
+  claim before journal.Journal.record(saved, _, _) {
+    hub.has_room_for_report returned true or saved.holds(hunter, report)
+  }
+
   has_room = hub.has_room_for_report()
   database.change(rules.no_caller(), (saved, _) => {
     if not has_room and saved.is_news(hunter, report) { fail error.new(507, "memory is short") }

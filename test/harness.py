@@ -12,10 +12,11 @@ def token(hunter):
     return f"token-of-hunter-{hunter}"
 
 
-def write_hunters(count):
-    """They're all keepers, since the scripts send reports by the thousand."""
+def write_hunters(keepers, others=0):
+    """Only keepers can send reports by the thousand. They have the low numbers."""
     with open("hunters", "w") as file:
-        file.writelines(f"hunter{hunter} 1 {token(hunter)}\n" for hunter in range(count))
+        file.writelines(f"hunter{hunter} {int(hunter < keepers)} {token(hunter)}\n"
+                        for hunter in range(keepers + others))
 
 
 def start(data="data", **settings):

@@ -4,6 +4,7 @@
 Tables grow by doubling, so the limits are spread over a factor of two, for each mix of reports.
 SCALE multiplies them.
 """
+import itertools
 import os
 import random
 import shutil
@@ -12,6 +13,7 @@ from harness import Client, start, write_hunters
 
 SCALE = int(os.environ.get("SCALE", 1))
 HUNTERS = 1_000
+ATTEMPTS = 20
 rng = random.Random(1)
 
 
@@ -72,7 +74,45 @@ def check_full_broker(megabytes, finds, destroyed):
         broker.wait()
 
 
-write_hunters(HUNTERS)
+def try_each_report(client, hunter, mark):
+    """Returns true if every kind of new report is put off. The others' answers never change."""
+    assert client.ask(hunter, "DESTROYED 3") == "OK DESTROYED 3\n"
+    assert client.ask(hunter, "LISTED 1 -40 170") == "OK LISTED 1\n"
+    assert client.ask(hunter, "LISTED 3 -40 170") == "ERR gone LISTED 3\n"
+    assert client.ask(hunter, "RECOVERED 2") == "ERR unknown RECOVERED 2\n"
+    reports = [f"RECOVERED {mark}", f"DESTROYED {mark + 1}", f"LISTED {mark + 1_000} -40 170"]
+    return all([client.ask(hunter, report) == f"ERR retry {report.removesuffix(' -40 170')}\n"
+                for report in reports])
+
+
+def check_every_report_is_put_off(megabytes):
+    """The runtime frees a little memory every second or so, and then a report rightly gets in.
+
+    So this tops it up again, until it stays full for a keeper's reports and another hunter's.
+    """
+    shutil.rmtree("data", ignore_errors=True)
+    broker = start(STET_MEMORY=f"{megabytes}M")
+    try:
+        client = Client()
+        for mark in [1, 3, *range(1_000, 1_000 + 4 * ATTEMPTS)]:
+            assert client.ask(0, f"LISTED {mark} -40 170") == f"OK LISTED {mark}\n"
+        assert client.ask(0, "DESTROYED 3") == "OK DESTROYED 3\n"
+
+        listings = ((mark, f"LISTED {mark} 46 9") for mark in range(10_000, 1_000_000))
+        fill(list(itertools.islice(listings, 100)) for _ in range(9_000))
+        for attempt in range(ATTEMPTS):
+            fill([listing] for listing in listings)
+            if (try_each_report(client, 0, 1_000 + 4 * attempt)
+                    and try_each_report(client, HUNTERS + attempt, 1_002 + 4 * attempt)):
+                return
+        raise AssertionError("some kind of report was never put off")
+    finally:
+        broker.kill()
+        broker.wait()
+
+
+write_hunters(HUNTERS, others=ATTEMPTS)
+check_every_report_is_put_off(24)
 for megabytes, finds, destroyed in [
     (24, 0, 0), (30, 0, 0), (40, 0, 0), (22, 50, 0), (28, 50, 0), (35, 50, 0), (26, 1, 0.5),
 ]:
