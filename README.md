@@ -74,7 +74,7 @@ Distance is the straight line between two places at sea level, each rounded to a
 | 8. Half-hour subscriptions | Every accepted check-in sets its subscription to end 30 minutes later, and nothing else moves that time. A sweep ends just the subscriptions whose time is up. | That sweeps take place, and that the broker is given the right time. |
 | 9. Full memory | Nothing new is saved, of any kind or from anyone, unless the runtime said that there was room when that report was taken up. | That the room is enough, and that the reply is `ERR retry`. |
 
-That window is the limit of rule 6. A cookie only shows that its holder was at that address in the last 10 minutes. So for that long, a hunter with a token can still subscribe an address that they've left, and its updates can go on for the subscription's 30 minutes, which makes 40 in all.
+The limit of rule 6 is a cookie's window, since a cookie only shows that its holder was at that address in the last 10 minutes. So for that long, a hunter with a token can still subscribe an address that they've left, and its updates can go on for the subscription's 30 minutes, which makes 40 in all.
 
 It's also proved that one hunter's check-in makes no difference to the broker's answer to another's, and that only a keeper's report can get past the check of its sender's rate. Who's a keeper, and what that check allows, is only tested. That copies don't show who made a report, and that positions and tokens stay out of the journal and the log, is only tested. Nothing checks what a reply's timing shows. The text of datagrams is only tested, apart from the sizes in rule 6.
 
