@@ -1,7 +1,7 @@
 # Notes
 
 ## Open questions
-- **Should a hunter have a total of reports?** Here they only have a rate. At one a second, one hunter could still use up the room for a million marks in 12 days.
+There are none.
 
 ## Rules that must always hold
 1. My set is exactly the nearest marks that are still standing and that I haven't found. Of two that are equally far away, the one with the lower number comes first.
@@ -13,14 +13,19 @@
 7. `OK LISTED` is only sent if that mark was standing, at that place, when the report was handled.
 8. Every accepted check-in subscribes me for 30 minutes, unless the broker restarts.
 9. When memory is full, every new report is put off.
+10. A report with an old edition or tally never changes anything, however late it comes, even after a restart.
+11. Only a keeper can move a mark or bring it back, and only I can change whether I've found it.
+12. `OK` is only sent if what the report says was so once it had been handled.
 
 ## Other rules
-- Any hunter may report on any mark, and one report is enough.
-- A find takes a mark only from its finder.
-- A destroyed mark never comes back. One that was destroyed or listed by mistake has to be listed again under a new number.
+- Any hunter may list, recover or destroy any mark, and one report is enough.
+- A hunter has a rate of reports, but no total.
+- A find takes a mark only from its finder, until they retract it. It stays with the mark's number, even if the mark is moved, or destroyed and brought back.
+- A destroyed mark keeps its place and its number, and only a correction brings it back.
+- Two places are the same if their latitudes and longitudes are. So a correction from longitude 180 to -180 is a new report.
 - Nearest is by the straight line through the Earth, between places that are rounded to a grid of centimeters. So two marks whose distances are within 4 cm of each other may come in either order, though always the same one from the same place, and marks with the same coordinates always tie. The order along the ground agrees to those 4 cm for marks within 50 km, and to 14 m at 1,000 km.
 - A restart, or 30 minutes with no check-in, ends a subscription silently and drops its unacknowledged copies.
-- A report touches a set if its mark is in the set just before or just after it, at the hunter's latest position. The reporter gets a copy like anyone else.
+- A report touches a set if its mark is in the set just before or just after it, at the hunter's latest position. So a move is copied even if the set keeps the same marks, and so is someone else's find or retraction. The reporter gets a copy like anyone else.
 - A copy doesn't say who made the report, since that would show where they are. Positions are never saved.
 - Updates that a report causes go out within a quarter of a second. An unacknowledged one is sent again after 1 s, and then at doubling intervals of up to 64 s.
 - A backlog goes out 8 copies at a time, each quarter of a second. So of 300 reports that touch a set at once, even a hunter who loses no datagrams misses 44. The set itself isn't delayed.
@@ -30,7 +35,7 @@
 - A cookie's age is judged when its request is taken up, by a clock that changing the date doesn't move. Using a cookie doesn't renew it.
 - A hunter has one subscription, at the address of their newest position.
 - A hunter may send 1,000 requests a second. Check-ins are limited to 5 a second, after a burst of 20. Beyond that, the reply is `ERR busy`.
-- A report that gets `ERR busy` counts toward neither the hunter's reports nor their requests. A command that gets `ERR syntax` only counts as a request. A restart gives everyone a full allowance.
+- A report that gets `ERR busy` counts toward neither the hunter's reports nor their requests. A correction that gets `ERR keeper` counts toward both, so beyond the rate it gets `ERR busy` instead. A `LOOK`, or a command that gets `ERR syntax`, only counts as a request. A restart gives everyone a full allowance.
 - If a hunter has several lines in the file, each token is a keeper's or not by the number on its own line.
 - Each report is worked through for every set that it touches, and nobody is answered meanwhile. So a keeper's burst, or those of many hunters at once, can still hold everyone up for seconds.
 - A datagram gets no reply if it's under 24 bytes, over 512, or isn't a token of at least 16 bytes, a cookie and a command.
