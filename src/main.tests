@@ -15,14 +15,14 @@ with scenarios
 fn token_of(name: Str) -> Text { "secret-token-of-{name}" }
 
 // Only kim and lee are keepers.
-fn with_server(scenario: fn()) {
+fn with_server(data: [(Str, [u8])] = [], scenario: fn()) {
   hunters = [("ann", 0), ("bo", 0), ("cy", 0), ("kim", 1), ("lee", 1 << 30)]
     .map(((name, number)) => "{name} {number} {token_of(name)}\n")
     .join("")
   scenarios.run(
     main,
     settings: ["--listen", "127.0.0.1:8090", "--hunters", "hunters", "--nearest", "2"],
-    files: [("hunters", hunters)],
+    files: [("hunters", hunters.bytes)] + data,
     scenario,
   )
 }
@@ -280,6 +280,20 @@ test "a shutdown waits for a report that's being saved" {
     )
     expect reply == "OK LISTED 7\n"
     expect since.exit_codes() == [0]
+  })
+}
+
+// ## Old data
+
+// The program wrote these before reports had counts, as data/state.1. In each, kim listed marks 1
+// to 3 and then destroyed 3. In the second, ann had found 3 and 2 by then.
+const one_destroyed: [u8] = embed "old_data/one_destroyed.bin"
+const two_found: [u8] = embed "old_data/two_found.bin"
+
+test "a folder from before there were counts still opens" {
+  with_server(data: [("data/state.1", two_found)], () => {
+    expect numbers_in(connect("ann").check_in("1 51.51 -0.12")) == [1]
+    expect numbers_in(connect("bo").check_in("1 51.51 -0.12")) == [2, 1]
   })
 }
 
