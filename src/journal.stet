@@ -15,6 +15,9 @@ pub type Refusal =
   | unknown  // No mark has the number.
   | gone     // The mark has been destroyed.
 
+// What the reports say about a mark, for one hunter.
+pub data Status { place: Place, is_destroyed: Bool, edition: Int, is_found: Bool, tally: Int }
+
 data Facts {
   listed: store.Index<MarkNumber>,
   recovered: store.Index<(Text, MarkNumber)>,
@@ -50,6 +53,15 @@ pub Journal is saved_state.Stored {
 }
 
 pub fn Journal.entry(self, number: Int) -> Entry? { @entries.get(number) }
+
+// Returns none if the mark has never been listed.
+pub fn Journal.status(self, hunter: Str, mark: MarkNumber) -> Status? {
+  (_, listing) = try @entries.find(it => it.listed, mark)
+  :listed(place) = listing.report.event else panic("the index only has listings")
+  edition = @entries.count_by(it => it.destroyed, mark)
+  tally = @entries.count_by(it => it.recovered, (hunter, mark))
+  Status { place, is_destroyed: edition > 0, edition, is_found: tally > 0, tally }
+}
 
 // The entry says what this report does. Only a find depends on who reports it.
 spec fn Entry.states(self, hunter: Str, report: Report) -> Bool {

@@ -28,6 +28,10 @@ claim before server.submit(hunter, _) inside server.respond {
   Gate.admit returned :admitted(hunter)
 }
 
+claim before server.look_up(hunter, _) inside server.respond {
+  Gate.admit returned :admitted(hunter)
+}
+
 // There's no other way to change the broker or the journal.
 claim never uses shared_state.change except [
   hub.check_in,

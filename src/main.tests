@@ -172,7 +172,7 @@ test "whenever a cookie is sent, it's good for 5 minutes, and does nothing after
       wait(5m + 500ms, jumps: 10)
       expect ann.drain() == update
       for command in [
-        "AT 2 1 1", "ACK 1 0", "LISTED 9 0 0", "RECOVERED 1", "DESTROYED 1", "HELLO",
+        "AT 2 1 1", "ACK 1 0", "LISTED 9 0 0", "RECOVERED 1", "DESTROYED 1", "LOOK 1", "HELLO",
       ] {
         reply = ann.send(command, limit: 1ms)
         expect reply.starts_with("COOKIE ") and not reply.contains(ann.cookie)
@@ -283,6 +283,64 @@ test "a shutdown waits for a report that's being saved" {
   })
 }
 
+// ## Looking a mark up
+
+test "a lookup shows the mark, and only the asker's own find" {
+  with_server(() => {
+    (ann, bo) = (connect("ann"), connect("bo"))
+    expect ann.send("LOOK 7") == "ERR unknown LOOK 7\n"
+    expect ann.send("LISTED 7 51.50 -0.12") == "OK LISTED 7\n"
+    expect ann.send("RECOVERED 7") == "OK RECOVERED 7\n"
+    expect ann.send("LOOK 7") == "INFO 7 51.5 -0.12 STANDING 0 FOUND 1\n"
+    expect bo.send("LOOK 7") == "INFO 7 51.5 -0.12 STANDING 0 UNFOUND 0\n"
+    expect ann.send("DESTROYED 7") == "OK DESTROYED 7\n"
+    expect bo.send("LOOK 7") == "INFO 7 51.5 -0.12 DESTROYED 1 UNFOUND 0\n"
+    expect Phone { ..bo, token: token_of("eve") }.send("LOOK 7") == "ERR token\n"
+  })
+}
+
+test "a lookup saves nothing, starts no subscription, and works while the disk is full" {
+  with_server(() => {
+    list_row()
+    (ann, rows) = (connect("ann"), stored_rows("entries"))
+    set_disk_fault(:full)
+    expect ann.send("DESTROYED 1") == "ERR retry DESTROYED 1\n"
+    expect ann.send("LOOK 1") == "INFO 1 0 0.001 STANDING 0 UNFOUND 0\n"
+    set_disk_fault(:ok)
+    expect stored_rows("entries") == rows
+    expect connect("cy").send("DESTROYED 1") == "OK DESTROYED 1\n" and ann.receive(5s) == ""
+  })
+}
+
+test "a lookup counts as a request, and not as a report" {
+  with_server(() => {
+    bo = connect("bo")
+    expect bo.send_burst(List.filled(900, "LOOK 7")).all(reply => reply == "ERR unknown LOOK 7\n")
+    expect bo.send_burst(listings(100, 20, "10 10")).all(reply => reply.starts_with("OK "))
+    expect bo.send("LOOK 7") == "ERR unknown LOOK 7\n"
+    expect bo.send_burst(List.filled(500, "LOOK 7")).has("ERR busy\n")
+  })
+}
+
+test "a lookup takes in a report once it's confirmed, even as a repeat, and not before it's saved" {
+  with_server(() => {
+    list_row()
+    (ann, bo) = (connect("ann"), connect("bo"))
+    set_disk_fault(:slow(1s))
+    _ = tasks.all(
+      () => {
+        expect bo.send("DESTROYED 1", limit: 4s) == "OK DESTROYED 1\n"
+      },
+      () => {
+        wait(100ms)
+        expect ann.send("LOOK 1") == "INFO 1 0 0.001 STANDING 0 UNFOUND 0\n"
+        expect ann.send("DESTROYED 1", limit: 4s) == "OK DESTROYED 1\n"
+        expect ann.send("LOOK 1") == "INFO 1 0 0.001 DESTROYED 1 UNFOUND 0\n"
+      },
+    )
+  })
+}
+
 // ## Old data
 
 // The program wrote these before reports had counts, as data/state.1. In each, kim listed marks 1
@@ -290,10 +348,13 @@ test "a shutdown waits for a report that's being saved" {
 const one_destroyed: [u8] = embed "old_data/one_destroyed.bin"
 const two_found: [u8] = embed "old_data/two_found.bin"
 
-test "a folder from before there were counts still opens" {
+test "a folder from before there were counts still opens, and its reports count" {
   with_server(data: [("data/state.1", two_found)], () => {
     expect numbers_in(connect("ann").check_in("1 51.51 -0.12")) == [1]
     expect numbers_in(connect("bo").check_in("1 51.51 -0.12")) == [2, 1]
+    ann = connect("ann")
+    expect ann.send("LOOK 2") == "INFO 2 51.503 -0.12 STANDING 0 FOUND 1\n"
+    expect ann.send("LOOK 3") == "INFO 3 51.51 -0.12 DESTROYED 1 FOUND 1\n"
   })
 }
 
@@ -555,7 +616,7 @@ test "nothing but an accepted check-in renews a subscription" {
     _ = ann.send("AT 1 0 0")
     wait(20m, jumps: 10)
     ann = ann.with_new_cookie()
-    for command in ["AT 1 0 0", "ACK 1 0", "RECOVERED 1"] { _ = ann.send(command) }
+    for command in ["AT 1 0 0", "ACK 1 0", "RECOVERED 1", "LOOK 2"] { _ = ann.send(command) }
     wait(10m + 1s, jumps: 10)
     _ = ann.drain()
     expect connect("cy").send("DESTROYED 2") == "OK DESTROYED 2\n" and ann.receive(2m) == ""

@@ -1,5 +1,5 @@
 // The text of the datagrams. README.md describes it.
-import ./journal { MarkNumber, Report }
+import ./journal { MarkNumber, Report, Status }
 import ./place { Degrees, Latitude, Longitude, Place }
 import ./space
 import ./subscription { PositionNumber, Stamp, Update }
@@ -13,7 +13,12 @@ const min_token_size = 16
 const min_request_size = challenge("0".repeat(cookie_size)).size
 
 pub data Request { token: Str, cookie: Str, command: Str }
-pub type Command = check_in(PositionNumber, Place) | acknowledge(Stamp) | report(Report)
+
+pub type Command =
+  | check_in(PositionNumber, Place)
+  | acknowledge(Stamp)
+  | report(Report)
+  | look(MarkNumber)
 
 // No reply of the broker's passes for a request, so two brokers can't be set answering each other.
 pub fn parse_request(datagram: [u8]) -> Request? {
@@ -51,6 +56,7 @@ pub fn parse_command(text: Str) -> Command? {
     })
     ["RECOVERED", mark] => :report(Report { mark: try parse_mark(mark), event: :recovered })
     ["DESTROYED", mark] => :report(Report { mark: try parse_mark(mark), event: :destroyed })
+    ["LOOK", mark] => :look(try parse_mark(mark))
     else => none
   }
 }
@@ -72,6 +78,12 @@ fn place_text(place: Place) -> Text {
   [place.latitude.text(), place.longitude.text()]
     .map(text => text.without_trailing_zeros())
     .join(" ")
+}
+
+pub fn info(mark: MarkNumber, status: Status) -> Text {
+  state = if status.is_destroyed { "DESTROYED" } else { "STANDING" }
+  find = if status.is_found { "FOUND" } else { "UNFOUND" }
+  "INFO {mark} {place_text(status.place)} {state} {status.edition} {find} {status.tally}\n"
 }
 
 fn report_text(report: Report) -> Text {

@@ -7,7 +7,7 @@ import server/rules
 import server/saved_state
 import ./gate { Gate }
 import ./hub
-import ./journal { database, Refusal, Report }
+import ./journal { database, MarkNumber, Refusal, Report }
 import ./protocol
 
 // A request has this long to be saved and answered, and a shutdown waits for it.
@@ -124,7 +124,15 @@ fn respond(gate: Gate, datagram: Datagram) -> Text? {
       none
     }
     :report(report) => submit(hunter, report)
+    :look(mark) => look_up(hunter, mark)
   }
+}
+
+// This reads what's on disk, which takes in every report that has been confirmed.
+fn look_up(hunter: Str, mark: MarkNumber) -> Text {
+  status =
+    database.state().status(hunter, mark) else return protocol.rejection("unknown LOOK {mark}")
+  protocol.info(mark, status)
 }
 
 // A report counts toward both limits or neither, so a flood of them can't hold back a check-in.
