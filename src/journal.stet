@@ -4,9 +4,13 @@ import server/store
 import ./place { Place }
 
 pub type MarkNumber = u32
+pub type Count = u32
 
 pub type Event = listed(Place) | recovered | destroyed
-pub data Report { mark: MarkNumber, event: Event }
+
+// `count` is the mark's edition as its sender knew it, or for a find, their tally. A listing's
+// is 0.
+pub data Report { mark: MarkNumber, event: Event, count: Count = 0 }
 
 pub data Entry { hunter: Text, report: Report }
 
@@ -14,6 +18,7 @@ pub type Refusal =
   | taken    // The number belongs to a mark at another place.
   | unknown  // No mark has the number.
   | gone     // The mark has been destroyed.
+  | changed  // The report's count isn't the present one.
 
 // What the reports say about a mark, for one hunter.
 pub data Status { place: Place, is_destroyed: Bool, edition: Int, is_found: Bool, tally: Int }
@@ -68,22 +73,33 @@ spec fn Entry.states(self, hunter: Str, report: Report) -> Bool {
   @report == report and (report.event is not :recovered or @hunter == hunter)
 }
 
-pub spec fn Journal.holds(self, hunter: Str, report: Report) -> Bool {
+spec fn Journal.holds(self, hunter: Str, report: Report) -> Bool {
   any number: Int {
     @entries.row(number) is some(entry) and entry.states(hunter, report)
   }
 }
 
-// Adds a report, unless it repeats an earlier one. A repeat succeeds, since its sender may have
-// missed the first reply, unless it lists a mark that has been destroyed.
-pub fn Journal.record(edit self, hunter: Str, report: Report) fails Refusal {
-  // A report that's accepted is in the journal, and one that was there already never counts twice.
-  claim if succeeds { @holds(hunter, report) }
-  claim if fails or (old self).holds(hunter, report) { identical(self, old self) }
+// What the report says is so.
+pub spec fn Journal.bears_out(self, hunter: Str, report: Report) -> Bool {
+  status = @status(hunter, report.mark) else return false
+  match report.event {
+    :listed(place) => not status.is_destroyed and status.place == place
+    :recovered => status.is_found
+    :destroyed => status.is_destroyed
+  }
+}
 
-  // So a listing is only accepted if its mark is then standing, at that place.
-  claim if succeeds and report.event is :listed(_) {
-    not @holds(hunter, Report { mark: report.mark, event: :destroyed })
+// Adds a report, unless what it says is already so. That succeeds, since its sender may have missed
+// an earlier reply.
+pub fn Journal.record(edit self, hunter: Str, report: Report) fails Refusal {
+  // A report is only accepted if what it says is then so, and it's in the journal if that's news.
+  claim if succeeds {
+    @bears_out(hunter, report) and ((old self).bears_out(hunter, report) or @holds(hunter, report))
+  }
+
+  // One that was there already never counts twice.
+  claim if fails or (old self).bears_out(hunter, report) or (old self).holds(hunter, report) {
+    identical(self, old self)
   }
 
   if @is_news(hunter, report) {
@@ -92,21 +108,28 @@ pub fn Journal.record(edit self, hunter: Str, report: Report) fails Refusal {
 }
 
 pub fn Journal.is_news(self, hunter: Str, report: Report) -> Bool fails Refusal {
-  listing = @entries.find(it => it.listed, report.mark)
-  if listing is none and report.event is not :listed(_) { fail :unknown }
+  status = @status(hunter, report.mark) else {
+    if report.event is not :listed(_) { fail :unknown }
+    return true
+  }
 
-  is_destroyed = @entries.count_by(it => it.destroyed, report.mark) > 0
-  match report.event {
-    :listed(_) => {
-      if listing is some((_, entry)) and entry.report != report { fail :taken }
-      if is_destroyed { fail :gone }
-      listing is none
+  present_count = match report.event {
+    :listed(place) => {
+      if place != status.place { fail :taken }
+      if status.is_destroyed { fail :gone }
+      return false
     }
-    :destroyed => not is_destroyed
     :recovered => {
-      if @entries.count_by(it => it.recovered, (hunter, report.mark)) > 0 { return false }
-      if is_destroyed { fail :gone }
-      true
+      if status.is_found { return false }
+      if status.is_destroyed { fail :gone }
+      status.tally
+    }
+    :destroyed => {
+      if status.is_destroyed { return false }
+      status.edition
     }
   }
+
+  if report.count != present_count { fail :changed }
+  true
 }

@@ -235,6 +235,23 @@ test "a refusal names the report and the reason" {
   })
 }
 
+test "a report needs the present count, unless it's already so, and its reply ends with its own" {
+  with_server(() => {
+    (ann, bo) = (connect("ann"), connect("bo"))
+    expect ann.send("RECOVERED 7 1") == "ERR unknown RECOVERED 7 1\n"
+    expect ann.send("LISTED 7 1 1") == "OK LISTED 7\n"
+    for report in ["RECOVERED 7", "DESTROYED 7"] {
+      expect ann.send("{report} 1") == "ERR changed {report} 1\n"
+      expect ann.send("{report} 0") == "OK {report}\n"
+      expect ann.send("{report} 5") == "OK {report} 5\n"
+    }
+
+    expect ann.send("RECOVERED 7 2") == "OK RECOVERED 7 2\n"
+    expect bo.send("RECOVERED 7 2") == "ERR gone RECOVERED 7 2\n"
+    expect stored_rows("entries").size == 3
+  })
+}
+
 test "listing a destroyed mark again is refused, and other repeats are confirmed" {
   with_server(() => {
     cy = connect("cy")

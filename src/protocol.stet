@@ -1,5 +1,5 @@
 // The text of the datagrams. README.md describes it.
-import ./journal { MarkNumber, Report, Status }
+import ./journal { Count, Event, MarkNumber, Report, Status }
 import ./place { Degrees, Latitude, Longitude, Place }
 import ./space
 import ./subscription { PositionNumber, Stamp, Update }
@@ -42,20 +42,30 @@ fn parse_place(latitude: Str, longitude: Str) -> Place? {
   }
 }
 
+// `rest` is the words that end the report, which may give its count.
+fn parse_report(mark: Str, event: Event, rest: [Str]) -> Command? {
+  count: Count = match rest {
+    [] => 0
+    [word] => try Count.of(try word.parse_digits(10))
+    else => return none
+  }
+
+  :report(Report { mark: try parse_mark(mark), event, count })
+}
+
 pub fn parse_command(text: Str) -> Command? {
-  match text.words().list() {
+  words = text.words().list()
+  match words {
     ["AT", position, latitude, longitude] =>
       :check_in(try parse_position(position), try parse_place(latitude, longitude))
     ["ACK", position, revision] => :acknowledge(Stamp {
       position: try parse_position(position),
       revision: try parse_count(revision),
     })
-    ["LISTED", mark, latitude, longitude] => :report(Report {
-      mark: try parse_mark(mark),
-      event: :listed(try parse_place(latitude, longitude)),
-    })
-    ["RECOVERED", mark] => :report(Report { mark: try parse_mark(mark), event: :recovered })
-    ["DESTROYED", mark] => :report(Report { mark: try parse_mark(mark), event: :destroyed })
+    ["LISTED", mark, latitude, longitude] =>
+      parse_report(mark, :listed(try parse_place(latitude, longitude)), [])
+    ["RECOVERED", mark, ..] => parse_report(mark, :recovered, words[2..])
+    ["DESTROYED", mark, ..] => parse_report(mark, :destroyed, words[2..])
     ["LOOK", mark] => :look(try parse_mark(mark))
     else => none
   }
@@ -65,12 +75,18 @@ pub fn challenge(cookie: Str) -> Text { "COOKIE {cookie}\n" }
 
 pub fn rejection(reason: Str) -> Text { "ERR {reason}\n" }
 
-// Replies may arrive in any order, so each says which report it's about.
 fn subject(report: Report) -> Text { "{report.event.name.upper_ascii()} {report.mark}" }
 
-pub fn confirmation(report: Report) -> Text { "OK {subject(report)}\n" }
+// Replies may arrive in any order, so each says which report it's about.
+fn subject_with_count(report: Report) -> Text {
+  if report.count == 0 { subject(report) } else { "{subject(report)} {report.count}" }
+}
 
-pub fn refusal(report: Report, reason: Str) -> Text { rejection("{reason} {subject(report)}") }
+pub fn confirmation(report: Report) -> Text { "OK {subject_with_count(report)}\n" }
+
+pub fn refusal(report: Report, reason: Str) -> Text {
+  rejection("{reason} {subject_with_count(report)}")
+}
 
 pub fn stale(newest: PositionNumber) -> Text { "STALE {newest}\n" }
 

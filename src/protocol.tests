@@ -15,6 +15,22 @@ test "a command with a missing, extra or bad word is refused" {
   expect parse_command(text) is none
 }
 
+test "a count is from 0 to 4294967295, and a listing or a lookup has none" {
+  expect parse_command(each("DESTROYED 2", "DESTROYED 2 0"))
+    == :report(Report { mark: 2, event: :destroyed, count: 0 })
+  expect parse_command("RECOVERED 2 4294967295")
+    == :report(Report { mark: 2, event: :recovered, count: 4_294_967_295 })
+  for command in ["RECOVERED 2", "DESTROYED 2"] {
+    for count in ["-1", "+1", "4294967296", "1.0", "x", "0 0"] {
+      expect parse_command("{command} {count}") is none
+    }
+  }
+
+  for text in ["LISTED 5 0 0 0", "LOOK 2 0", "LOOK", "LOOK 4294967296"] {
+    expect parse_command(text) is none
+  }
+}
+
 test "the largest update fits in a datagram that no network has to split" {
   place = Place { latitude: -89.9999999, longitude: -179.9999999 }
   mark = atlas.Mark(u32.max_value(), place)

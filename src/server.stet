@@ -154,9 +154,9 @@ fn submit(hunter: Str, report: Report) -> Text {
 
   claim before journal.Journal.record(_, name, recorded) { name == hunter and recorded == report }
 
-  // While memory is short, the journal is only given repeats, which add nothing.
+  // While memory is short, the journal is only given what's already so, which adds nothing.
   claim before journal.Journal.record(saved, _, _) {
-    hub.has_room_for_report returned true or saved.holds(hunter, report)
+    hub.has_room_for_report returned true or saved.bears_out(hunter, report)
   }
 
   has_room = hub.has_room_for_report()
