@@ -214,7 +214,7 @@ pub fn Broker.apply(edit self, entry: Entry, now: MonotonicTime) {
     }
   }
 
-  hunters = @hunters_near(entry.report)
+  hunters = @hunters_near(entry)
   @entries_applied += 1
   @catalog.apply(entry)
   report_copy = ReportCopy { number: @entries_applied, report: entry.report }
@@ -254,35 +254,38 @@ pub fn Broker.apply(edit self, entry: Entry, now: MonotonicTime) {
 
 // Those whose set or radius the report might affect. Losing a mark from outside a set can only make
 // its radius safer.
-fn Broker.hunters_near(self, report: Report) -> Set<Text> {
+fn Broker.hunters_near(self, entry: Entry) -> Set<Text> {
   claim every hunter: Text {
     if @subscriptions.get(hunter) is some(subscription) and not result.has(hunter) {
-      match report.event {
+      match entry.report.event {
         :listed(place) => not subscription.view.reaches(space.point_at(place))
-        :recovered | :destroyed => not subscription.view.has(report.mark)
+        :recovered | :destroyed => not subscription.view.has(entry.report.mark)
+        :retracted => not subscription.view.has(entry.report.mark) and hunter != entry.hunter
       }
     }
   }
 
-  match report.event {
+  mark = entry.report.mark
+  match entry.report.event {
     :listed(place) => {
       point = space.point_at(place)
-      @hunters_whose(view => view.reaches(point))
+      @hunters_whose((_, view) => view.reaches(point))
     }
-    :recovered | :destroyed => @hunters_whose(view => view.has(report.mark))
+    :recovered | :destroyed => @hunters_whose((_, view) => view.has(mark))
+    :retracted => @hunters_whose((hunter, view) => view.has(mark) or hunter == entry.hunter)
   }
 }
 
-fn Broker.hunters_whose(self, matches: pure fn(View) -> Bool uses nothing) -> Set<Text> {
+fn Broker.hunters_whose(self, matches: pure fn(Text, View) -> Bool uses nothing) -> Set<Text> {
   claim every hunter: Text {
-    if @subscriptions.get(hunter) is some(subscription) and matches(subscription.view) {
+    if @subscriptions.get(hunter) is some(subscription) and matches(hunter, subscription.view) {
       result.has(hunter)
     }
   }
 
-  hunters = @subscriptions.keys_where((_, subscription) => matches(subscription.view))
+  hunters = @subscriptions.keys_where((hunter, subscription) => matches(hunter, subscription.view))
   prove every hunter: Text {
-    if @subscriptions.get(hunter) is some(subscription) and matches(subscription.view) {
+    if @subscriptions.get(hunter) is some(subscription) and matches(hunter, subscription.view) {
       hunters.has(hunter)
     }
   }

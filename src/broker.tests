@@ -126,15 +126,20 @@ fn World.restart(edit self) {
 fn World.take_random_step(edit self, edit rng: random.Rng, step: PositionNumber) {
   phone = rng.below(3)
   place = @places[rng.below(@places.size)]
-  event: Event = match rng.below(6) {
+  event: Event = match rng.below(8) {
     0 => :destroyed
-    1 => :recovered
+    1 | 2 => :recovered
+    3 => :retracted
     else => :listed(place)
   }
 
   match rng.below(12) {
     0 => @in_flight.push(:position(phone, step, place))
-    1..=3 => @in_flight.push(:report(phone, Report { mark: MarkNumber(rng.below(40)), event }))
+    1..=3 => {
+      // Half of the reports are about a few marks, so that those change again and again.
+      mark = MarkNumber(rng.below([3, 40][rng.below(2)]))
+      @in_flight.push(:report(phone, @model.report(@phones[phone].name, mark, event)))
+    }
     4 => @tick(2s)
     else => {
       if @in_flight.is_empty() { return }

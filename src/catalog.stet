@@ -44,7 +44,7 @@ pub spec fn Catalog.offers(self, hunter: Text, mark: Mark) -> Bool {
 }
 
 // A listing adds just that mark. A destroyed mark is lost to everyone, and a recovered one only to
-// its finder.
+// its finder, who gets it back by a retraction if it's still standing.
 pub spec fn Catalog.has_applied(self, before: Catalog, entry: Entry) -> Bool {
   every hunter: Text {
     every other: Mark {
@@ -57,6 +57,8 @@ pub spec fn Catalog.has_applied(self, before: Catalog, entry: Entry) -> Bool {
               and before.found.get((hunter, other.number)) is none))
         :recovered =>
           @offers(hunter, other) == (was_offered and not (is_subject and hunter == entry.hunter))
+        :retracted => @offers(hunter, other)
+          == (was_offered or (is_subject and hunter == entry.hunter and before.atlas.has(other)))
         :destroyed => @offers(hunter, other) == (was_offered and not is_subject)
       }
     }
@@ -87,6 +89,7 @@ pub fn Catalog.apply(edit self, entry: Entry) {
       @atlas.add(Mark(mark, place))
     }
     :recovered => @found.put((entry.hunter, mark), ())
+    :retracted => @found.remove((entry.hunter, mark))
     :destroyed => @atlas.remove(Mark(mark, @listed.at(mark)))
   }
 }

@@ -6,7 +6,7 @@ import ./place { Place }
 pub type MarkNumber = u32
 pub type Count = u32
 
-pub type Event = listed(Place) | recovered | destroyed
+pub type Event = listed(Place) | recovered | destroyed | retracted
 
 // `count` is the mark's edition as its sender knew it, or for a find, their tally. A listing's
 // is 0.
@@ -25,17 +25,20 @@ pub data Status { place: Place, is_destroyed: Bool, edition: Int, is_found: Bool
 
 data Facts {
   listed: store.Index<MarkNumber>,
-  recovered: store.Index<(Text, MarkNumber)>,
+  recovered: store.Index<(Text, MarkNumber, Count)>,
+  retracted: store.Index<(Text, MarkNumber, Count)>,
   destroyed: store.Index<MarkNumber>,
 }
 
 // The keys are unique, so the store itself won't save a fact twice.
 Facts is store.Indexes<Int, Entry> {
   fn add_keys(edit self, _number: Int, entry: Entry) {
-    match entry.report.event {
-      :listed(_) => @listed.add_unique(entry.report.mark)
-      :recovered => @recovered.add_unique((entry.hunter, entry.report.mark))
-      :destroyed => @destroyed.add_unique(entry.report.mark)
+    Report { mark, event, count } = entry.report
+    match event {
+      :listed(_) => @listed.add_unique(mark)
+      :recovered => @recovered.add_unique((entry.hunter, mark, count))
+      :retracted => @retracted.add_unique((entry.hunter, mark, count))
+      :destroyed => @destroyed.add_unique(mark)
     }
   }
 }
@@ -64,13 +67,29 @@ pub fn Journal.status(self, hunter: Str, mark: MarkNumber) -> Status? {
   (_, listing) = try @entries.find(it => it.listed, mark)
   :listed(place) = listing.report.event else panic("the index only has listings")
   edition = @entries.count_by(it => it.destroyed, mark)
-  tally = @entries.count_by(it => it.recovered, (hunter, mark))
-  Status { place, is_destroyed: edition > 0, edition, is_found: tally > 0, tally }
+  recovered = count_after(last_in(@entries.all_by(it => it.recovered).under((hunter, mark))))
+  retracted = count_after(last_in(@entries.all_by(it => it.retracted).under((hunter, mark))))
+  Status {
+    place,
+    is_destroyed: edition > 0,
+    edition,
+    is_found: recovered > retracted,
+    tally: max(recovered, retracted),
+  }
 }
 
-// The entry says what this report does. Only a find depends on who reports it.
+// This reads just one entry, however many there are.
+fn last_in<I: store.SavedKey>(
+  take walk: store.Iter<Int, Entry, store.InMemory, store.ByIndex<I>>,
+) -> Report? {
+  walk.reversed().limit(1).values().first()?.report
+}
+
+fn count_after(report: Report?) -> Int { Int((report else return 0).count) + 1 }
+
+// The entry says what this report does. Only a find or a retraction depends on who reports it.
 spec fn Entry.states(self, hunter: Str, report: Report) -> Bool {
-  @report == report and (report.event is not :recovered or @hunter == hunter)
+  @report == report and (report.event is not (:recovered | :retracted) or @hunter == hunter)
 }
 
 spec fn Journal.holds(self, hunter: Str, report: Report) -> Bool {
@@ -85,6 +104,7 @@ pub spec fn Journal.bears_out(self, hunter: Str, report: Report) -> Bool {
   match report.event {
     :listed(place) => not status.is_destroyed and status.place == place
     :recovered => status.is_found
+    :retracted => not status.is_found
     :destroyed => status.is_destroyed
   }
 }
@@ -122,6 +142,10 @@ pub fn Journal.is_news(self, hunter: Str, report: Report) -> Bool fails Refusal 
     :recovered => {
       if status.is_found { return false }
       if status.is_destroyed { fail :gone }
+      status.tally
+    }
+    :retracted => {
+      if not status.is_found { return false }
       status.tally
     }
     :destroyed => {

@@ -32,6 +32,26 @@ test "a mark has to be listed first, and its number is never used again" {
   expect journal.record("ann", elsewhere) fails :taken
 }
 
+test "a find can be taken back and made again, and no late report undoes either" {
+  var journal = Journal {}
+  journal.record("ann", listing)
+  events: [Event] = [:recovered, :retracted]
+  for tally in 0..6 {
+    journal.record("ann", Report { mark: 7, event: events[tally % 2], count: Count(tally) })
+    for late in 0..=tally {
+      expect journal.record("ann", Report {
+        mark: 7,
+        event: events[1 - tally % 2],
+        count: Count(late),
+      }) fails :changed
+    }
+
+    status = journal.status("ann", 7) else panic("it's listed")
+    expect status.tally == tally + 1 and status.is_found == (tally % 2 == 0)
+    expect journal.status(each("an", "anne"), 7)?.tally == 0
+  }
+}
+
 test "the store refuses a change that removes a report" {
   var before = Journal {}
   before.record("ann", listing)

@@ -172,7 +172,8 @@ test "whenever a cookie is sent, it's good for 5 minutes, and does nothing after
       wait(5m + 500ms, jumps: 10)
       expect ann.drain() == update
       for command in [
-        "AT 2 1 1", "ACK 1 0", "LISTED 9 0 0", "RECOVERED 1", "DESTROYED 1", "LOOK 1", "HELLO",
+        "AT 2 1 1", "ACK 1 0", "LISTED 9 0 0", "RECOVERED 1", "RETRACTED 1", "DESTROYED 1",
+        "LOOK 1", "HELLO",
       ] {
         reply = ann.send(command, limit: 1ms)
         expect reply.starts_with("COOKIE ") and not reply.contains(ann.cookie)
@@ -300,6 +301,45 @@ test "a shutdown waits for a report that's being saved" {
   })
 }
 
+// ## Putting mistakes right
+
+test "a retraction gives a mark back to its sender alone, and is copied without its tally" {
+  with_server(() => {
+    list_row()
+    (ann, bo, cy) = (connect("ann"), connect("bo"), connect("cy"))
+    for phone in [ann, bo] { expect phone.send("RECOVERED 1") == "OK RECOVERED 1\n" }
+    for phone in [ann, bo, cy] { _ = phone.check_in("1 0 0") }
+
+    expect ann.send("RETRACTED 1 1") == "OK RETRACTED 1 1\n"
+    update = "SET 1 1 222\nMARK 1 0 0.001 111\nMARK 2 0 0.002 223\nREPORT 7 RETRACTED 1\n"
+    expect ann.take_push() == update and cy.take_push() == update and bo.receive(5s) == ""
+    expect numbers_in(bo.check_in("2 0 0")) == [2, 3]
+  })
+}
+
+test "a retraction just outside a set narrows its radius, and isn't copied" {
+  with_server(() => {
+    list_row()
+    ann = connect("ann")
+    expect ann.send("RECOVERED 3") == "OK RECOVERED 3\n"
+    expect ann.check_in("1 0 0").starts_with("SET 1 0 278\n")
+    expect ann.send("RETRACTED 3 1") == "OK RETRACTED 3 1\n"
+    expect ann.take_push() == "SET 1 1 222\nMARK 1 0 0.001 111\nMARK 2 0 0.002 223\n"
+  })
+}
+
+test "an old find of a destroyed mark can be retracted, and the mark stays destroyed" {
+  with_server(data: [("data/state.1", two_found)], () => {
+    ann = connect("ann")
+    _ = ann.check_in("1 51.51 -0.12")
+    expect ann.send("RETRACTED 3") == "ERR changed RETRACTED 3\n"
+    expect ann.send("RETRACTED 3 1") == "OK RETRACTED 3 1\n" and ann.receive(5s) == ""
+    expect ann.send("LOOK 3") == "INFO 3 51.51 -0.12 DESTROYED 1 UNFOUND 2\n"
+    expect ann.send("RECOVERED 3 2") == "ERR gone RECOVERED 3 2\n"
+    expect numbers_in(ann.check_in("2 51.51 -0.12")) == [1]
+  })
+}
+
 // ## Looking a mark up
 
 test "a lookup shows the mark, and only the asker's own find" {
@@ -398,7 +438,7 @@ test "a hunter is told the nearest marks, and a radius" {
   })
 }
 
-test "a found mark leaves its finder's set, and a destroyed one everyone's, for good" {
+test "a found mark leaves its finder's set, and a destroyed one everyone's" {
   with_server(() => {
     list_row()
     expect connect("ann").send("RECOVERED 1") == "OK RECOVERED 1\n"
@@ -489,7 +529,13 @@ test "a hunter's burst of reports is cut short, and holds nothing else back" {
 // There are few marks, so these include repeats and each kind of refusal.
 fn random_report(edit rng: random.Rng) -> Text {
   mark = rng.below(4)
-  ["LISTED {mark} 0 {rng.below(2)}", "RECOVERED {mark}", "DESTROYED {mark}"][rng.below(3)]
+  reports = [
+    "LISTED {mark} 0 {rng.below(2)}",
+    "RECOVERED {mark}",
+    "RETRACTED {mark} 1",
+    "DESTROYED {mark}",
+  ]
+  reports[rng.below(reports.size)]
 }
 
 test "whatever a hunter reports, and from wherever, they get 20 at once and then one a second" (
@@ -905,6 +951,7 @@ fn command_for(report: Report) -> Text {
   match report.event {
     :listed(place) => "LISTED {report.mark} {words_for(place)}"
     :recovered => "RECOVERED {report.mark}"
+    :retracted => "RETRACTED {report.mark}"
     :destroyed => "DESTROYED {report.mark}"
   }
 }

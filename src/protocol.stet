@@ -65,6 +65,7 @@ pub fn parse_command(text: Str) -> Command? {
     ["LISTED", mark, latitude, longitude] =>
       parse_report(mark, :listed(try parse_place(latitude, longitude)), [])
     ["RECOVERED", mark, ..] => parse_report(mark, :recovered, words[2..])
+    ["RETRACTED", mark, ..] => parse_report(mark, :retracted, words[2..])
     ["DESTROYED", mark, ..] => parse_report(mark, :destroyed, words[2..])
     ["LOOK", mark] => :look(try parse_mark(mark))
     else => none
