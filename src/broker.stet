@@ -261,6 +261,8 @@ fn Broker.hunters_near(self, entry: Entry) -> Set<Text> {
         :listed(place) => not subscription.view.reaches(space.point_at(place))
         :recovered | :destroyed => not subscription.view.has(entry.report.mark)
         :retracted => not subscription.view.has(entry.report.mark) and hunter != entry.hunter
+        :corrected(place) => not subscription.view.has(entry.report.mark)
+          and not subscription.view.reaches(space.point_at(place))
       }
     }
   }
@@ -273,6 +275,10 @@ fn Broker.hunters_near(self, entry: Entry) -> Set<Text> {
     }
     :recovered | :destroyed => @hunters_whose((_, view) => view.has(mark))
     :retracted => @hunters_whose((hunter, view) => view.has(mark) or hunter == entry.hunter)
+    :corrected(place) => {
+      point = space.point_at(place)
+      @hunters_whose((_, view) => view.has(mark) or view.reaches(point))
+    }
   }
 }
 

@@ -126,10 +126,11 @@ fn World.restart(edit self) {
 fn World.take_random_step(edit self, edit rng: random.Rng, step: PositionNumber) {
   phone = rng.below(3)
   place = @places[rng.below(@places.size)]
-  event: Event = match rng.below(8) {
+  event: Event = match rng.below(10) {
     0 => :destroyed
     1 | 2 => :recovered
     3 => :retracted
+    4 | 5 => :corrected(place)
     else => :listed(place)
   }
 

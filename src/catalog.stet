@@ -10,7 +10,7 @@ import ./view { SetSize, View }
 
 pub type Catalog {
   atlas: Atlas,                      // the marks that are still standing
-  listed: Table<MarkNumber, Place>,  // every mark that there has been
+  listed: Table<MarkNumber, Place>,  // every mark that there has been, at its latest place
   found: Table<(Text, MarkNumber), ()>,
 }
   // No two marks have one number, so a number settles every tie.
@@ -44,7 +44,8 @@ pub spec fn Catalog.offers(self, hunter: Text, mark: Mark) -> Bool {
 }
 
 // A listing adds just that mark. A destroyed mark is lost to everyone, and a recovered one only to
-// its finder, who gets it back by a retraction if it's still standing.
+// its finder, who gets it back by a retraction if it's still standing. A corrected mark is at its
+// new place and no other, for all who haven't found it.
 pub spec fn Catalog.has_applied(self, before: Catalog, entry: Entry) -> Bool {
   every hunter: Text {
     every other: Mark {
@@ -60,6 +61,13 @@ pub spec fn Catalog.has_applied(self, before: Catalog, entry: Entry) -> Bool {
         :retracted => @offers(hunter, other)
           == (was_offered or (is_subject and hunter == entry.hunter and before.atlas.has(other)))
         :destroyed => @offers(hunter, other) == (was_offered and not is_subject)
+        :corrected(place) => @offers(hunter, other)
+          == if is_subject {
+            other == Mark(entry.report.mark, place)
+              and before.found.get((hunter, other.number)) is none
+          } else {
+            was_offered
+          }
       }
     }
   }
@@ -73,11 +81,14 @@ pub fn Catalog.apply(edit self, entry: Entry) {
     }
   }
 
-  // A number is only ever listed once, so a destroyed mark never comes back.
+  // A number is only ever listed once, so only a correction moves a mark or brings it back.
   claim if entry.report.event is :listed(_) { (old self).listed.get(entry.report.mark) is none }
 
   claim every number: MarkNumber {
-    if (old self).listed.get(number) is some(place) { @listed.get(number) == place }
+    if (old self).listed.get(number) is some(place) {
+      @listed.get(number) == place
+        or (number == entry.report.mark and entry.report.event is :corrected(_))
+    }
   }
 
   mark = entry.report.mark
@@ -91,6 +102,11 @@ pub fn Catalog.apply(edit self, entry: Entry) {
     :recovered => @found.put((entry.hunter, mark), ())
     :retracted => @found.remove((entry.hunter, mark))
     :destroyed => @atlas.remove(Mark(mark, @listed.at(mark)))
+    :corrected(place) => {
+      @atlas.remove(Mark(mark, @listed.at(mark)))  // It isn't there if it was destroyed.
+      @listed.put(mark, place)
+      @atlas.add(Mark(mark, place))
+    }
   }
 }
 

@@ -6,7 +6,7 @@ import ./place { Place }
 pub type MarkNumber = u32
 pub type Count = u32
 
-pub type Event = listed(Place) | recovered | destroyed | retracted
+pub type Event = listed(Place) | recovered | destroyed | retracted | corrected(Place)
 
 // `count` is the mark's edition as its sender knew it, or for a find, their tally. A listing's
 // is 0.
@@ -27,7 +27,8 @@ data Facts {
   listed: store.Index<MarkNumber>,
   recovered: store.Index<(Text, MarkNumber, Count)>,
   retracted: store.Index<(Text, MarkNumber, Count)>,
-  destroyed: store.Index<MarkNumber>,
+  destroyed: store.Index<(MarkNumber, Count)>,
+  corrected: store.Index<(MarkNumber, Count)>,
 }
 
 // The keys are unique, so the store itself won't save a fact twice.
@@ -38,7 +39,8 @@ Facts is store.Indexes<Int, Entry> {
       :listed(_) => @listed.add_unique(mark)
       :recovered => @recovered.add_unique((entry.hunter, mark, count))
       :retracted => @retracted.add_unique((entry.hunter, mark, count))
-      :destroyed => @destroyed.add_unique(mark)
+      :destroyed => @destroyed.add_unique((mark, count))
+      :corrected(_) => @corrected.add_unique((mark, count))
     }
   }
 }
@@ -65,14 +67,19 @@ pub fn Journal.entry(self, number: Int) -> Entry? { @entries.get(number) }
 // Returns none if the mark has never been listed.
 pub fn Journal.status(self, hunter: Str, mark: MarkNumber) -> Status? {
   (_, listing) = try @entries.find(it => it.listed, mark)
-  :listed(place) = listing.report.event else panic("the index only has listings")
-  edition = @entries.count_by(it => it.destroyed, mark)
+  correction = last_in(@entries.all_by(it => it.corrected).under(mark))
+  :listed(place) | :corrected(place) =
+    (correction else listing.report).event else panic("those indexes only have reports with places")
+
+  // Of two reports that undo each other, the one with the higher count came later.
+  corrected = count_after(correction)
+  destroyed = count_after(last_in(@entries.all_by(it => it.destroyed).under(mark)))
   recovered = count_after(last_in(@entries.all_by(it => it.recovered).under((hunter, mark))))
   retracted = count_after(last_in(@entries.all_by(it => it.retracted).under((hunter, mark))))
   Status {
     place,
-    is_destroyed: edition > 0,
-    edition,
+    is_destroyed: destroyed > corrected,
+    edition: max(destroyed, corrected),
     is_found: recovered > retracted,
     tally: max(recovered, retracted),
   }
@@ -102,7 +109,7 @@ spec fn Journal.holds(self, hunter: Str, report: Report) -> Bool {
 pub spec fn Journal.bears_out(self, hunter: Str, report: Report) -> Bool {
   status = @status(hunter, report.mark) else return false
   match report.event {
-    :listed(place) => not status.is_destroyed and status.place == place
+    :listed(place) | :corrected(place) => not status.is_destroyed and status.place == place
     :recovered => status.is_found
     :retracted => not status.is_found
     :destroyed => status.is_destroyed
@@ -150,6 +157,10 @@ pub fn Journal.is_news(self, hunter: Str, report: Report) -> Bool fails Refusal 
     }
     :destroyed => {
       if status.is_destroyed { return false }
+      status.edition
+    }
+    :corrected(place) => {
+      if not status.is_destroyed and place == status.place { return false }
       status.edition
     }
   }

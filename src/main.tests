@@ -173,7 +173,7 @@ test "whenever a cookie is sent, it's good for 5 minutes, and does nothing after
       expect ann.drain() == update
       for command in [
         "AT 2 1 1", "ACK 1 0", "LISTED 9 0 0", "RECOVERED 1", "RETRACTED 1", "DESTROYED 1",
-        "LOOK 1", "HELLO",
+        "CORRECTED 1 0 0", "LOOK 1", "HELLO",
       ] {
         reply = ann.send(command, limit: 1ms)
         expect reply.starts_with("COOKIE ") and not reply.contains(ann.cookie)
@@ -337,6 +337,59 @@ test "an old find of a destroyed mark can be retracted, and the mark stays destr
     expect ann.send("LOOK 3") == "INFO 3 51.51 -0.12 DESTROYED 1 UNFOUND 2\n"
     expect ann.send("RECOVERED 3 2") == "ERR gone RECOVERED 3 2\n"
     expect numbers_in(ann.check_in("2 51.51 -0.12")) == [1]
+  })
+}
+
+test "only a keeper can move a mark or bring it back, and anyone else is told so first" {
+  with_server(() => {
+    list_row()
+    (ann, keeper) = (connect("ann"), connect(each("kim", "lee")))
+    expect ann.send("DESTROYED 2") == "OK DESTROYED 2\n"
+    expect ann.send("CORRECTED 1 0 0.001") == "ERR keeper CORRECTED 1\n"
+    expect ann.send("CORRECTED 1 5 5") == "ERR keeper CORRECTED 1\n"
+    expect ann.send("CORRECTED 2 0 0.002 1") == "ERR keeper CORRECTED 2 1\n"
+    expect ann.send("CORRECTED 9 0 0") == "ERR keeper CORRECTED 9\n"
+    expect stored_rows("entries").size == 5
+
+    expect keeper.send("CORRECTED 1 5 5") == "OK CORRECTED 1\n"
+    expect keeper.send("CORRECTED 2 0 0.002 1") == "OK CORRECTED 2 1\n"
+    expect numbers_in(ann.check_in("1 0 0")) == [2, 3]
+  })
+}
+
+test "a move is copied once, even if it leaves a set with the same marks" {
+  with_server(() => {
+    list_row()
+    ann = connect("ann")
+    _ = ann.check_in("1 0 0")
+    expect connect("kim").send("CORRECTED 1 0 -0.001") == "OK CORRECTED 1\n"
+    expect ann.take_push()
+      == "SET 1 1 111\nMARK 1 0 -0.001 111\nMARK 2 0 0.002 223\nREPORT 5 CORRECTED 1 0 -0.001\n"
+    expect ann.receive(5s) == ""
+  })
+}
+
+test "a mark that's moved and brought back is still found, and is listed by its present place" {
+  with_server(data: [("data/state.1", two_found)], () => {
+    expect connect("kim").send("CORRECTED 3 51.52 -0.12 1") == "OK CORRECTED 3 1\n"
+    if each(false, true) {
+      power_loss()
+      start([])
+    }
+
+    (ann, bo) = (connect("ann"), connect("bo"))
+    expect ann.send("LOOK 3") == "INFO 3 51.52 -0.12 STANDING 2 FOUND 1\n"
+    expect numbers_in(ann.check_in("1 51.52 -0.12")) == [1]
+    for (command, reply) in [
+      ("LISTED 3 51.51 -0.12", "ERR taken LISTED 3"),
+      ("LISTED 3 51.52 -0.12", "OK LISTED 3"),
+      ("DESTROYED 3 2", "OK DESTROYED 3 2"),
+      ("LISTED 3 51.51 -0.12", "ERR taken LISTED 3"),
+      ("LISTED 3 51.52 -0.12", "ERR gone LISTED 3"),
+      ("LOOK 3", "INFO 3 51.52 -0.12 DESTROYED 3 UNFOUND 0"),
+    ] {
+      expect bo.send(command) == "{reply}\n"
+    }
   })
 }
 
@@ -534,6 +587,7 @@ fn random_report(edit rng: random.Rng) -> Text {
     "RECOVERED {mark}",
     "RETRACTED {mark} 1",
     "DESTROYED {mark}",
+    "CORRECTED {mark} 0 0",
   ]
   reports[rng.below(reports.size)]
 }
@@ -952,6 +1006,7 @@ fn command_for(report: Report) -> Text {
     :listed(place) => "LISTED {report.mark} {words_for(place)}"
     :recovered => "RECOVERED {report.mark}"
     :retracted => "RETRACTED {report.mark}"
+    :corrected(place) => "CORRECTED {report.mark} {words_for(place)}"
     :destroyed => "DESTROYED {report.mark}"
   }
 }

@@ -10,6 +10,7 @@ pub data Model {
   set_size: Int,
   standing: Map<MarkNumber, Place> = Map(),
   found: Set<(Text, MarkNumber)> = Set(),
+  editions: Map<MarkNumber, Int> = Map(),
   tallies: Map<(Text, MarkNumber), Int> = Map(),
 }
 
@@ -26,18 +27,19 @@ pub fn Model.set_of(self, hunter: Str, place: Place) -> List<MarkNumber> {
 
 pub fn Model.apply(edit self, hunter: Str, report: Report) {
   match report.event {
-    :listed(place) => @standing[report.mark] = place
+    :listed(place) | :corrected(place) => @standing[report.mark] = place
     :recovered => @found.add((Text(hunter), report.mark))
     :retracted => _ = @found.swap_remove((Text(hunter), report.mark))
     :destroyed => _ = @standing.swap_remove(report.mark)
   }
 
+  if report.event is :destroyed | :corrected(_) { @editions.increment(report.mark) }
   if report.event is :recovered | :retracted { @tallies.increment((Text(hunter), report.mark)) }
 }
 
 pub fn Model.shows(self, hunter: Str, report: Report) -> Bool {
   match report.event {
-    :listed(place) => @standing.get(report.mark) == place
+    :listed(place) | :corrected(place) => @standing.get(report.mark) == place
     :recovered => @found.has((Text(hunter), report.mark))
     :retracted => not @found.has((Text(hunter), report.mark))
     :destroyed => not @standing.has(report.mark)
@@ -46,10 +48,10 @@ pub fn Model.shows(self, hunter: Str, report: Report) -> Bool {
 
 // The report as an up-to-date phone would send it.
 pub fn Model.report(self, hunter: Str, mark: MarkNumber, event: Event) -> Report {
-  count = if event is :recovered | :retracted {
-    @tallies.get((Text(hunter), mark)) else 0
-  } else {
-    0
+  count = match event {
+    :listed(_) => 0
+    :recovered | :retracted => @tallies.get((Text(hunter), mark)) else 0
+    :destroyed | :corrected(_) => @editions.get(mark) else 0
   }
 
   Report { mark, event, count: Count(count) }

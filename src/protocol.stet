@@ -67,6 +67,8 @@ pub fn parse_command(text: Str) -> Command? {
     ["RECOVERED", mark, ..] => parse_report(mark, :recovered, words[2..])
     ["RETRACTED", mark, ..] => parse_report(mark, :retracted, words[2..])
     ["DESTROYED", mark, ..] => parse_report(mark, :destroyed, words[2..])
+    ["CORRECTED", mark, latitude, longitude, ..] =>
+      parse_report(mark, :corrected(try parse_place(latitude, longitude)), words[4..])
     ["LOOK", mark] => :look(try parse_mark(mark))
     else => none
   }
@@ -103,8 +105,9 @@ pub fn info(mark: MarkNumber, status: Status) -> Text {
   "INFO {mark} {place_text(status.place)} {state} {status.edition} {find} {status.tally}\n"
 }
 
+// A copy has no count.
 fn report_text(report: Report) -> Text {
-  :listed(place) = report.event else return subject(report)
+  :listed(place) | :corrected(place) = report.event else return subject(report)
   "{subject(report)} {place_text(place)}"
 }
 

@@ -20,7 +20,7 @@ test "a count is from 0 to 4294967295, and a listing or a lookup has none" {
     == :report(Report { mark: 2, event: :destroyed, count: 0 })
   expect parse_command("RECOVERED 2 4294967295")
     == :report(Report { mark: 2, event: :recovered, count: 4_294_967_295 })
-  for command in ["RECOVERED 2", "DESTROYED 2"] {
+  for command in ["RECOVERED 2", "RETRACTED 2", "DESTROYED 2", "CORRECTED 2 0 0"] {
     for count in ["-1", "+1", "4294967296", "1.0", "x", "0 0"] {
       expect parse_command("{command} {count}") is none
     }
@@ -36,7 +36,12 @@ test "the largest update fits in a datagram that no network has to split" {
   mark = atlas.Mark(u32.max_value(), place)
   from = space.point_at(Place { latitude: 90, longitude: 0 })
   most = Int.max_value()
-  report = Report { mark: mark.number, event: :listed(place) }
+  report = Report {
+    mark: mark.number,
+    event: each(Event.listed(place), Event.corrected(place)),
+    count: Count.max_value(),
+  }
+
   update = Update {
     stamp: Stamp { position: most, revision: most },
     view: View { from, marks: List.filled(10, mark), radius: 20_000_000, horizon: none },

@@ -94,6 +94,14 @@ fn respond(gate: Gate, datagram: Datagram) -> Text? {
       }
   }
 
+  // Only a keeper's correction is taken at all.
+  claim before submit(_, report) {
+    report.event is not :corrected(_)
+      or any Gate.is_keeper(_, token) returned true {
+        protocol.parse_request(datagram.bytes)?.token == token
+      }
+  }
+
   request = try protocol.parse_request(datagram.bytes)
   hunter = match gate.admit(request, datagram.sender, Clock.monotonic()) {
     :admitted(name) => name
@@ -123,7 +131,13 @@ fn respond(gate: Gate, datagram: Datagram) -> Text? {
       hub.acknowledge(hunter, stamp)
       none
     }
-    :report(report) => submit(hunter, report)
+    :report(report) => {
+      if report.event is :corrected(_) and not gate.is_keeper(request.token) {
+        return protocol.refusal(report, "keeper")
+      }
+
+      submit(hunter, report)
+    }
     :look(mark) => look_up(hunter, mark)
   }
 }
