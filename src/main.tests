@@ -16,7 +16,7 @@ fn token_of(name: Str) -> Text { "secret-token-of-{name}" }
 
 // Only kim and lee are keepers.
 fn with_server(data: [(Str, [u8])] = [], scenario: fn()) {
-  hunters = [("ann", 0), ("bo", 0), ("cy", 0), ("kim", 1), ("lee", 1 << 30)]
+  hunters = [("ann", 0), ("bo", 0), ("bob", 0), ("cy", 0), ("kim", 1), ("lee", 1 << 30)]
     .map(((name, number)) => "{name} {number} {token_of(name)}\n")
     .join("")
   scenarios.run(
@@ -380,16 +380,104 @@ test "a mark that's moved and brought back is still found, and is listed by its 
     (ann, bo) = (connect("ann"), connect("bo"))
     expect ann.send("LOOK 3") == "INFO 3 51.52 -0.12 STANDING 2 FOUND 1\n"
     expect numbers_in(ann.check_in("1 51.52 -0.12")) == [1]
-    for (command, reply) in [
+    bo.expect_replies([
       ("LISTED 3 51.51 -0.12", "ERR taken LISTED 3"),
       ("LISTED 3 51.52 -0.12", "OK LISTED 3"),
       ("DESTROYED 3 2", "OK DESTROYED 3 2"),
       ("LISTED 3 51.51 -0.12", "ERR taken LISTED 3"),
       ("LISTED 3 51.52 -0.12", "ERR gone LISTED 3"),
       ("LOOK 3", "INFO 3 51.52 -0.12 DESTROYED 3 UNFOUND 0"),
-    ] {
-      expect bo.send(command) == "{reply}\n"
+    ])
+  })
+}
+
+// Sends each command in turn, and checks its reply.
+fn Phone.expect_replies(self, exchanges: [(Str, Str)]) {
+  for (command, reply) in exchanges { expect @send(command) == "{reply}\n" }
+}
+
+// Returns the lines that follow the radius.
+fn body_of(update: Str) -> List<Text> { update.lines()[1..].map(line => Text(line)) }
+
+test "mistakes in an old folder are put right, and no late report brings them back" {
+  with_server(data: [("data/state.1", one_destroyed)], () => {
+    var ann = connect("ann"), bob = connect("bob"), kim = connect("kim")
+    ann.expect_replies([
+      ("LOOK 3", "INFO 3 51.51 -0.12 DESTROYED 1 UNFOUND 0"),
+      ("LOOK 9", "ERR unknown LOOK 9"),
+      ("CORRECTED 3 51.51 -0.12 1", "ERR keeper CORRECTED 3 1"),
+    ])
+    expect kim.send("CORRECTED 3 51.51 -0.12") == "ERR changed CORRECTED 3\n"
+
+    // A destroyed mark comes back.
+    first = ann.check_in("1 51.501 -0.12")
+    expect first.starts_with("SET 1 0 20000000\n") and numbers_in(first) == [1, 2]
+    expect numbers_in(bob.check_in("1 51.509 -0.12")) == [2, 1]
+    expect kim.send("CORRECTED 3 51.51 -0.12 1") == "OK CORRECTED 3 1\n"
+    expect body_of(bob.take_push())
+      == ["MARK 3 51.51 -0.12 111", "MARK 2 51.503 -0.12 668", "REPORT 5 CORRECTED 3 51.51 -0.12"]
+    narrowed = ann.take_push()
+    expect narrowed.starts_with("SET 1 1 445\n") and body_of(narrowed) == body_of(first)
+
+    // Late reports, and those that are already so, do nothing.
+    expect ann.send("DESTROYED 3") == "ERR changed DESTROYED 3\n"
+    expect kim.send("CORRECTED 3 51.51 -0.12 1") == "OK CORRECTED 3 1\n"
+    expect bob.send("RETRACTED 2") == "OK RETRACTED 2\n"
+    for phone in [ann, bob, kim] { expect phone.receive() == "" }
+    expect bob.send("LOOK 3") == "INFO 3 51.51 -0.12 STANDING 2 UNFOUND 0\n"
+
+    // A mark that ann has found is moved.
+    expect ann.send("RECOVERED 1") == "OK RECOVERED 1\n" and numbers_in(ann.take_push()) == [2, 3]
+    expect kim.send("CORRECTED 1 51.5085 -0.12") == "OK CORRECTED 1\n"
+    expect body_of(bob.take_push())
+      == ["MARK 1 51.5085 -0.12 56", "MARK 3 51.51 -0.12 111", "REPORT 7 CORRECTED 1 51.5085 -0.12"]
+    expect ann.receive() == ""
+    expect kim.send("LISTED 1 51.5 -0.12") == "ERR taken LISTED 1\n"
+    expect kim.send("LISTED 1 51.5085 -0.12") == "OK LISTED 1\n"
+
+    // She takes her find back.
+    expect ann.send("RETRACTED 1 1") == "OK RETRACTED 1 1\n"
+    expect body_of(ann.take_push())
+      == ["MARK 2 51.503 -0.12 223", "MARK 1 51.5085 -0.12 834", "REPORT 8 RETRACTED 1"]
+    expect bob.take_push().ends_with("\nREPORT 8 RETRACTED 1\n")
+    expect ann.send("RECOVERED 1") == "ERR changed RECOVERED 1\n"
+    expect ann.send("LOOK 1") == "INFO 1 51.5085 -0.12 STANDING 1 UNFOUND 2\n"
+    expect bob.send("LOOK 1") == "INFO 1 51.5085 -0.12 STANDING 1 UNFOUND 0\n"
+
+    // It's moved out of both sets.
+    expect kim.send("CORRECTED 1 10 10 1") == "OK CORRECTED 1 1\n"
+    for (phone, set) in [(ann, [2, 3]), (bob, [3, 2])] {
+      update = phone.take_push()
+      expect numbers_in(update) == set and update.ends_with("\nREPORT 9 CORRECTED 1 10 10\n")
     }
+
+    // The counts outlast a restart.
+    power_loss()
+    start([])
+    (ann, bob, kim) = (connect("ann"), connect("bob"), connect("kim"))
+    ann.expect_replies([
+      ("RECOVERED 1", "ERR changed RECOVERED 1"),
+      ("RECOVERED 1 2", "OK RECOVERED 1 2"),
+      ("RETRACTED 1 1", "ERR changed RETRACTED 1 1"),
+    ])
+    expect bob.send("DESTROYED 3 2") == "OK DESTROYED 3 2\n"
+    expect kim.send("CORRECTED 3 51.51 -0.12 1") == "ERR changed CORRECTED 3 1\n"
+    bob.expect_replies([
+      ("DESTROYED 3", "OK DESTROYED 3"),
+      ("RECOVERED 3 7", "ERR gone RECOVERED 3 7"),
+      ("LOOK 3", "INFO 3 51.51 -0.12 DESTROYED 3 UNFOUND 0"),
+    ])
+
+    kim.expect_replies([
+      ("DESTROYED 2 -1", "ERR syntax"),
+      ("DESTROYED 2 4294967296", "ERR syntax"),
+      ("LISTED 5 0 0 0", "ERR syntax"),
+      ("CORRECTED 2 91 0", "ERR syntax"),
+      ("LOOK 2 0", "ERR syntax"),
+      ("DESTROYED 2 4294967295", "ERR changed DESTROYED 2 4294967295"),
+      ("CORRECTED 9 0 0", "ERR unknown CORRECTED 9"),
+    ])
+    expect bob.send("CORRECTED 9 0 0") == "ERR keeper CORRECTED 9\n"
   })
 }
 
@@ -912,6 +1000,41 @@ test "whatever fails, a confirmed report is kept, and one that's sent again coun
     expect numbers_in(bo.check_in("1 0 0")) == [2, 3]
     expect bo.send("RECOVERED 2") == "OK RECOVERED 2\n"
     expect bo.take_push().ends_with("REPORT 6 RECOVERED 2\n")
+  })
+}
+
+test "of reports that are sent at once with one edition, just one is taken" {
+  with_server(() => {
+    list_row()
+    phones = ["kim", "lee", "ann"].map(name => connect(name))
+    commands = ["CORRECTED 1 1 1", "CORRECTED 1 2 2", "DESTROYED 1"]
+    replies = simulate(only: [], () => tasks.map_index(3, i => phones[i].send(commands[i])))
+    winner = replies.find_where(reply => reply.starts_with("OK ")) else panic("none was taken")
+    expect replies.count(reply => reply.starts_with("ERR changed ")) == 2
+    outcomes = ["1 1 STANDING", "2 2 STANDING", "0 0.001 DESTROYED"]
+    expect phones[2].send("LOOK 1") == "INFO 1 {outcomes[winner]} 1 UNFOUND 0\n"
+  })
+}
+
+test "whatever fails, a confirmed correction or retraction is kept, and counts once" {
+  with_server(() => {
+    list_row()
+    kim = connect("kim")
+    (mistake, remedy, info) = each(
+      ("DESTROYED 1", "CORRECTED 1 0 0 1", "INFO 1 0 0 STANDING 2 UNFOUND 0\n"),
+      ("RECOVERED 1", "RETRACTED 1 1", "INFO 1 0 0.001 STANDING 0 UNFOUND 2\n"),
+    )
+    expect kim.send(mistake) == "OK {mistake}\n"
+    reply = simulate(() => kim.send(remedy))
+    wait(1s)
+    power_loss()
+    start([])
+
+    phone = connect("kim", socket: "new")
+    if reply.starts_with("OK ") { expect phone.send("LOOK 1") == info }
+    expect phone.send(remedy).starts_with("OK ")
+    expect phone.send(mistake) == "ERR changed {mistake}\n"
+    expect phone.send("LOOK 1") == info and numbers_in(phone.check_in("1 0 0")) == [1, 2]
   })
 }
 
