@@ -72,13 +72,21 @@ fn World.deliver(edit self, packet: Packet) {
 }
 
 fn World.submit(edit self, hunter: Str, report: Report) {
-  @journal.record(hunter, report) catch _ { return }
+  expect @journal.status(hunter, report.mark) == @model.status(hunter, report.mark)
+  refusal = @model.refusal(hunter, report)
+  @journal.record(hunter, report) catch reason {
+    expect refusal == reason.name
+    return
+  }
+
+  expect refusal is none
   number = @broker.entries_applied + 1
   entry = @journal.entry(number) else {
     expect @model.shows(hunter, report)  // What a repeat's OK tells its sender is still true.
     return
   }
 
+  expect not @model.shows(hunter, report)
   @broker.apply(entry, @now)
 
   before = copy @model
@@ -169,6 +177,7 @@ fn World.check(self, phone: Phone) {
   set = @model.set_of(phone.name, place)
   expect shown.stamp.position == position
   expect shown.view.marks.map(mark => mark.number) == set
+  for mark in shown.view.marks { expect @model.places.get(mark.number) == mark.place }
   @model.check_radius(phone.name, place, shown.view.radius)
 }
 

@@ -6,7 +6,7 @@ import server/scenarios {
   udp_connect_to, wait, write_bytes,
 }
 import ./ground
-import ./journal { MarkNumber, Report }
+import ./journal { Event, MarkNumber, Report }
 import ./model { Model, random_grid }
 import ./place { Place }
 
@@ -1134,13 +1134,31 @@ fn command_for(report: Report) -> Text {
   }
 }
 
-type Hunt { model: Model, hunters: List<Hunter>, reports: Int = 0 }
+// `saved` has each report so far, with its reporter.
+type Hunt { model: Model, hunters: List<Hunter>, saved: List<(Int, Report)> = [] }
 
-fn Hunt.report(edit self, reporter: Int, report: Report) {
-  expect @hunters[reporter].phone.send(command_for(report)).starts_with("OK ")
+fn Hunt.send(self, reporter: Int, report: Report) -> Text {
+  count = if report.count == 0 { "" } else { " {report.count}" }
+  @hunters[reporter].phone.send(command_for(report) + count)
+}
+
+// However late a saved report comes again, it's never saved twice, and nobody hears of it.
+fn Hunt.repeat(self, reporter: Int, report: Report) {
+  refusal = @model.refusal(@hunters[reporter].name, report)
+  expect @send(reporter, report)
+    .starts_with(if refusal is some(reason) { "ERR {reason} " } else { "OK " })
+  wait(250ms)
+  expect stored_rows("entries").size == @saved.size
+  for hunter in @hunters { expect hunter.phone.receive(1ms) == "" }
+}
+
+fn Hunt.report(edit self, reporter: Int, mark: MarkNumber, event: Event) {
+  report = @model.report(@hunters[reporter].name, mark, event)
+  expect @send(reporter, report).starts_with("OK ")
+  if @model.shows(@hunters[reporter].name, report) { return }
   before = copy @model
   @model.apply(@hunters[reporter].name, report)
-  @reports += 1
+  @saved.push((reporter, report))
   wait(250ms)
 
   for edit hunter in @hunters {
@@ -1152,7 +1170,7 @@ fn Hunt.report(edit self, reporter: Int, report: Report) {
 
     sets = before.set_of(hunter.name, place) + @model.set_of(hunter.name, place)
     expect update.lines().filter(line => line.starts_with("REPORT")).join("")
-      == if sets.has(report.mark) { "REPORT {@reports} {command_for(report)}" } else { "" }
+      == if sets.has(report.mark) { "REPORT {@saved.size} {command_for(report)}" } else { "" }
     if update != "" {
       hunter.phone.acknowledge(update)
       hunter.show(update)
@@ -1164,7 +1182,7 @@ fn Hunt.take_random_step(edit self, edit rng: random.Rng, places: [Place], step:
   i = rng.below(@hunters.size)
   place = places[rng.below(places.size)]
   unfound = @model.set_of(@hunters[i].name, place).first()
-  match (rng.below(16), unfound) {
+  match (rng.below(24), unfound) {
     (0, _) => {
       power_loss()
       start([])
@@ -1184,11 +1202,21 @@ fn Hunt.take_random_step(edit self, edit rng: random.Rng, places: [Place], step:
       hunter.show(hunter.phone.check_in("{step} {words_for(to)}"))
       hunter.place = to
     }
-    (7..=8, some(mark)) => @report(i, Report { mark, event: :recovered })
-    (9, some(mark)) => @report(i, Report { mark, event: :destroyed })
+    (7..=8, some(mark)) => @report(i, mark, :recovered)
+    (9, some(mark)) => @report(i, mark, :destroyed)
+    (10..=17, _) if not @saved.is_empty() => {
+      (reporter, earlier) = @saved[rng.below(@saved.size)]
+      if rng.below(3) == 0 {
+        @repeat(reporter, earlier)
+      } else if earlier.event is :recovered {
+        @report(reporter, earlier.mark, :retracted)
+      } else {
+        @report(0, earlier.mark, :corrected(place))  // The first hunter is a keeper.
+      }
+    }
 
     // The numbers are shuffled, so that a new mark may win a tie or lose it.
-    else => @report(i, Report { mark: MarkNumber(step * 37 % 101), event: :listed(place) })
+    else => @report(i, MarkNumber(step * 37 % 101), :listed(place))
   }
 }
 
@@ -1198,9 +1226,9 @@ test "anywhere on Earth, and through power failures, hunters are sent what the m
   with_server(() => {
     var rng = random.new(seed)
     places = random_grid(edit rng)
-    hunters = ["ann", "bo", "cy"].map(name => Hunter { name, phone: connect(name) })
+    hunters = ["kim", "bo", "cy"].map(name => Hunter { name, phone: connect(name) })
     var hunt = Hunt { model: Model { set_size: 2 }, hunters }
-    for step in 1..=60 {
+    for step in 1..=90 {
       hunt.take_random_step(edit rng, places, step)
       for hunter in hunt.hunters {
         place = hunter.place else continue

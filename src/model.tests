@@ -2,13 +2,14 @@
 // since that defines where a place is.
 import random
 import ./ground
-import ./journal { Count, Event, MarkNumber, Report }
+import ./journal { Count, Event, MarkNumber, Report, Status }
 import ./place { Place }
 import ./space
 
 pub data Model {
   set_size: Int,
-  standing: Map<MarkNumber, Place> = Map(),
+  places: Map<MarkNumber, Place> = Map(),
+  destroyed: Set<MarkNumber> = Set(),
   found: Set<(Text, MarkNumber)> = Set(),
   editions: Map<MarkNumber, Int> = Map(),
   tallies: Map<(Text, MarkNumber), Int> = Map(),
@@ -16,8 +17,8 @@ pub data Model {
 
 pub fn Model.set_of(self, hunter: Str, place: Place) -> List<MarkNumber> {
   from = space.point_at(place)
-  ranked = @standing.filter_map((number, spot) => {
-    if @found.has((Text(hunter), number)) { return none }
+  ranked = @places.filter_map((number, spot) => {
+    if @destroyed.has(number) or @found.has((Text(hunter), number)) { return none }
     to = space.point_at(spot)
     ((to.x - from.x).pow(2) + (to.y - from.y).pow(2) + (to.z - from.z).pow(2), number)
   })
@@ -27,10 +28,13 @@ pub fn Model.set_of(self, hunter: Str, place: Place) -> List<MarkNumber> {
 
 pub fn Model.apply(edit self, hunter: Str, report: Report) {
   match report.event {
-    :listed(place) | :corrected(place) => @standing[report.mark] = place
+    :listed(place) | :corrected(place) => {
+      @places[report.mark] = place
+      _ = @destroyed.swap_remove(report.mark)
+    }
     :recovered => @found.add((Text(hunter), report.mark))
     :retracted => _ = @found.swap_remove((Text(hunter), report.mark))
-    :destroyed => _ = @standing.swap_remove(report.mark)
+    :destroyed => @destroyed.add(report.mark)
   }
 
   if report.event is :destroyed | :corrected(_) { @editions.increment(report.mark) }
@@ -39,10 +43,11 @@ pub fn Model.apply(edit self, hunter: Str, report: Report) {
 
 pub fn Model.shows(self, hunter: Str, report: Report) -> Bool {
   match report.event {
-    :listed(place) | :corrected(place) => @standing.get(report.mark) == place
+    :listed(place) | :corrected(place) =>
+      @places.get(report.mark) == place and not @destroyed.has(report.mark)
     :recovered => @found.has((Text(hunter), report.mark))
     :retracted => not @found.has((Text(hunter), report.mark))
-    :destroyed => not @standing.has(report.mark)
+    :destroyed => @destroyed.has(report.mark)
   }
 }
 
@@ -55,6 +60,32 @@ pub fn Model.report(self, hunter: Str, mark: MarkNumber, event: Event) -> Report
   }
 
   Report { mark, event, count: Count(count) }
+}
+
+// Returns the reason for the report's `ERR`, or none if it gets `OK`. It's from a keeper.
+pub fn Model.refusal(self, hunter: Str, report: Report) -> Str? {
+  Report { mark, event, count } = report
+  if not @places.has(mark) {
+    return if event is :listed(_) { none } else { "unknown" }
+  }
+
+  if @shows(hunter, report) { return none }
+  if event is :listed(place) {
+    return if @places.get(mark) == place { "gone" } else { "taken" }
+  }
+
+  if event is :recovered and @destroyed.has(mark) { return "gone" }
+  if count != @report(hunter, mark, event).count { "changed" } else { none }
+}
+
+pub fn Model.status(self, hunter: Str, mark: MarkNumber) -> Status? {
+  Status {
+    place: try @places.get(mark),
+    is_destroyed: @destroyed.has(mark),
+    edition: @editions.get(mark) else 0,
+    is_found: @found.has((Text(hunter), mark)),
+    tally: @tallies.get((Text(hunter), mark)) else 0,
+  }
 }
 
 // Checks that the set is the same all round the edge of the radius.
