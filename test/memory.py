@@ -52,12 +52,12 @@ def check_service(position):
     return [client.check_in(hunter, position + hunter, (46, 9)) for hunter in range(HUNTERS)]
 
 
-def check_full_broker(megabytes, finds, destroyed):
+def check_full_broker(megabytes, batches):
     shutil.rmtree("data", ignore_errors=True)
     broker = start(STET_MEMORY=f"{megabytes}M")
     try:
         assert Client().ask(0, "LISTED 4294967295 46 9") == "OK LISTED 4294967295\n"
-        confirmed = fill(draw_batches(finds, destroyed))
+        confirmed = fill(batches)
         print(f"{megabytes} MB held {confirmed} reports")
         assert confirmed >= 2_000 * megabytes, "it gave up with most of its memory unused"
 
@@ -80,7 +80,14 @@ def try_each_report(client, hunter, mark):
     assert client.ask(hunter, "LISTED 1 -40 170") == "OK LISTED 1\n"
     assert client.ask(hunter, "LISTED 3 -40 170") == "ERR gone LISTED 3\n"
     assert client.ask(hunter, "RECOVERED 2") == "ERR unknown RECOVERED 2\n"
-    reports = [f"RECOVERED {mark}", f"DESTROYED {mark + 1}", f"LISTED {mark + 1_000} -40 170"]
+    assert client.ask(hunter, "RETRACTED 1 7") == "OK RETRACTED 1 7\n"
+    assert client.ask(hunter, "DESTROYED 1 7") == "ERR changed DESTROYED 1 7\n"
+    assert client.ask(hunter, "LOOK 3") == "INFO 3 -40 170 DESTROYED 1 UNFOUND 0\n"
+    reports = [f"RECOVERED {mark}", f"DESTROYED {mark + 1}", f"LISTED {mark + 1_000} -40 170",
+               f"RETRACTED {mark + 2_000} 1"]
+    if hunter < HUNTERS:
+        assert client.ask(hunter, "CORRECTED 1 -40 170 7") == "OK CORRECTED 1 7\n"
+        reports.append(f"CORRECTED {mark + 3_000} -40 170")
     return all([client.ask(hunter, report) == f"ERR retry {report.removesuffix(' -40 170')}\n"
                 for report in reports])
 
@@ -98,6 +105,13 @@ def check_every_report_is_put_off(megabytes):
             assert client.ask(0, f"LISTED {mark} -40 170") == f"OK LISTED {mark}\n"
         assert client.ask(0, "DESTROYED 3") == "OK DESTROYED 3\n"
 
+        # Each attempt needs a mark to move, and for each of its hunters, a find to retract.
+        for attempt, mark in enumerate(range(3_000, 3_000 + 4 * ATTEMPTS, 4)):
+            assert client.ask(0, f"LISTED {mark + 1_000} -41 170") == f"OK LISTED {mark + 1_000}\n"
+            for hunter, found in [(0, mark), (HUNTERS + attempt, mark + 2)]:
+                assert client.ask(0, f"LISTED {found} -40 170") == f"OK LISTED {found}\n"
+                assert client.ask(hunter, f"RECOVERED {found}") == f"OK RECOVERED {found}\n"
+
         listings = ((mark, f"LISTED {mark} 46 9") for mark in range(10_000, 1_000_000))
         fill(list(itertools.islice(listings, 100)) for _ in range(9_000))
         for attempt in range(ATTEMPTS):
@@ -111,9 +125,10 @@ def check_every_report_is_put_off(megabytes):
         broker.wait()
 
 
-write_hunters(HUNTERS, others=ATTEMPTS)
-check_every_report_is_put_off(24)
-for megabytes, finds, destroyed in [
-    (24, 0, 0), (30, 0, 0), (40, 0, 0), (22, 50, 0), (28, 50, 0), (35, 50, 0), (26, 1, 0.5),
-]:
-    check_full_broker(SCALE * megabytes, finds, destroyed)
+if __name__ == "__main__":
+    write_hunters(HUNTERS, others=ATTEMPTS)
+    check_every_report_is_put_off(24)
+    for megabytes, finds, destroyed in [
+        (24, 0, 0), (30, 0, 0), (40, 0, 0), (22, 50, 0), (28, 50, 0), (35, 50, 0), (26, 1, 0.5),
+    ]:
+        check_full_broker(SCALE * megabytes, draw_batches(finds, destroyed))

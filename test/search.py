@@ -24,13 +24,15 @@ def send_all(reports):
         assert all([client.receive().startswith("OK ") for _ in batch])
 
 
-def time_check_ins(marks, destroyed):
+def time_check_ins(marks, destroyed, moves=()):
     """Returns the best time for a batch of them, which a busy machine hardly changes."""
     shutil.rmtree("data", ignore_errors=True)
     broker = start()
     try:
         send_all([f"LISTED {mark} {place[0]} {place[1]}" for mark, place in marks])
         send_all([f"DESTROYED {mark}" for mark in destroyed])
+        for edition, places in enumerate(moves):
+            send_all([f"CORRECTED {mark} {to[0]} {to[1]} {edition}" for mark, to in places])
         client, times = Client(), []
         for position in range(10):
             places = [random_place() for _ in range(100)]
@@ -64,11 +66,12 @@ def draw_catalogs():
     yield "two spots, with the low numbers destroyed", piles, sorted(numbers)[:MARKS // 2]
 
 
-write_hunters(HUNTERS)
-usual = time_check_ins([(mark, random_place()) for mark in range(MARKS)], [])
-slowdowns = {
-    name: round(time_check_ins(marks, destroyed) / usual, 1)
-    for name, marks, destroyed in draw_catalogs()
-}
-print(slowdowns)
-assert max(slowdowns.values()) < 8, slowdowns
+if __name__ == "__main__":
+    write_hunters(HUNTERS)
+    usual = time_check_ins([(mark, random_place()) for mark in range(MARKS)], [])
+    slowdowns = {
+        name: round(time_check_ins(marks, destroyed) / usual, 1)
+        for name, marks, destroyed in draw_catalogs()
+    }
+    print(slowdowns)
+    assert max(slowdowns.values()) < 8, slowdowns
