@@ -31,11 +31,13 @@ pub type Broker {
       @newest_positions.get(hunter) == subscription.stamp().position
     }
   }
-  // Only a report changes which marks a hunter may follow.
+  // Only a report changes which marks a hunter may follow, or has found.
   claim every method except [apply] {
     every hunter: Text {
       every mark: Mark {
         @catalog.offers(hunter, mark) == (old self).catalog.offers(hunter, mark)
+          and @catalog.has_found(hunter, mark.number)
+            == (old self).catalog.has_found(hunter, mark.number)
       }
     }
   }
@@ -198,6 +200,7 @@ fn Broker.hunters_due(self, now: MonotonicTime) -> List<Text> {
 // Takes in the journal's next entry.
 pub fn Broker.apply(edit self, entry: Entry, now: MonotonicTime) {
   claim @entries_applied == old @entries_applied + 1 and @catalog.has_applied(old @catalog, entry)
+  claim @catalog.has_applied_to_finds(old @catalog, entry)
 
   // The report is copied to just the subscribers whose sets it touches, and nobody's subscription
   // begins or ends.

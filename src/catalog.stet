@@ -73,8 +73,26 @@ pub spec fn Catalog.has_applied(self, before: Catalog, entry: Entry) -> Bool {
   }
 }
 
+pub spec fn Catalog.has_found(self, hunter: Text, mark: MarkNumber) -> Bool {
+  @found.get((hunter, mark)) is not none
+}
+
+// Only a hunter's own report changes whether they've found a mark, even one that's destroyed.
+pub spec fn Catalog.has_applied_to_finds(self, before: Catalog, entry: Entry) -> Bool {
+  every hunter: Text {
+    every mark: MarkNumber {
+      is_own = hunter == entry.hunter and mark == entry.report.mark
+      @has_found(hunter, mark) == match entry.report.event {
+        :recovered if is_own => true
+        :retracted if is_own => false
+        else => before.has_found(hunter, mark)
+      }
+    }
+  }
+}
+
 pub fn Catalog.apply(edit self, entry: Entry) {
-  claim @has_applied(old self, entry)
+  claim @has_applied(old self, entry) and @has_applied_to_finds(old self, entry)
   claim every other: Mark {
     if entry.report.event is :listed(_) and (old self).atlas.has(other) {
       other.number != entry.report.mark

@@ -1,4 +1,6 @@
 // The saved state, which is every report that was accepted, in order.
+part proofs/journal
+
 import server/saved_state
 import server/store
 import ./place { Place }
@@ -59,6 +61,9 @@ pub Journal is saved_state.Stored {
     is_kept = after.entries.all_old_rows(before.entries, _ => false)
     kept_reports = tx.keeps_rule("a report is never changed or removed", is_kept)
     proved require kept_reports
+    if not tx.skips_proof {
+      proved require if before.is_valid() { after.is_valid() }
+    }
   }
 }
 
@@ -66,16 +71,29 @@ pub fn Journal.entry(self, number: Int) -> Entry? { @entries.get(number) }
 
 // Returns none if the mark has never been listed.
 pub fn Journal.status(self, hunter: Str, mark: MarkNumber) -> Status? {
-  (_, listing) = try @entries.find(it => it.listed, mark)
-  correction = last_in(@entries.all_by(it => it.corrected).under(mark))
+  claim (result is not none) == @has_listed(mark)
+  claim if result is some(status) {
+    @has_count(hunter, mark, :edition, status.edition)
+      and @has_count(hunter, mark, :tally, status.tally)
+  }
+
+  // Whatever it shows is so.
+  claim if result is some(status) {
+    every event: Event {
+      if status.shows(event) { @last_says(hunter, mark, event) }
+    }
+  }
+
+  listing = try @latest(hunter, mark, :listed)
+  correction = @latest(hunter, mark, :corrected)
   :listed(place) | :corrected(place) =
-    (correction else listing.report).event else panic("those indexes only have reports with places")
+    (correction else listing).event else panic("both give a place")
 
   // Of two reports that undo each other, the one with the higher count came later.
   corrected = count_after(correction)
-  destroyed = count_after(last_in(@entries.all_by(it => it.destroyed).under(mark)))
-  recovered = count_after(last_in(@entries.all_by(it => it.recovered).under((hunter, mark))))
-  retracted = count_after(last_in(@entries.all_by(it => it.retracted).under((hunter, mark))))
+  destroyed = count_after(@latest(hunter, mark, :destroyed))
+  recovered = count_after(@latest(hunter, mark, :recovered))
+  retracted = count_after(@latest(hunter, mark, :retracted))
   Status {
     place,
     is_destroyed: destroyed > corrected,
@@ -85,7 +103,33 @@ pub fn Journal.status(self, hunter: Str, mark: MarkNumber) -> Status? {
   }
 }
 
-// This reads just one entry, however many there are.
+type Kind = listed | recovered | retracted | destroyed | corrected
+
+// Returns the report of that kind with the highest count, without reading the others.
+fn Journal.latest(self, hunter: Str, mark: MarkNumber, kind: Kind) -> Report? {
+  claim if result is some(report) {
+    report.mark == mark and report.event.kind() == kind and @holds(hunter, report)
+  }
+
+  claim every number: Int {
+    if @entries.row(number) is some(entry)
+        and entry.report.event.kind() == kind
+        and entry.is_under(hunter, mark, entry.report.event.counter()) {
+      result is some(report) and (kind is :listed or entry.report.count <= report.count)
+    }
+  } by {
+    cases kind
+  }
+
+  match kind {
+    :listed => @entries.find(it => it.listed, mark)?.1.report
+    :recovered => last_in(@entries.all_by(it => it.recovered).under((hunter, mark)))
+    :retracted => last_in(@entries.all_by(it => it.retracted).under((hunter, mark)))
+    :destroyed => last_in(@entries.all_by(it => it.destroyed).under(mark))
+    :corrected => last_in(@entries.all_by(it => it.corrected).under(mark))
+  }
+}
+
 fn last_in<I: store.SavedKey>(
   take walk: store.Iter<Int, Entry, store.InMemory, store.ByIndex<I>>,
 ) -> Report? {
@@ -94,40 +138,35 @@ fn last_in<I: store.SavedKey>(
 
 fn count_after(report: Report?) -> Int { Int((report else return 0).count) + 1 }
 
-// The entry says what this report does. Only a find or a retraction depends on who reports it.
-spec fn Entry.states(self, hunter: Str, report: Report) -> Bool {
-  @report == report and (report.event is not (:recovered | :retracted) or @hunter == hunter)
-}
-
-spec fn Journal.holds(self, hunter: Str, report: Report) -> Bool {
-  any number: Int {
-    @entries.row(number) is some(entry) and entry.states(hunter, report)
-  }
-}
-
-// What the report says is so.
-pub spec fn Journal.bears_out(self, hunter: Str, report: Report) -> Bool {
-  status = @status(hunter, report.mark) else return false
-  match report.event {
-    :listed(place) | :corrected(place) => not status.is_destroyed and status.place == place
-    :recovered => status.is_found
-    :retracted => not status.is_found
-    :destroyed => status.is_destroyed
-  }
-}
-
 // Adds a report, unless what it says is already so. That succeeds, since its sender may have missed
 // an earlier reply.
 pub fn Journal.record(edit self, hunter: Str, report: Report) fails Refusal {
-  // A report is only accepted if what it says is then so, and it's in the journal if that's news.
-  claim if succeeds {
-    @bears_out(hunter, report) and ((old self).bears_out(hunter, report) or @holds(hunter, report))
+  claim if (old self).is_valid() { @is_valid() }
+
+  // A report is only accepted if what it says is then so. If it was already so, it's accepted.
+  claim if (old self).is_valid() and succeeds { @bears_out(hunter, report) }
+  claim if (old self).is_valid() and (old self).bears_out(hunter, report) {
+    succeeds and identical(self, old self)
   }
 
-  // One that was there already never counts twice.
-  claim if fails or (old self).bears_out(hunter, report) or (old self).holds(hunter, report) {
-    identical(self, old self)
+  // If it's news, it's then in the journal, and one that was there already never counts twice.
+  claim if succeeds {
+    (old self).bears_out(hunter, report) or @holds(hunter, report)
   }
+
+  claim if fails or (old self).holds(hunter, report) { identical(self, old self) }
+
+  // Nothing else is added, so nobody's report is saved in another's name.
+  claim every number: Int {
+    @entries.row(number) == (old self).entries.row(number)
+      or @entries.row(number) == Entry { hunter, report }
+  }
+
+  // Only the present count changes anything, and then it's one higher.
+  claim identical(self, old self)
+    or report.event is :listed(_)
+    or ((old self).has_count(hunter, report.mark, report.event.counter(), report.count)
+      and @has_count(hunter, report.mark, report.event.counter(), report.count + 1))
 
   if @is_news(hunter, report) {
     @entries.insert(@entries.size() + 1, Entry { hunter, report })

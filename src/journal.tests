@@ -2,7 +2,7 @@ const listing = Report { mark: 7, event: :listed(Place { latitude: 1, longitude:
 const recovery = Report { mark: 7, event: :recovered }
 const destruction = Report { mark: 7, event: :destroyed }
 
-test "a repeat adds nothing, and succeeds however late, unless it lists a destroyed mark" {
+test "a repeat adds nothing, and succeeds while what it says is still so" {
   var journal = Journal {}
   for report in [listing, recovery, listing] { journal.record("ann", report) }
   journal.record("bo", listing)

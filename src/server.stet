@@ -102,6 +102,11 @@ fn respond(gate: Gate, datagram: Datagram) -> Text? {
       }
   }
 
+  // A lookup saves nothing, and neither starts nor renews a subscription.
+  claim if protocol.parse_command returned some(:look(_)) {
+    submit never called and hub.check_in never called
+  }
+
   request = try protocol.parse_request(datagram.bytes)
   hunter = match gate.admit(request, datagram.sender, Clock.monotonic()) {
     :admitted(name) => name
@@ -144,6 +149,10 @@ fn respond(gate: Gate, datagram: Datagram) -> Text? {
 
 // This reads what's on disk, which takes in every report that has been confirmed.
 fn look_up(hunter: Str, mark: MarkNumber) -> Text {
+  claim before protocol.info(number, shown) {
+    number == mark and journal.Journal.status(_, hunter, mark) returned some(shown)
+  }
+
   status =
     database.state().status(hunter, mark) else return protocol.rejection("unknown LOOK {mark}")
   protocol.info(mark, status)
