@@ -4,7 +4,7 @@
 There are none.
 
 ## Rules that must always hold
-1. My set is exactly the nearest marks that are still standing and that I haven't found. Of two that are equally far away, the one with the lower number comes first.
+1. My set is exactly the nearest marks that are still standing, that I haven't found and that are in my range, if I gave one. Of two that are equally far away, the one with the lower number comes first.
 2. While I stay within my radius, my set can't change unless the marks do.
 3. A position of mine that was delayed never replaces a newer one, whichever cookie it has.
 4. While I'm subscribed, I get a copy of each report that touches my set, even if some datagrams are lost, or else I'm told how many I missed. I get no others.
@@ -16,6 +16,7 @@ There are none.
 10. A report with an old edition or tally never changes anything, however late it comes, even after a restart.
 11. Only a keeper can move a mark or bring it back, and only I can change whether I've found it.
 12. `OK` is only sent if what the report says was so once it had been handled.
+13. I'm never given a mark that's beyond my range, and one that's in range is only left out if my set is full of marks that come before it.
 
 ## Other rules
 - Any hunter may list, recover or destroy any mark, and one report is enough.
@@ -24,9 +25,12 @@ There are none.
 - A destroyed mark keeps its place and its number, and only a correction brings it back.
 - Two places are the same if their latitudes and longitudes are. So a correction from longitude 180 to -180 is a new report.
 - Nearest is by the straight line through the Earth, between places that are rounded to a grid of centimeters. So two marks whose distances are within 4 cm of each other may come in either order, though always the same one from the same place, and marks with the same coordinates always tie. The order along the ground agrees to those 4 cm for marks within 50 km, and to 14 m at 1,000 km.
+- Rule 2 holds with a range too. So my radius ends before a mark of my set could go out of range, and if the set has room, before another could come into range.
+- A report about a mark that's out of range, both before and after, is never copied to me. But it still sends an update if it narrows my radius. With an empty set, that can happen however far away the mark is, if it's now the nearest.
+- A new range drops no copy that's already waiting, even one about a mark that's now out of range.
 - A restart, or 30 minutes with no check-in, ends a subscription silently and drops its unacknowledged copies.
 - A report touches a set if its mark is in the set just before or just after it, at the hunter's latest position. So a move is copied even if the set keeps the same marks, and so is someone else's find or retraction. The reporter gets a copy like anyone else.
-- A copy doesn't say who made the report, since that would show where they are. Positions are never saved.
+- A copy doesn't say who made the report, since that would show where they are. Positions and ranges are never saved.
 - Updates that a report causes go out within a quarter of a second. An unacknowledged one is sent again after 1 s, and then at doubling intervals of up to 64 s.
 - A backlog goes out 8 copies at a time, each quarter of a second. So of 300 reports that touch a set at once, even a hunter who loses no datagrams misses 44. The set itself isn't delayed.
 - Up to 256 copies wait for a hunter. After that the oldest is dropped, and `MISSED` counts the drops since the subscription began. That includes a copy that arrived but wasn't acknowledged in time, so it can be too high, but never too low.
