@@ -144,7 +144,7 @@ pub spec fn Catalog.bears_out(self, hunter: Text, view: View, size: SetSize) -> 
 pub fn Catalog.view_for(self, hunter: Text, from: Point, size: SetSize) -> View {
   claim result.from == from and @bears_out(hunter, result, size)
 
-  view.survey(@atlas, from, size, mark => not @found.has((hunter, mark)))
+  view.survey(@atlas, from, none, size, mark => not @found.has((hunter, mark)))
 }
 
 // A hunter who checks in from anywhere within their radius is given the same marks.

@@ -115,7 +115,7 @@ pub fn update_text(update: Update) -> Text {
   Update { stamp, view, copies, missed } = update
   var text = "SET {stamp.position} {stamp.revision} {view.radius}\n"
   for mark in view.marks {
-    meters = (space.squared_distance(view.from, mark.point).isqrt() + 50) / 100
+    meters = space.meters_between(view.from, mark.point)
     text.add("MARK {mark.number} {place_text(mark.place)} {meters}\n")
   }
 

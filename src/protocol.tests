@@ -44,7 +44,13 @@ test "the largest update fits in a datagram that no network has to split" {
 
   update = Update {
     stamp: Stamp { position: most, revision: most },
-    view: View { from, marks: List.filled(10, mark), radius: 20_000_000, horizon: none },
+    view: View {
+      from,
+      range: none,
+      marks: List.filled(10, mark),
+      radius: 20_000_000,
+      horizon: none,
+    },
     copies: List.filled(copies_per_update, ReportCopy { number: most, report }),
     missed: most,
   }

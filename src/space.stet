@@ -49,6 +49,9 @@ pub fn squared_distance(a: Point, b: Point) -> SquaredLength {
   dx * dx + dy * dy + dz * dz
 }
 
+// The distance that a hunter is shown, which is to the nearest meter.
+pub fn meters_between(a: Point, b: Point) -> Int { (squared_distance(a, b).isqrt() + 50) / 100 }
+
 // A box whose sides are parallel to the axes.
 pub data Bounds { low: Point, high: Point }
 

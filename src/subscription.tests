@@ -4,7 +4,7 @@ import ./place { Place }
 // Returns a subscription that has heard reports 1 to `count`, and acknowledged nothing.
 fn after_reports(count: Int, now: MonotonicTime) -> Subscription {
   mark = Mark(7, Place { latitude: 0, longitude: 0 })
-  view = View { from: mark.point, marks: [mark], radius: 0, horizon: none }
+  view = View { from: mark.point, range: none, marks: [mark], radius: 0, horizon: none }
   var subscription = Subscription(1, view, now)
   for number in 1..=count {
     subscription.hear(

@@ -15,6 +15,7 @@ const rounding_allowance = 2
 const anywhere = 20_000_000
 
 pub type SetSize = Int where 1 <= it <= 10
+pub type Range = Int where 1 <= it <= 20_000_000  // how many meters a hunter is willing to go
 pub type Radius = Int where 0 <= it <= anywhere
 
 const unlimited = 100 * anywhere + rounding_allowance
@@ -22,9 +23,16 @@ type Centimeters = Int where 0 <= it <= unlimited
 
 pub data View {
   from: Point,
+  range: Range?,
   marks: List<Mark>,  // nearest first
   radius: Radius,
   horizon: SquaredLength?,  // No mark beyond this was looked at.
+}
+
+// A distance is shown to the nearest meter, so a mark is in range until it's half a meter beyond.
+pub spec fn is_in_range(from: Point, point: Point, range: Range?) -> Bool {
+  meters = range else return true
+  separation(from, point) < (100 * meters + 50) * (100 * meters + 50)
 }
 
 // Whether a walk to `to` stays within the radius. It allows 2 cm for rounding.
@@ -32,14 +40,26 @@ pub spec fn View.covers(self, to: Point) -> Bool {
   to == @from or (@radius > 0 and is_within(@from, to, 100 * @radius + 2))
 }
 
-// A mark that's listed beyond the horizon passes none of the set, anywhere within the radius.
+// No mark of the set is out of range, here or anywhere within the radius.
+pub spec fn View.stays_in_range(self) -> Bool {
+  every to: Point {
+    every mark in @marks {
+      if @covers(to) { is_in_range(to, mark.point, @range) }
+    }
+  }
+}
+
+// Seen from `to`, the mark is out of range, or in the set, or comes before none of a full set.
+pub spec fn View.is_fair_to(self, mark: Mark, to: Point, size: SetSize) -> Bool {
+  not is_in_range(to, mark.point, @range) or accounts_for(@marks, to, size, mark)
+}
+
+// A mark that's listed beyond the horizon can't enter the set, anywhere within the radius.
 pub spec fn View.has_safe_horizon(self, size: SetSize) -> Bool {
   horizon = @horizon else return true
   every to: Point {
     every mark: Mark {
-      if @covers(to) and separation(@from, mark.point) > horizon {
-        accounts_for(@marks, to, size, mark)
-      }
+      if @covers(to) and separation(@from, mark.point) > horizon { @is_fair_to(mark, to, size) }
     }
   }
 }
@@ -47,38 +67,43 @@ pub spec fn View.has_safe_horizon(self, size: SetSize) -> Bool {
 pub fn survey(
   atlas: Atlas,
   from: Point,
+  range: Range?,
   size: SetSize,
   is_eligible: pure fn(MarkNumber) -> Bool uses nothing,
 ) -> View {
-  // The set is exactly the nearest eligible marks, in order.
-  claim result.from == from and is_ranking(result.marks, from, size)
+  // The set is exactly the nearest eligible marks in range, in order.
+  claim result.from == from and result.range == range and is_ranking(result.marks, from, size)
   claim every mark in result.marks { atlas.has(mark) and is_eligible(mark.number) }
+  claim result.stays_in_range()
 
-  // No other eligible mark comes before one of them, here or anywhere within the radius.
+  // No other eligible mark belongs in the set, here or anywhere within the radius.
   claim every to: Point {
     every mark: Mark {
       if result.covers(to) and atlas.has(mark) and is_eligible(mark.number) {
-        accounts_for(result.marks, to, size, mark)
+        result.is_fair_to(mark, to, size)
       }
     }
   }
 
   claim result.has_safe_horizon(size)
 
+  // The search ignores the range, since the radius depends on the marks beyond it too.
   shortlist = atlas.nearest(from, size + runners_up, is_eligible)
-  marks = copy shortlist.first_items(size)
+  marks = copy shortlist[..count_in_range(from, shortlist.first_items(size), range)]
   horizon = if shortlist.size < size + runners_up {
     none
   } else {
     some(squared_distance(from, shortlist[shortlist.size - 1].point))
   }
 
-  leeway = leeway_of(from, marks, shortlist[marks.size..], horizon)
-  view = View { from, marks, radius: max(leeway - rounding_allowance, 0) / 100, horizon }
+  rivals = shortlist[marks.size..]
+  leeway =
+    min(leeway_of(from, marks, rivals, horizon), leeway_of_range(from, marks, rivals, range, size))
+  view = View { from, range, marks, radius: max(leeway - rounding_allowance, 0) / 100, horizon }
   prove every to: Point {
     every mark: Mark {
       if view.covers(to) and accounts_for(shortlist, from, size + runners_up, mark) {
-        accounts_for(view.marks, to, size, mark)
+        view.is_fair_to(mark, to, size)
       }
     }
   } by {
@@ -86,6 +111,16 @@ pub fn survey(
   }
 
   view
+}
+
+// How many of the marks, which are nearest first, come before the first that's out of range.
+fn count_in_range(from: Point, marks: [Mark], range: Range?) -> Size {
+  claim result <= marks.size
+  claim every mark in marks[..result] { is_in_range(from, mark.point, range) }
+  claim result == marks.size or not is_in_range(from, marks[result].point, range)
+
+  meters = range else return marks.size
+  marks.find_where(mark => space.meters_between(from, mark.point) > meters) else marks.size
 }
 
 pub fn View.has(self, number: MarkNumber) -> Bool {
@@ -161,4 +196,27 @@ fn leeway_within(from: Point, near: Point, horizon: SquaredLength) -> Centimeter
   }
 
   leeway
+}
+
+// How far one can go before one of `marks` could go out of range, or a rival could come into range
+// and find room in the set. Both lists are nearest first.
+fn leeway_of_range(
+  from: Point,
+  marks: [Mark],
+  rivals: [Mark],
+  range: Range?,
+  size: SetSize,
+) -> Centimeters {
+  meters = range else return unlimited
+  edge = 100 * meters + 50  // From here on, a distance is shown as more than the range.
+  var leeway = unlimited
+  if marks.last() is some(furthest) {
+    leeway = min(leeway, edge - squared_distance(from, furthest.point).isqrt() - 2)
+  }
+
+  if marks.size < size and rivals.first() is some(next) {
+    leeway = min(leeway, squared_distance(from, next.point).isqrt() - edge - 1)
+  }
+
+  max(leeway, 0)
 }

@@ -9,8 +9,8 @@ fn atlas_of(places: [Place]) -> Atlas {
   atlas
 }
 
-fn view_at(places: [Place], from: Place, size: SetSize) -> View {
-  survey(atlas_of(places), space.point_at(from), size, _ => true)
+fn view_at(places: [Place], from: Place, size: SetSize, range: Range? = none) -> View {
+  survey(atlas_of(places), space.point_at(from), range, size, _ => true)
 }
 
 fn numbers(view: View) -> List<MarkNumber> { view.marks.map(mark => mark.number) }
@@ -100,7 +100,7 @@ test "the radius is safe, and at least half of the gap to the next mark" (
   var rng = random.new(seed)
   atlas = atlas_of(List.filled_by(60, _ => random_place(edit rng)))
   from = space.point_at(random_place(edit rng))
-  view = survey(atlas, from, size, _ => true)
+  view = survey(atlas, from, none, size, _ => true)
 
   distances =
     atlas.nearest(from, size + 1, _ => true).map(mark => squared_distance(from, mark.point).isqrt())
@@ -111,6 +111,71 @@ test "the radius is safe, and at least half of the gap to the next mark" (
     scale = F64(100 * view.radius) / (dx * dx + dy * dy + dz * dz).sqrt()
     step = [dx, dy, dz].map(part => (part * scale).to_int() else panic("a step is finite"))
     to = Point { x: from.x + step[0], y: from.y + step[1], z: from.z + step[2] }
-    expect numbers(survey(atlas, to, size, _ => true)).sorted() == numbers(view).sorted()
+    expect numbers(survey(atlas, to, none, size, _ => true)).sorted() == numbers(view).sorted()
+  }
+}
+
+// ## With a range
+
+// The search goes by points alone, so this mark can be placed to the centimeter.
+test "a mark is in range just if the meters that it shows are no more than the range" {
+  (centimeters, shown) = each((0, 0), (149, 1), (150, 2), (100_049, 1_000), (100_050, 1_001))
+  from = Point { x: 0, y: 0, z: 0 }
+  mark = Mark { number: 1, place: east(0), point: Point { ..from, x: centimeters } }
+  var atlas = Atlas()
+  atlas.add(mark)
+  expect space.meters_between(from, mark.point) == shown
+  for range in [1, 2, 999, 1_000, 1_001] {
+    expect survey(atlas, from, Range(range), 1, _ => true).has(1) == (shown <= range)
+  }
+}
+
+test "the radius ends before a mark of the set could go out of range" {
+  view = view_at([east(0.001), east(0.002)], east(0), each(2, 3), range: 300)
+  expect numbers(view) == [1, 2] and view.radius == 77
+}
+
+test "if the set has room, the radius ends before another mark could come into range" {
+  places = [east(0.001), east(0.003)]
+  (size, radius) = each((1, 189), (2, 33))
+  view = view_at(places, east(0), size, range: 300)
+  expect numbers(view) == [1] and view.radius == radius
+}
+
+test "an empty set's radius runs to the range of the nearest mark, however the others tie" {
+  view = view_at(List.filled(20, east(0.01)) + [east(-0.01)], east(0), each(1, 10), range: 100)
+  expect view.marks.is_empty() and view.radius == 1_012
+  expect view_at([], east(0), 2, range: 1).radius == anywhere
+}
+
+test "the longest range takes in the far side of the Earth" {
+  expect numbers(view_at([east(180), east(0)], east(0), 2, range: 20_000_000)) == [2, 1]
+}
+
+test "with a range, the radius is safe, and as wide as the gaps around the set allow" (
+  seed: u32,
+  size: SetSize,
+) {
+  var rng = random.new(seed)
+  atlas = atlas_of(List.filled_by(60, _ => random_place(edit rng)))
+  (place, range) = (random_place(edit rng), Range(1 + rng.below(800)))
+  from = space.point_at(place)
+  view = survey(atlas, from, range, size, _ => true)
+
+  distances =
+    atlas.nearest(from, size + 1, _ => true).map(mark => space.meters_between(from, mark.point))
+  count = distances[..size].count(meters => meters <= range)
+  way_out = if count == 0 { anywhere } else { range - distances[count - 1] }
+  way_in = if count < size {
+    distances[count] - range
+  } else {
+    (distances[size] - distances[size - 1]) / 2
+  }
+
+  expect view.marks.size == count and view.radius >= min(way_out, way_in) - 2
+
+  for bearing in 0..360 by 10 {
+    to = space.point_at(ground.edge(place, F64(bearing), view.radius))
+    expect numbers(survey(atlas, to, range, size, _ => true)).sorted() == numbers(view).sorted()
   }
 }
