@@ -8,7 +8,7 @@ import ./journal { Entry, Report }
 import ./place { Place }
 import ./space { Point }
 import ./subscription { PositionNumber, ReportCopy, Stamp, Subscription, Update }
-import ./view { SetSize, View }
+import ./view { Range, SetSize, View }
 
 pub type Broker {
   set_size: SetSize,
@@ -82,6 +82,7 @@ pub fn Broker.check_in(
   hunter: Str,
   position: PositionNumber,
   place: Place,
+  range: Range?,
   now: MonotonicTime,
 ) fails Stale {
   // A position is refused just when it's no newer than one before it, and then it changes nothing.
@@ -97,7 +98,7 @@ pub fn Broker.check_in(
       and subscription.stamp() == Stamp { position, revision: 0 }
       and subscription.is_due(now)
       and subscription.ends_at() == now + 30m
-      and subscription.view == @catalog.view_for(hunter, space.point_at(place), @set_size)
+      and subscription.view == @catalog.view_for(hunter, space.point_at(place), range, @set_size)
   }
 
   // No copy is lost or gained by moving, and nothing changes for anyone else.
@@ -113,7 +114,7 @@ pub fn Broker.check_in(
 
   if @newest_positions.get(hunter) is some(newest) and position <= newest { fail Stale { newest } }
   @newest_positions.put(hunter, position)
-  view = @catalog.view_for(hunter, space.point_at(place), @set_size)
+  view = @catalog.view_for(hunter, space.point_at(place), range, @set_size)
   if edit @subscriptions.get_to_edit(hunter) is some(subscription) {
     subscription.move(position, view, now)
   } else {
@@ -241,7 +242,7 @@ pub fn Broker.apply(edit self, entry: Entry, now: MonotonicTime) {
     }
 
     edit subscription = @subscriptions.at_to_edit(hunter)
-    view = @catalog.view_for(hunter, subscription.view.from, @set_size)
+    view = @catalog.view_for(hunter, subscription.view.from, subscription.view.range, @set_size)
     proof catalog.view_outlasts_report(
       (old self).catalog,
       @catalog,
@@ -302,17 +303,17 @@ fn Broker.hunters_whose(self, matches: pure fn(Text, View) -> Bool uses nothing)
   Set.of(hunters)
 }
 
-// Whatever has been reported since they checked in, a subscriber has the set that a check-in would
-// give, from where they are or from anywhere within their radius.
+// Whatever has been reported since they checked in, a subscriber has the set that a check-in with
+// their range would give, from where they are or from anywhere within their radius.
 pub proof fn subscription_is_current(broker: Broker, hunter: Text, to: Point, mark: Mark) {
   claim if broker.subscriptions.get(hunter) is some(subscription) {
-    fresh = broker.catalog.view_for(hunter, to, broker.set_size)
+    fresh = broker.catalog.view_for(hunter, to, subscription.view.range, broker.set_size)
     (to != subscription.view.from or subscription.view.marks == fresh.marks)
       and (not subscription.view.covers(to)
         or subscription.view.marks.has(mark) == fresh.marks.has(mark))
   }
 
   subscription = broker.subscriptions.get(hunter) else return
-  fresh = broker.catalog.view_for(hunter, to, broker.set_size)
+  fresh = broker.catalog.view_for(hunter, to, subscription.view.range, broker.set_size)
   catalog.views_agree(broker.catalog, hunter, subscription.view, fresh, broker.set_size, mark)
 }

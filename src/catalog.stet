@@ -6,7 +6,7 @@ import ./atlas { accounts_for, Atlas, is_ranking, Mark, precedes }
 import ./journal { Entry, MarkNumber }
 import ./place { Place }
 import ./space { Point }
-import ./view { SetSize, View }
+import ./view { Range, SetSize, View }
 
 pub type Catalog {
   atlas: Atlas,                      // the marks that are still standing
@@ -128,38 +128,41 @@ pub fn Catalog.apply(edit self, entry: Entry) {
   }
 }
 
-// The view's set is exactly the hunter's nearest marks, in order, and no other mark comes before
-// one of them anywhere within its radius.
+// The view's set is exactly the hunter's nearest marks in range, in order. Anywhere within its
+// radius, they're still in range, and no other mark belongs among them.
 pub spec fn Catalog.bears_out(self, hunter: Text, view: View, size: SetSize) -> Bool {
   is_ranking(view.marks, view.from, size)
+    and view.stays_in_range()
     and view.has_safe_horizon(size)
     and (every mark in view.marks { @offers(hunter, mark) })
     and every to: Point {
       every mark: Mark {
-        if view.covers(to) and @offers(hunter, mark) { accounts_for(view.marks, to, size, mark) }
+        if view.covers(to) and @offers(hunter, mark) { view.is_fair_to(mark, to, size) }
       }
     }
 }
 
-pub fn Catalog.view_for(self, hunter: Text, from: Point, size: SetSize) -> View {
-  claim result.from == from and @bears_out(hunter, result, size)
+pub fn Catalog.view_for(self, hunter: Text, from: Point, range: Range?, size: SetSize) -> View {
+  claim result.from == from and result.range == range and @bears_out(hunter, result, size)
 
-  view.survey(@atlas, from, none, size, mark => not @found.has((hunter, mark)))
+  view.survey(@atlas, from, range, size, mark => not @found.has((hunter, mark)))
 }
 
-// A hunter who checks in from anywhere within their radius is given the same marks.
+// A hunter who checks in from anywhere within their radius, with the same range, is given the same
+// marks.
 pub proof fn walking_keeps_the_set(
   catalog: Catalog,
   hunter: Text,
   from: Point,
   to: Point,
+  range: Range?,
   size: SetSize,
   mark: Mark,
 ) {
-  require catalog.view_for(hunter, from, size).covers(to)
-  claim catalog.view_for(hunter, from, size).marks.has(mark)
-    == catalog.view_for(hunter, to, size).marks.has(mark)
+  require catalog.view_for(hunter, from, range, size).covers(to)
+  claim catalog.view_for(hunter, from, range, size).marks.has(mark)
+    == catalog.view_for(hunter, to, range, size).marks.has(mark)
 
-  before = catalog.view_for(hunter, from, size)
-  views_agree(catalog, hunter, before, catalog.view_for(hunter, to, size), size, mark)
+  before = catalog.view_for(hunter, from, range, size)
+  views_agree(catalog, hunter, before, catalog.view_for(hunter, to, range, size), size, mark)
 }

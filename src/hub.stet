@@ -6,7 +6,7 @@ import ./broker { Broker }
 import ./journal { database }
 import ./place { Place }
 import ./subscription { PositionNumber, Stamp, Update }
-import ./view { SetSize }
+import ./view { Range, SetSize }
 
 // A table that doubles takes up to this much more for each row that it has.
 const spare_bytes_per_entry = 64
@@ -53,10 +53,16 @@ pub fn catch_up() {
   }
 }
 
-pub fn check_in(hunter: Str, sender: net.Peer, position: PositionNumber, place: Place) -> Update {
+pub fn check_in(
+  hunter: Str,
+  sender: net.Peer,
+  position: PositionNumber,
+  place: Place,
+  range: Range?,
+) -> Update {
   now = Clock.monotonic()
   shared_state.change(Hub, (state, _) => {
-    state.broker.check_in(hunter, position, place, now)
+    state.broker.check_in(hunter, position, place, range, now)
     state.addresses.put(hunter, sender)
     state.broker.take_update(hunter, now) else panic("a new position makes an update due")
   })

@@ -16,7 +16,7 @@ import ./view { SetSize }
 
 // Nothing is done in a hunter's name unless the gate admitted that request as theirs, and they're
 // only subscribed at the address that it admitted.
-claim before hub.check_in(hunter, address, _, _) inside server.respond {
+claim before hub.check_in(hunter, address, _, _, _) inside server.respond {
   Gate.admit(sender: address) returned :admitted(hunter)
 }
 

@@ -3,6 +3,7 @@ import ./journal { Count, Event, MarkNumber, Report, Status }
 import ./place { Degrees, Latitude, Longitude, Place }
 import ./space
 import ./subscription { PositionNumber, Stamp, Update }
+import ./view { Range }
 
 pub const max_request_size = 512
 pub const cookie_size = 16
@@ -15,7 +16,7 @@ const min_request_size = challenge("0".repeat(cookie_size)).size
 pub data Request { token: Str, cookie: Str, command: Str }
 
 pub type Command =
-  | check_in(PositionNumber, Place)
+  | check_in(PositionNumber, Place, Range?)
   | acknowledge(Stamp)
   | report(Report)
   | look(MarkNumber)
@@ -42,6 +43,17 @@ fn parse_place(latitude: Str, longitude: Str) -> Place? {
   }
 }
 
+// `rest` is the words that end the check-in, which may give its range.
+fn parse_check_in(position: Str, place: Place, rest: [Str]) -> Command? {
+  range: Range? = match rest {
+    [] => none
+    [word] => try Range.of(try parse_count(word))
+    else => return none
+  }
+
+  :check_in(try parse_position(position), place, range)
+}
+
 // `rest` is the words that end the report, which may give its count.
 fn parse_report(mark: Str, event: Event, rest: [Str]) -> Command? {
   count: Count = match rest {
@@ -56,8 +68,8 @@ fn parse_report(mark: Str, event: Event, rest: [Str]) -> Command? {
 pub fn parse_command(text: Str) -> Command? {
   words = text.words().list()
   match words {
-    ["AT", position, latitude, longitude] =>
-      :check_in(try parse_position(position), try parse_place(latitude, longitude))
+    ["AT", position, latitude, longitude, ..] =>
+      parse_check_in(position, try parse_place(latitude, longitude), words[4..])
     ["ACK", position, revision] => :acknowledge(Stamp {
       position: try parse_position(position),
       revision: try parse_count(revision),

@@ -31,6 +31,16 @@ test "a count is from 0 to 4294967295, and a listing or a lookup has none" {
   }
 }
 
+test "a check-in may end with a range, in whole meters from 1 to 20000000" {
+  place = Place { latitude: 2, longitude: 3 }
+  expect parse_command("AT 1 2 3") == :check_in(1, place, none)
+  expect parse_command("AT 1 2 3 1") == :check_in(1, place, 1)
+  expect parse_command("AT 1 2 3 20000000") == :check_in(1, place, 20_000_000)
+  for range in ["0", "-5", "+5", "1.5", "1.0", "1e3", "x", "20000001", "9".repeat(30), "500 1"] {
+    expect parse_command("AT 1 2 3 {range}") is none
+  }
+}
+
 test "the largest update fits in a datagram that no network has to split" {
   place = Place { latitude: -89.9999999, longitude: -179.9999999 }
   mark = atlas.Mark(u32.max_value(), place)

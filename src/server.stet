@@ -124,9 +124,9 @@ fn respond(gate: Gate, datagram: Datagram) -> Text? {
   if not is_allowed { return protocol.rejection("busy") }
   command = parsed else return protocol.rejection("syntax")
   match command {
-    :check_in(position, place) => {
+    :check_in(position, place, range) => {
       if not rate.spend(check_ins_per_hunter, hunter, 1) { return protocol.rejection("busy") }
-      update = hub.check_in(hunter, datagram.sender, position, place) catch stale {
+      update = hub.check_in(hunter, datagram.sender, position, place, range) catch stale {
         return protocol.stale(stale.newest)
       }
 

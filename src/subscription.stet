@@ -103,6 +103,7 @@ pub spec fn Subscription.has_heard(
     and @stamp().revision == before.stamp().revision + 1
     and @is_due(now)
     and @view.from == before.view.from
+    and @view.range == before.view.range
     and @lapses_at == before.lapses_at
 
   if not before.view.has(mark) and not @view.has(mark) {
@@ -121,9 +122,12 @@ pub spec fn Subscription.has_heard(
   }
 }
 
-// `view` is the view from the same position, now that the report has taken effect.
+// `view` is the view from the same position and range, now that the report has taken effect.
 pub fn Subscription.hear(edit self, report_copy: ReportCopy, take view: View, now: MonotonicTime) {
-  claim if view.from == old @view.from { @has_heard(old self, report_copy, now) }
+  claim if view.from == old @view.from and view.range == old @view.range {
+    @has_heard(old self, report_copy, now)
+  }
+
   claim @view == view
     or (@view == old @view
       and not @view.has(report_copy.report.mark)

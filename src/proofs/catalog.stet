@@ -47,7 +47,7 @@ pub proof fn view_outlasts_report(
     mark.number == subject or after.offers(hunter, mark) == before.offers(hunter, mark)
   }
 
-  require stale.from == fresh.from
+  require stale.from == fresh.from, stale.range == fresh.range
   claim if not stale.has(subject) and not fresh.has(subject) {
     stale.marks == fresh.marks
       and (stale.radius > fresh.radius or after.bears_out(hunter, stale, size))
@@ -58,8 +58,8 @@ pub proof fn view_outlasts_report(
   rankings_agree(stale.marks, fresh.marks, stale.from, size)
 }
 
-// Two right views have the same set if one is from within the other's radius, and have it in the
-// same order if they're from one point.
+// Two right views with one range have the same set if one is from within the other's radius, and
+// have it in the same order if they're from one point.
 pub proof fn views_agree(
   catalog: Catalog,
   hunter: Text,
@@ -69,6 +69,7 @@ pub proof fn views_agree(
   mark: Mark,
 ) {
   require catalog.bears_out(hunter, first, size), catalog.bears_out(hunter, second, size)
+  require first.range == second.range
   claim if first.from == second.from { first.marks == second.marks }
   claim if first.covers(second.from) { first.marks.has(mark) == second.marks.has(mark) }
 
