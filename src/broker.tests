@@ -1,6 +1,6 @@
 import random
 import ./journal { Event, Journal, MarkNumber }
-import ./model { Model, random_grid }
+import ./model { Model, random_grid, random_range }
 import ./place { Degrees, Latitude, Longitude }
 
 const origin = Place { latitude: 0, longitude: 0 }
@@ -21,7 +21,7 @@ test "a subscription lapses half an hour after its check-in, and a delayed one c
 // A client that follows README.md, and what the model says of it.
 data Phone {
   name: Text,
-  newest: (PositionNumber, Place)? = none,  // of the positions that reached the broker
+  newest: (PositionNumber, Place, Range?)? = none,  // of the positions that reached the broker
   copies_owed: List<Int> = [],
   shown: Update? = none,
   copies_seen: List<Int> = [],
@@ -35,13 +35,14 @@ fn Phone.receive(edit self, update: Update) {
 }
 
 type Packet =
-  | position(phone: Int, PositionNumber, Place)
+  | position(phone: Int, PositionNumber, Place, Range?)
   | ack(phone: Int, Stamp)
   | update(phone: Int, Update)
   | report(phone: Int, Report)
 
 type World {
   places: List<Place>,
+  has_ranges: Bool,
   model: Model,
   broker: Broker,
   now: MonotonicTime,
@@ -52,10 +53,10 @@ type World {
 
 fn World.deliver(edit self, packet: Packet) {
   match packet {
-    :position(i, number, place) => {
+    :position(i, number, place, range) => {
       is_newer = number > (@phones[i].newest?.0 else -1)
-      if is_newer { @phones[i].newest = (number, place) }
-      @broker.check_in(@phones[i].name, number, place, none, @now) catch _ {
+      if is_newer { @phones[i].newest = (number, place, range) }
+      @broker.check_in(@phones[i].name, number, place, range, @now) catch _ {
         expect not is_newer
         return
       }
@@ -92,8 +93,8 @@ fn World.submit(edit self, hunter: Str, report: Report) {
   before = copy @model
   @model.apply(hunter, report)
   for edit phone in @phones {
-    (_, place) = phone.newest else continue
-    sets = before.set_of(phone.name, place) + @model.set_of(phone.name, place)
+    (_, place, range) = phone.newest else continue
+    sets = before.set_of(phone.name, place, range) + @model.set_of(phone.name, place, range)
     if sets.has(report.mark) { phone.copies_owed.push(number) }
   }
 }
@@ -143,7 +144,10 @@ fn World.take_random_step(edit self, edit rng: random.Rng, step: PositionNumber)
   }
 
   match rng.below(12) {
-    0 => @in_flight.push(:position(phone, step, place))
+    0 => {
+      range = if @has_ranges { random_range(edit rng, place, @places) } else { none }
+      @in_flight.push(:position(phone, step, place, range))
+    }
     1..=3 => {
       // Half of the reports are about a few marks, so that those change again and again.
       mark = MarkNumber(rng.below([3, 40][rng.below(2)]))
@@ -172,19 +176,25 @@ fn World.settle(edit self) {
 
 fn World.check(self, phone: Phone) {
   expect phone.copies_seen == phone.copies_owed
-  (position, place) = phone.newest else return
+  (position, place, range) = phone.newest else return
   shown = phone.shown else panic("{phone.name} was told nothing")
-  set = @model.set_of(phone.name, place)
+  set = @model.set_of(phone.name, place, range)
   expect shown.stamp.position == position
   expect shown.view.marks.map(mark => mark.number) == set
   for mark in shown.view.marks { expect @model.places.get(mark.number) == mark.place }
-  @model.check_radius(phone.name, place, shown.view.radius)
+  @model.check_radius(phone.name, place, range, shown.view.radius)
 }
 
-fn play(edit rng: random.Rng, take places: List<Place>, restarts_at: [Int]) {
+fn play(
+  edit rng: random.Rng,
+  take places: List<Place>,
+  restarts_at: [Int],
+  has_ranges: Bool = false,
+) {
   set_size = SetSize(1 + rng.below(10))
   var world = World {
     places,
+    has_ranges,
     model: Model { set_size },
     broker: Broker(set_size),
     now: Clock.monotonic(),
@@ -212,4 +222,11 @@ test "the same holds anywhere on Earth, at any scale, and across restarts" (seed
   restarts_at = [rng.below(400), rng.below(400)]
   places = random_grid(edit rng)
   play(edit rng, places, restarts_at)
+}
+
+test "the same holds when each check-in may give another range, or none" (seed: u32) {
+  var rng = random.new(seed)
+  restarts_at = [rng.below(400)]
+  places = random_grid(edit rng)
+  play(edit rng, places, restarts_at, has_ranges: true)
 }

@@ -7,8 +7,9 @@ import server/scenarios {
 }
 import ./ground
 import ./journal { Event, MarkNumber, Report }
-import ./model { Model, random_grid }
+import ./model { Model, random_grid, random_range }
 import ./place { Place }
+import ./view { Range }
 
 with scenarios
 
@@ -1210,7 +1211,14 @@ test "hunters can check in while the disk is full" {
 // ## Against the plain model
 
 // `place` is where they last checked in, and is none if the broker has restarted since.
-data Hunter { name: Text, phone: Phone, place: Place? = none, radius: Int = 0, set: List<Int> = [] }
+data Hunter {
+  name: Text,
+  phone: Phone,
+  place: Place? = none,
+  range: Range? = none,
+  radius: Int = 0,
+  set: List<Int> = [],
+}
 
 fn Hunter.show(edit self, update: Str) {
   @radius = update.words().get(3)?.to_int() else panic("not an update: {update}")
@@ -1232,7 +1240,7 @@ fn command_for(report: Report) -> Text {
 }
 
 // `saved` has each report so far, with its reporter.
-type Hunt { model: Model, hunters: List<Hunter>, saved: List<(Int, Report)> = [] }
+type Hunt { model: Model, hunters: List<Hunter>, has_ranges: Bool, saved: List<(Int, Report)> = [] }
 
 fn Hunt.send(self, reporter: Int, report: Report) -> Text {
   count = if report.count == 0 { "" } else { " {report.count}" }
@@ -1265,7 +1273,8 @@ fn Hunt.report(edit self, reporter: Int, mark: MarkNumber, event: Event) {
       continue
     }
 
-    sets = before.set_of(hunter.name, place) + @model.set_of(hunter.name, place)
+    sets = before.set_of(hunter.name, place, hunter.range)
+      + @model.set_of(hunter.name, place, hunter.range)
     expect update.lines().filter(line => line.starts_with("REPORT")).join("")
       == if sets.has(report.mark) { "REPORT {@saved.size} {command_for(report)}" } else { "" }
     if update != "" {
@@ -1278,7 +1287,7 @@ fn Hunt.report(edit self, reporter: Int, mark: MarkNumber, event: Event) {
 fn Hunt.take_random_step(edit self, edit rng: random.Rng, places: [Place], step: Int) {
   i = rng.below(@hunters.size)
   place = places[rng.below(places.size)]
-  unfound = @model.set_of(@hunters[i].name, place).first()
+  unfound = @model.set_of(@hunters[i].name, place, none).first()
   match (rng.below(24), unfound) {
     (0, _) => {
       power_loss()
@@ -1296,7 +1305,9 @@ fn Hunt.take_random_step(edit self, edit rng: random.Rng, places: [Place], step:
         place
       }
 
-      hunter.show(hunter.phone.check_in("{step} {words_for(to)}"))
+      hunter.range = if @has_ranges { random_range(edit rng, to, places) } else { none }
+      ending = if hunter.range is some(meters) { " {meters}" } else { "" }
+      hunter.show(hunter.phone.check_in("{step} {words_for(to)}{ending}"))
       hunter.place = to
     }
     (7..=8, some(mark)) => @report(i, mark, :recovered)
@@ -1317,21 +1328,30 @@ fn Hunt.take_random_step(edit self, edit rng: random.Rng, places: [Place], step:
   }
 }
 
-test "anywhere on Earth, and through power failures, hunters are sent what the model says" (
-  seed: u32,
-) {
+fn play(seed: u32, has_ranges: Bool) {
   with_server(() => {
     var rng = random.new(seed)
     places = random_grid(edit rng)
     hunters = ["kim", "bo", "cy"].map(name => Hunter { name, phone: connect(name) })
-    var hunt = Hunt { model: Model { set_size: 2 }, hunters }
+    var hunt = Hunt { model: Model { set_size: 2 }, hunters, has_ranges }
     for step in 1..=90 {
       hunt.take_random_step(edit rng, places, step)
       for hunter in hunt.hunters {
         place = hunter.place else continue
-        expect hunter.set == hunt.model.set_of(hunter.name, place).map(number => Int(number))
-        hunt.model.check_radius(hunter.name, place, hunter.radius)
+        expect hunter.set
+          == hunt.model.set_of(hunter.name, place, hunter.range).map(number => Int(number))
+        hunt.model.check_radius(hunter.name, place, hunter.range, hunter.radius)
       }
     }
   })
+}
+
+test "anywhere on Earth, and through power failures, hunters are sent what the model says" (
+  seed: u32,
+) {
+  play(seed, has_ranges: false)
+}
+
+test "hunters who give ranges are sent what the model says too" (seed: u32) {
+  play(seed, has_ranges: true)
 }

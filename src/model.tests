@@ -4,7 +4,8 @@ import random
 import ./ground
 import ./journal { Count, Event, MarkNumber, Report, Status }
 import ./place { Place }
-import ./space
+import ./space { Point }
+import ./view { Range }
 
 pub data Model {
   set_size: Int,
@@ -15,12 +16,22 @@ pub data Model {
   tallies: Map<(Text, MarkNumber), Int> = Map(),
 }
 
-pub fn Model.set_of(self, hunter: Str, place: Place) -> List<MarkNumber> {
+fn squared_centimeters(from: Point, to: Point) -> Int {
+  (to.x - from.x).pow(2) + (to.y - from.y).pow(2) + (to.z - from.z).pow(2)
+}
+
+// What a `MARK` line shows.
+fn to_meters(squared: Int) -> Int {
+  (F64(squared).sqrt() / 100.0).round().to_int() else panic("a distance is finite")
+}
+
+pub fn Model.set_of(self, hunter: Str, place: Place, range: Range?) -> List<MarkNumber> {
   from = space.point_at(place)
   ranked = @places.filter_map((number, spot) => {
     if @destroyed.has(number) or @found.has((Text(hunter), number)) { return none }
-    to = space.point_at(spot)
-    ((to.x - from.x).pow(2) + (to.y - from.y).pow(2) + (to.z - from.z).pow(2), number)
+    squared = squared_centimeters(from, space.point_at(spot))
+    if range is some(meters) and to_meters(squared) > meters { return none }
+    (squared, number)
   })
 
   ranked.sorted().first_items(@set_size).map(pair => pair.1)
@@ -89,10 +100,10 @@ pub fn Model.status(self, hunter: Str, mark: MarkNumber) -> Status? {
 }
 
 // Checks that the set is the same all round the edge of the radius.
-pub fn Model.check_radius(self, hunter: Str, place: Place, radius: Int) {
-  set = @set_of(hunter, place).sorted()
+pub fn Model.check_radius(self, hunter: Str, place: Place, range: Range?, radius: Int) {
+  set = @set_of(hunter, place, range).sorted()
   for bearing in 0..360 by 20 {
-    expect @set_of(hunter, ground.edge(place, F64(bearing), radius)).sorted() == set
+    expect @set_of(hunter, ground.edge(place, F64(bearing), radius), range).sorted() == set
   }
 }
 
@@ -105,4 +116,12 @@ pub fn random_grid(edit rng: random.Rng) -> List<Place> {
     (north, east) = (F64(i / 7 - 3), F64(i % 7 - 3))
     ground.walk(center, east.atan2(north).to_degrees(), spacing * east.hypot(north))
   })
+}
+
+// Most of these end at one of the places, or a meter to either side of it. Some are none.
+pub fn random_range(edit rng: random.Rng, from: Place, places: [Place]) -> Range? {
+  to = rng.choice(places) else panic("there are places")
+  meters = to_meters(squared_centimeters(space.point_at(from), space.point_at(to)))
+  choices = [meters - 1, meters, meters + 1, rng.below(meters + 1), meters / 3, 20_000_000]
+  if rng.below(5) == 0 { none } else { Range(max(choices[rng.below(choices.size)], 1)) }
 }
