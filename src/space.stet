@@ -50,7 +50,12 @@ pub fn squared_distance(a: Point, b: Point) -> SquaredLength {
 }
 
 // The distance that a hunter is shown, which is to the nearest meter.
-pub fn meters_between(a: Point, b: Point) -> Int { (squared_distance(a, b).isqrt() + 50) / 100 }
+pub fn meters_between(a: Point, b: Point) -> Int {
+  claim result == 0 or square(100 * result - 50) <= separation(a, b)
+  claim result >= 0 and separation(a, b) < square(100 * result + 50)
+
+  (squared_distance(a, b).isqrt() + 50) / 100
+}
 
 // A box whose sides are parallel to the axes.
 pub data Bounds { low: Point, high: Point }

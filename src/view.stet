@@ -101,13 +101,25 @@ pub fn survey(
     min(leeway_of(from, marks, rivals, horizon), leeway_of_range(from, marks, rivals, range, size))
   view = View { from, range, marks, radius: max(leeway - rounding_allowance, 0) / 100, horizon }
   prove every to: Point {
+    every mark in view.marks {
+      if view.covers(to) { is_in_range(to, mark.point, range) }
+    }
+  } by {
+    member_stays_in_range(view, rivals, size, to, mark)
+  }
+
+  prove every to: Point {
     every mark: Mark {
       if view.covers(to) and accounts_for(shortlist, from, size + runners_up, mark) {
         view.is_fair_to(mark, to, size)
       }
     }
   } by {
-    set_is_kept(view, shortlist, size, leeway, to, mark)
+    if view.marks.size == size {
+      set_is_kept(view, shortlist, size, leeway_of(from, view.marks, rivals, horizon), to, mark)
+    } else {
+      short_set_is_kept(view, shortlist, size, to, mark)
+    }
   }
 
   view
@@ -120,6 +132,12 @@ fn count_in_range(from: Point, marks: [Mark], range: Range?) -> Size {
   claim result == marks.size or not is_in_range(from, marks[result].point, range)
 
   meters = range else return marks.size
+  prove every mark in marks {
+    is_in_range(from, mark.point, range) == (space.meters_between(from, mark.point) <= meters)
+  } by {
+    range_goes_by_meters_shown(from, mark.point, meters)
+  }
+
   marks.find_where(mark => space.meters_between(from, mark.point) > meters) else marks.size
 }
 

@@ -95,3 +95,63 @@ proof fn set_is_kept(
     }
   }
 }
+
+// A mark is in range just if the meters that it's shown with are no more than the range.
+pub proof fn range_goes_by_meters_shown(from: Point, point: Point, range: Range) {
+  claim is_in_range(from, point, range) == (space.meters_between(from, point) <= range)
+}
+
+proof fn member_stays_in_range(view: View, rivals: [Mark], size: SetSize, to: Point, mark: Mark) {
+  require is_ranking(view.marks, view.from, size), view.marks.has(mark), view.covers(to)
+  require is_in_range(view.from, mark.point, view.range)
+  require view.radius == 0
+    or 100 * view.radius + 2 <= leeway_of_range(view.from, view.marks, rivals, view.range, size)
+  claim is_in_range(to, mark.point, view.range)
+
+  meters = view.range else return
+  if to == view.from { return }
+  furthest = view.marks[view.marks.size - 1]
+  (walk, to_furthest) =
+    (100 * view.radius + 2, squared_distance(view.from, furthest.point).isqrt() + 1)
+  prove separation(view.from, mark.point) <= separation(view.from, furthest.point)
+  space.triangle_inequality(to, view.from, mark.point, walk, to_furthest)
+  prove walk + to_furthest < 100 * meters + 50
+}
+
+proof fn stays_out_of_range(
+  from: Point,
+  to: Point,
+  far: Point,
+  walk: Int,
+  to_far: Int,
+  range: Range,
+) {
+  require is_within(from, to, walk), separation(from, far) >= to_far * to_far
+  require walk + 100 * range + 50 < to_far
+  claim not is_in_range(to, far, range)
+
+  if is_in_range(to, far, range) {
+    space.triangle_inequality(from, to, far, walk, 100 * range + 50)
+  }
+}
+
+// A set that has room left out only marks that are out of range, and they stay out.
+proof fn short_set_is_kept(view: View, shortlist: [Mark], size: SetSize, to: Point, other: Mark) {
+  require is_ranking(shortlist, view.from, size + runners_up)
+  require view.marks.size < size, view.marks == shortlist.first_items(view.marks.size)
+  require view.marks.size == shortlist.size
+    or not is_in_range(view.from, shortlist[view.marks.size].point, view.range)
+  require view.radius == 0
+    or 100 * view.radius + 2
+      <= leeway_of_range(view.from, view.marks, shortlist[view.marks.size..], view.range, size)
+  require view.covers(to), accounts_for(shortlist, view.from, size + runners_up, other)
+  claim view.marks.has(other) or not is_in_range(to, other.point, view.range)
+
+  if view.marks.has(other) { return }
+  next = shortlist[view.marks.size]
+  prove separation(view.from, next.point) <= separation(view.from, other.point)
+  meters = view.range else return
+  if to == view.from { return }
+  to_next = squared_distance(view.from, next.point).isqrt()
+  stays_out_of_range(view.from, to, other.point, 100 * view.radius + 2, to_next, meters)
+}
