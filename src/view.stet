@@ -134,8 +134,6 @@ fn count_in_range(from: Point, marks: [Mark], range: Range?) -> Size {
   meters = range else return marks.size
   prove every mark in marks {
     is_in_range(from, mark.point, range) == (space.meters_between(from, mark.point) <= meters)
-  } by {
-    range_goes_by_meters_shown(from, mark.point, meters)
   }
 
   marks.find_where(mark => space.meters_between(from, mark.point) > meters) else marks.size

@@ -113,7 +113,6 @@ proof fn member_stays_in_range(view: View, rivals: [Mark], size: SetSize, to: Po
   furthest = view.marks[view.marks.size - 1]
   (walk, to_furthest) =
     (100 * view.radius + 2, squared_distance(view.from, furthest.point).isqrt() + 1)
-  prove separation(view.from, mark.point) <= separation(view.from, furthest.point)
   space.triangle_inequality(to, view.from, mark.point, walk, to_furthest)
   prove walk + to_furthest < 100 * meters + 50
 }
@@ -149,6 +148,8 @@ proof fn short_set_is_kept(view: View, shortlist: [Mark], size: SetSize, to: Poi
 
   if view.marks.has(other) { return }
   next = shortlist[view.marks.size]
+
+  // The radius only looks at the first mark that was left out, since no other is nearer.
   prove separation(view.from, next.point) <= separation(view.from, other.point)
   meters = view.range else return
   if to == view.from { return }
