@@ -1,6 +1,6 @@
 # Nearest Unfound Survey Marks
 
-A UDP broker for people who hunt survey marks. A hunter sends a position, and gets the nearest few marks that they haven't found, with a radius within which walking can't change that set. Reports that a mark was listed, recovered, destroyed or corrected, or that a find was retracted, are saved, and copied to everyone whose set they touch.
+A UDP broker for people who hunt survey marks. A hunter sends a position, and gets the nearest few marks that they haven't found, with a radius within which walking can't change that set. They may give a range, which leaves out the marks that are further away. Reports that a mark was listed, recovered, destroyed or corrected, or that a find was retracted, are saved, and copied to everyone whose set they touch.
 
 ## Running it
 Build it with `stet build`, which writes tmp/main. Each hunter needs a line in a file, with a name, a number and a random token of 16 to 400 bytes. The number is 0, or above 0 for a keeper, who looks after the catalog. They may correct marks, and send reports fast enough to import a catalog.
@@ -35,7 +35,7 @@ A cookie is good for at least 5 minutes after the broker sends it, and for no mo
 
 | Command | Meaning | Reply |
 |-|-|-|
-| `AT POSITION LAT LON` | Checks in, and subscribes you for 30 minutes. Give each `AT` a higher POSITION number than the last, even a retry. | An update, or `STALE N` if the broker already has position N, which is at least as new |
+| `AT POSITION LAT LON [RANGE]` | Checks in, and subscribes you for 30 minutes. Give each `AT` a higher POSITION number than the last, even a retry. | An update, or `STALE N` if the broker already has position N, which is at least as new |
 | `ACK POSITION REVISION` | Acknowledges an update. | None |
 | `LISTED MARK LAT LON` | There's a new mark. | `OK LISTED MARK` |
 | `RECOVERED MARK [TALLY]` | You found the mark, so it leaves your set. | `OK RECOVERED MARK [TALLY]` |
@@ -45,6 +45,8 @@ A cookie is good for at least 5 minutes after the broker sends it, and for no mo
 | `LOOK MARK` | Looks a mark up. It saves nothing, and doesn't subscribe you. | `INFO MARK LAT LON STATE EDITION FIND TALLY`, or `ERR unknown LOOK MARK` |
 
 Places are WGS 84 degrees, with up to 7 decimals. A mark's number is from 0 to 4294967295. In `INFO`, STATE is `STANDING` or `DESTROYED`, and FIND is `FOUND` or `UNFOUND`. FIND and TALLY are your own, and the answer takes in every report that was confirmed before you asked.
+
+RANGE is how far you're willing to go, in whole meters from 1 to 20000000. Your set then only has marks whose METERS is no more than that, so it may be short or empty, and your copies follow that set. A range lasts until your next accepted check-in, which may give another or none. It doesn't limit which marks you may report on or look up.
 
 Datagrams come late or twice, so a report says what its sender knew. A mark's *edition* is how many times it has been destroyed or corrected, and your *tally* for it is how many times you've recovered or retracted it. That count is from 0 to 4294967295, and is 0 if it's left out. A reply ends with its report's count, unless that's 0. The four reports that have one get the first of these that applies:
 
@@ -68,7 +70,7 @@ An update is one datagram, and always has the whole set:
     MISSED COUNT                   only if copies have been dropped
     REPORT NUMBER DESTROYED MARK   for up to 8 copies, each as its command was written, less any count
 
-- RADIUS is in meters on the ground, around the position that the update names. Check in when you're further than that from it. It's 20000000 if there's no other mark for you to find. It's always safe, but may not be the widest that is. It's 0 if less than a meter might change the set, or if the last mark shares its spot with eight more.
+- RADIUS is in meters on the ground, around the position that the update names. Check in when you're further than that from it. With no range, it's 20000000 if there's no other mark for you to find. With one, it also ends before a mark could leave or join your set by crossing the range. It's always safe, but may not be the widest that is. It's 0 if less than a meter might change the set, or if the last mark shares its spot with eight more.
 - The broker sends a new revision when a report touches your set or narrows your radius, and repeats it until you acknowledge it. Acknowledge every update, and show the one with the highest POSITION, and then REVISION.
 - A copy comes in each update until one of them is acknowledged. Their numbers only go up, so skip those that you've seen.
 - Behind a NAT, an update only gets through while the NAT remembers you. Its copies come with your next check-in, if you're still subscribed.
@@ -78,8 +80,8 @@ Distance is the straight line between two places at sea level, each rounded to a
 
 | Rule | Proved | Only tested |
 |-|-|-|
-| 1. Exact sets | After any check-ins and reports, each subscriber's set is exactly the nearest marks that are standing and not found by them, at their present places, in order, with ties going to the lower number. | Turning degrees into points. That each saved report reaches the broker once and in order, even after a restart or if its request was stopped. |
-| 2. Safe radii | After any check-ins and reports, a check-in from anywhere within a subscriber's radius would give the same marks. A changed set or radius makes a new update due at once. | That a walk on the ground is no shorter than the line on the grid, over the poles and the date line too. That a radius is at least about half the gap to the next mark, since the proof would allow 0. |
+| 1. Exact sets | After any check-ins and reports, each subscriber's set is exactly the nearest marks that are standing, not found by them and in any range of theirs, at their present places, in order, with ties going to the lower number. | Turning degrees into points. That each saved report reaches the broker once and in order, even after a restart or if its request was stopped. |
+| 2. Safe radii | After any check-ins and reports, a check-in from anywhere within a subscriber's radius, with the same range, would give the same marks. A changed set or radius makes a new update due at once. | That a walk on the ground is no shorter than the line on the grid, over the poles and the date line too. That a radius is at least about half the gap to the next mark, or the gap to the range's edge if that's less, since the proof would allow 0. |
 | 3. Delayed positions | A position is refused as stale just when its number is no higher than one that has been accepted from that hunter, and then the broker changes nothing. A subscription is always at the newest position. | Refusing a position that was delayed across a restart, and that it can't change where updates go. |
 | 4. Copies | A report is queued for just the subscribers whose sets it touches. While they're subscribed, a copy leaves the queue only if it's counted in `MISSED`, or by an acknowledgment, which never settles a copy that its update lacked. An update has the oldest 8, and falls due again within 64 s until it's acknowledged. | That due updates are sent, on time and to the right address. That they're still sent when a backlog fills the memory. That copies stay in order. |
 | 5. Saved reports | An accepted report is in the journal, unless what it says was already so. A repeat adds nothing, and no entry is ever changed or removed. A confirmation is only written after the store's change has succeeded. | Keeping reports through crashes, power cuts and disk faults. Which new reports are refused, and with what reason. That the broker goes on working, and can restart, when its memory is full. |
@@ -90,20 +92,21 @@ Distance is the straight line between two places at sea level, each rounded to a
 | 10. Late reports | A report with a count only changes the journal if that count is the present one, which is then one higher. | That the counts outlast a restart, and that an old folder's reports count toward them. |
 | 11. Who changes what | A correction is only taken if the gate said that its token is a keeper's, and nothing else moves a mark or brings it back. Only a hunter's own recovery or retraction changes whether they've found a mark, even while it's destroyed. | Who's a keeper. |
 | 12. True confirmations | A report is only confirmed if the journal then says the same, and the journal accepts any that it already bears out. A lookup shows the journal's edition, state and, for a standing mark, place, with the asker's own find and tally. It saves nothing and subscribes nobody. | That a lookup takes in every confirmed report, and its place for a destroyed mark. |
+| 13. Ranges | After any check-ins and reports, no mark of a set is more meters away than the range of its hunter's latest accepted check-in, from there or from anywhere within the radius. A standing, unfound mark in range is only left out of a set that's full of marks that come before it. | That the range is read from the datagram and handed to the broker, and that a `MARK` line shows the meters that were compared with it. |
 
 The proofs of rules 7, 9 and 12 suppose that every report in the journal is about a listed mark, and that no two reached the same edition or tally. That's proved of a new journal, and to be kept by every change, but isn't checked when a folder is opened.
 
 The limit of rule 6 is a cookie's window, since a cookie only shows that its holder was at that address in the last 10 minutes. So for that long, a hunter with a token can still subscribe an address that they've left, and its updates can go on for the subscription's 30 minutes, which makes 40 in all.
 
-It's also proved that one hunter's check-in makes no difference to the broker's answer to another's, and that only a keeper's report can get past the check of its sender's rate. Who's a keeper, and what that check allows, is only tested. That copies don't show who made a report, and that positions and tokens stay out of the journal and the log, is only tested. Nothing checks what a reply's timing shows. The text of datagrams is only tested, apart from the sizes in rule 6.
+It's also proved that one hunter's check-in, with any range, makes no difference to the broker's answer to another's, and that only a keeper's report can get past the check of its sender's rate. Who's a keeper, and what that check allows, is only tested. That copies don't show who made a report, and that positions, ranges and tokens stay out of the journal and the log, is only tested. Nothing checks what a reply's timing shows. The text of datagrams is only tested, apart from the sizes in rule 6.
 
 Two things are checked at run time:
 - The store refuses a change that saves a listing twice, or any other report twice with one count.
 - The broker checks that each listing's number is new, and panics rather than take it in if it isn't. That's how the proofs know that no two of its marks have one number, and that a listing never brings a destroyed one back.
 
-The tests compare the broker with a plain model, over a network that loses, repeats and reorders, and through restarts. They do that around the poles and the date line, with marks from 2 m to 3,000 km apart, and walk each radius to its edge.
+The tests compare the broker with a plain model, over a network that loses, repeats and reorders, and through restarts. They do that around the poles and the date line, with marks from 2 m to 3,000 km apart, with ranges and without, and walk each radius to its edge.
 
-The scripts in test/ run the built program: memory.py and backlog.py fill its memory, search.py times it among destroyed marks and marks that share a spot, history.py does both while marks are changed again and again, and load.py gives it a large catalog and a crowd. With a million marks and 10,000 hunters, it used up to 235 MB and restarted in about 2.5 s. A check-in took 40 µs among the marks, and 3 to 10 ms from the far side of the Earth. Moving every mark left check-ins as fast, but a restart goes through each move again, and took three times as long.
+The scripts in test/ run the built program: memory.py and backlog.py fill its memory, search.py times it among destroyed marks and marks that share a spot, history.py does both while marks are changed again and again, ranges.py times it with ranges, and load.py gives it a large catalog and a crowd. With a million marks and 10,000 hunters, it used up to 235 MB and restarted in about 2.5 s. A check-in took 40 µs among the marks, and 3 to 10 ms from the far side of the Earth. A range made it no slower. Moving every mark left check-ins as fast, but a restart goes through each move again, and took three times as long.
 
 ## The code
 In src/, `server` receives datagrams, `protocol` reads and writes them, and `gate` admits their senders. `journal` judges and saves the reports, and answers lookups. `hub` feeds the reports to the `broker`, which holds a `catalog` of marks and a `subscription` for each hunter. `view` works out a set and its radius, from the tree in `atlas` and the geometry in `space`. Lemmas, and the terms of the journal's claims, are in src/proofs/. The tests' plain model is in model.tests, and their walks on the ground are in ground.tests.
