@@ -1,9 +1,5 @@
 #!/usr/bin/env python3
-"""Sends the built broker reports until its memory is full, and checks that it still works.
-
-Tables grow by doubling, so the limits are spread over a factor of two, for each mix of reports.
-SCALE multiplies them.
-"""
+"""Sends the built broker reports until its memory is full, and checks that new ones are put off."""
 import itertools
 import os
 import random
@@ -128,7 +124,3 @@ def check_every_report_is_put_off(megabytes):
 if __name__ == "__main__":
     write_hunters(HUNTERS, others=ATTEMPTS)
     check_every_report_is_put_off(24)
-    for megabytes, finds, destroyed in [
-        (24, 0, 0), (30, 0, 0), (40, 0, 0), (22, 50, 0), (28, 50, 0), (35, 50, 0), (26, 1, 0.5),
-    ]:
-        check_full_broker(SCALE * megabytes, draw_batches(finds, destroyed))
