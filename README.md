@@ -76,29 +76,37 @@ An update is one datagram, and always has the whole set:
 - Behind a NAT, an update only gets through while the NAT remembers you. Its copies come with your next check-in, if you're still subscribed.
 
 ## What's proved, and what isn't
-Distance is the straight line between two places at sea level, each rounded to a grid of centimeters. The proofs are about points on that grid, and about one run of the broker. They take Stet's libraries, such as its store, at their word. The rules are numbered as in NOTES.md.
+Distance is the straight line through the Earth between two places at sea level, each rounded to a grid of centimeters. The proofs are about points on that grid, so two marks that are equally far away on the ground may not tie, and the higher number may then come first. The proofs cover one run of the broker, say nothing of its speed, and take Stet's libraries, such as its store, at their word.
+
+The rules all rest on these steps, which are only tested:
+- Reading a command from its datagram, turning degrees into points, and handing on the right position, range or report.
+- Bringing each report from the journal, where it's saved, to the hunters' sets once and in order, even after a restart or if its request was stopped.
+- Giving the proved code the right time.
+- Turning its answer into the right reply or update, with the right text.
+
+The rules are numbered as in NOTES.md.
 
 | Rule | Proved | Only tested |
 |-|-|-|
-| 1. Exact sets | After any check-ins and reports, each subscriber's set is exactly the nearest marks that are standing, not found by them and in any range of theirs, at their present places, in order, with ties going to the lower number. | Turning degrees into points. That each saved report reaches the broker once and in order, even after a restart or if its request was stopped. |
-| 2. Safe radii | After any check-ins and reports, a check-in from anywhere within a subscriber's radius, with the same range, would give the same marks. A changed set or radius makes a new update due at once. | That a walk on the ground is no shorter than the line on the grid, over the poles and the date line too. That a radius is at least about half the gap to the next mark, or the gap to the range's edge if that's less, since the proof would allow 0. |
+| 1. Exact sets | After any check-ins and reports, your set is exactly the nearest standing marks that you haven't found, within your range if you gave one. They're at their present places, nearest first, and a tie on the grid goes to the lower number. | How closely the grid's order agrees with the order on the ground. |
+| 2. Safe radii | After any check-ins and reports, a check-in from anywhere within your radius, with the same range, would give the same marks, though perhaps in another order. If a report changes your set or narrows your radius, an update is due at once. | That a walk on the ground is no shorter than the line on the grid, over the poles and the date line too. That a radius is at least about half the gap to the next mark, or the gap to the range's edge if that's less, since the proof would allow 0. |
 | 3. Delayed positions | A position is refused as stale just when its number is no higher than one that has been accepted from that hunter, and then the broker changes nothing. A subscription is always at the newest position. | Refusing a position that was delayed across a restart, and that it can't change where updates go. |
-| 4. Copies | A report is queued for just the subscribers whose sets it touches. While they're subscribed, a copy leaves the queue only if it's counted in `MISSED`, or by an acknowledgment, which never settles a copy that its update lacked. An update has the oldest 8, and falls due again within 64 s until it's acknowledged. | That due updates are sent, on time and to the right address. That they're still sent when a backlog fills the memory. That copies stay in order. |
-| 5. Saved reports | An accepted report is in the journal, unless what it says was already so. A repeat adds nothing, and no entry is ever changed or removed. A confirmation is only written after the store's change has succeeded. | Keeping reports through crashes, power cuts and disk faults. Which new reports are refused, and with what reason. That the broker goes on working, and can restart, when its memory is full. |
-| 6. Tokens and addresses | A check-in, acknowledgment, report or lookup is only handed on in the name that its token belongs to, and only with a whole cookie for its sender's address and port, from a period that began in the last 10 minutes. A cookie is good for at least 5 minutes. Any other request gets at most one reply, which is no larger than it was. | That `hub` then uses that name and address, that the cookie's key is new at each start, that the gate is given the right time, that an old cookie differs from the good ones, and the rate limits. |
-| 7. Confirmed listings | A listing is only confirmed if the journal's latest word on that mark is then a listing or a correction at that place. | Whether the refusal is `gone` or `taken`. |
-| 8. Half-hour subscriptions | Every accepted check-in sets its subscription to end 30 minutes later, and nothing else moves that time. A sweep ends just the subscriptions whose time is up. | That sweeps take place, and that the broker is given the right time. |
+| 4. Copies | A report is queued for just the subscribers whose sets it touches. While you're subscribed, a copy waits until you acknowledge an update that had it, or it's counted in `MISSED`. That supposes that you only acknowledge updates that were sent. An update has the oldest 8, and falls due again within 64 s until it's acknowledged. | That due updates are sent, on time and to the right address. That they're still sent when a backlog fills the memory. That copies stay in order. |
+| 5. Saved reports | An accepted report is in the journal, unless what it says was already so. A repeat adds nothing, and no saved report is ever changed or removed. The code that saves a report only confirms it once the store says that it's saved. | Keeping reports through crashes, power cuts and disk faults. Which new reports are refused, and with what reason. That the broker goes on working, and can restart, when its memory is full. |
+| 6. Tokens and addresses | A check-in, acknowledgment, report or lookup is only handed on in the name that its token belongs to, and only with a whole cookie for its sender's address and port, from a period that began in the last 10 minutes. A cookie is good for at least 5 minutes. Any other request gets at most one reply, which is no larger than it was. | That the rest of the program keeps to that name and address, that the cookies' key is new at each start, that an old cookie differs from the good ones, and the rate limits. |
+| 7. Confirmed listings | A listing is only confirmed if the journal then has that mark standing at that place. | Whether the refusal is `gone` or `taken`. |
+| 8. Half-hour subscriptions | Every accepted check-in sets its subscription to end 30 minutes later, and nothing else moves that time. Each sweep for lapsed subscriptions ends just those whose time is up. | That sweeps take place. |
 | 9. Full memory | Nothing new is saved, of any kind or from anyone, unless the runtime said that there was room when that report was taken up. | That the room is enough, and that the reply is `ERR retry`. |
 | 10. Late reports | A report with a count only changes the journal if that count is the present one, which is then one higher. | That the counts outlast a restart, and that an old folder's reports count toward them. |
-| 11. Who changes what | A correction is only taken if the gate said that its token is a keeper's, and nothing else moves a mark or brings it back. Only a hunter's own recovery or retraction changes whether they've found a mark, even while it's destroyed. | Who's a keeper. |
-| 12. True confirmations | A report is only confirmed if the journal then says the same, and the journal accepts any that it already bears out. A lookup shows the journal's edition, state and, for a standing mark, place, with the asker's own find and tally. It saves nothing and subscribes nobody. | That a lookup takes in every confirmed report, and its place for a destroyed mark. |
-| 13. Ranges | After any check-ins and reports, no mark of a set is more meters away than the range of its hunter's latest accepted check-in, from there or from anywhere within the radius. A standing, unfound mark in range is only left out of a set that's full of marks that come before it. | That the range is read from the datagram and handed to the broker, and that a `MARK` line shows the meters that were compared with it. |
+| 11. Who changes what | A correction is only taken if its token was judged to be a keeper's, and nothing else moves a mark or brings it back. Only a hunter's own recovery or retraction changes whether they've found a mark, even while it's destroyed. | Who's a keeper. |
+| 12. True confirmations | A report is only confirmed if the journal then says the same, and the journal never refuses one that's already so. A lookup shows the journal's edition, state and, for a standing mark, place, with the asker's own find and tally. It saves nothing and subscribes nobody. | That a lookup takes in every confirmed report, and its place for a destroyed mark. |
+| 13. Ranges | After any check-ins and reports, no mark of your set is beyond the range of your latest accepted check-in, from there or from anywhere within your radius. A standing, unfound mark in range is only left out of a set that's full of marks that come before it. | That a `MARK` line shows the meters that were compared with it. |
 
 The proofs of rules 7, 9 and 12 suppose that every report in the journal is about a listed mark, and that no two reached the same edition or tally. That's proved of a new journal, and to be kept by every change, but isn't checked when a folder is opened.
 
 The limit of rule 6 is a cookie's window, since a cookie only shows that its holder was at that address in the last 10 minutes. So for that long, a hunter with a token can still subscribe an address that they've left, and its updates can go on for the subscription's 30 minutes, which makes 40 in all.
 
-It's also proved that one hunter's check-in, with any range, makes no difference to the broker's answer to another's, and that only a keeper's report can get past the check of its sender's rate. Who's a keeper, and what that check allows, is only tested. That copies don't show who made a report, and that positions, ranges and tokens stay out of the journal and the log, is only tested. Nothing checks what a reply's timing shows. The text of datagrams is only tested, apart from the sizes in rule 6.
+It's also proved that one hunter's check-in, with any range, makes no difference to the broker's answer to another's, and that every report is checked against its sender's rate of reports, unless they're a keeper. What that check allows is only tested. That copies don't show who made a report, and that positions, ranges and tokens stay out of the journal and the log, is only tested. Nothing checks what a reply's timing shows.
 
 Two things are checked at run time:
 - The store refuses a change that saves a listing twice, or any other report twice with one count.
