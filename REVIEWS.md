@@ -41,3 +41,60 @@ README.md or NOTES.md allows all but the last of these. Each was seen, and could
 9. **METERS and RANGE go through the Earth.** `AT 1 -10 -170 13000000` gets a mark at `10.001 10`, which is 20,000 km away on the ground.
 10. **Updates outlast the cookie.** They still went to an address 29 minutes after its only check-in, as rule 6 allows. So a hunter with a token can draw them to an address that they've left.
 11. **After a crash, a journal that has been cut short still opens.** With half of data/state.1 gone, the broker started with 90 of its 200 confirmed marks, and only logged that 33 bytes were torn. After a clean stop, it refuses such a folder. This is the store library's way.
+
+## 2027-01-09, a second review, at f3b1b2d
+Four bugs. The first three need memory to run short, and were seen with small limits or large crowds. No confirmed report was lost. The last review's findings weren't tried again.
+
+### What was tried
+All of it was on the built program, over real sockets, with `--nearest 5` unless it says otherwise.
+- **Memory:** crowds that check in, fall behind and lapse once it's short, watched for 40 minutes by the real clock. Restarts of a full broker whose marks had been piled on a few spots, and then moved or destroyed, all worked. So did README.md's allowance of 100 KB for each hunter who falls behind.
+- **Versions:** a folder of 326,667 reports, passed back and forth among this build and two older ones, after kills and clean stops. Signals during startup.
+- **Disk:** syncs that take 6 s, and one that fails.
+- **Hunters:** 300,000 subscribers, one hunter with 30,000 finds, the highest position number, and a keeper who checks in during an import.
+
+Listening on every interface wasn't tried, since this review kept to the loopback address.
+
+### Bug 1: the broker saves more than it can hold, and then can't start
+**Input,** with `STET_MEMORY=24M`:
+1. A keeper lists marks 0 to 19, with mark `i` at latitude `51.5 + 0.001 * i` and longitude 0.
+2. 1,000 hunters each send `AT 1 51.5 0`, acknowledge it, and go quiet.
+3. The keeper moves mark 0 a hundred times, one by one: `CORRECTED 0 51.5000001 0 0`, `CORRECTED 0 51.5000002 0 1`, and so on. The first 33 get `OK`, and the rest no reply.
+4. The keeper imports a catalog, at about 400 listings a second and without waiting for each `OK`, until `ERR retry` comes. Mark `1000 + i` is at latitude `37 + 0.006 * (i div 1000)` and longitude `-9 + 0.01 * (i mod 1000)`.
+5. Stop the broker with SIGTERM, and start it with the same limit.
+
+**Right answer:** `ERR retry` while there's still room for what has been saved, and a broker that starts. That's rule 9, and README.md says that a full broker goes on working and can restart. Without steps 2 and 3, `ERR retry` comes after about 55,000 listings, and it does restart.
+
+**What it did:** for 7 minutes it saved listings without answering them, about 168,000 in all. Every start then ended with code 101 and `Panic … "the shared state can't grow, because the process is near its memory limit"`. The folder didn't open with 44M either, but did with 48M. That happened in three runs of three, and in one with 40M. In one with 48M and 2,000 hunters, the import was answered and the restart worked.
+
+It didn't recover without a restart either. After step 4, the crowd checked in and acknowledged all their copies, and a minute later reports still got no reply. `LOOK 100000` showed a mark standing at `37.594 -9`, but a check-in on that spot was given marks 1,695 km away.
+
+### Bug 2: when a crowd's subscriptions run out on a full broker, it stops sending updates
+**Input,** with `STET_MEMORY=32M`:
+1. Keepers list marks until `ERR retry`, which is about 66,000. Mark `i` is at latitude `44 + 0.004 * (i div 1000)` and longitude `6 + 0.006 * (i mod 1000)`.
+2. 8,000 hunters each send `AT 1 44 6`, within a second or two. Each gets a set, acknowledges it, and goes quiet.
+3. After 31 minutes, another hunter checks in at `44.04 9`, and doesn't acknowledge the reply.
+
+**Right answer:** the crowd's subscriptions end, and that hunter's update is sent again after 1 s, as NOTES.md says. README.md says that when memory is full, "everything else goes on working". Nobody here was behind with their copies.
+
+**What it did:** the update was sent again at minute 29, but not at any try from minute 31 to minute 40, when the run ended. The log had `a sweep was stopped: "the work ran out of memory"` four times a second for all that time. The same happened with 24M and about 5,400 hunters, and with 100M and about 27,000. With 400M, a million marks and 10,000 hunters, which isn't full, it didn't.
+
+### Bug 3: a full broker stops answering new hunters
+**Input:** step 1 of bug 2, and then 10,000 hunters each send `AT 1 44 6` and acknowledge it.
+
+**Right answer:** a set for each, by the same sentence of README.md, which only asks for more memory for hunters who fall behind. At the least, a refusal.
+
+**What it did:** after 8,192 hunters, each new one's check-in got no reply, and the log had the panic from bug 1. New hunters still got none 10 minutes after the crowd's subscriptions should have ended. Failures began at about 4,600 hunters with 24M, and with `--nearest 10`, at 19,000 with 100M and 96,000 with 400M.
+
+### Bug 4: a keeper who sends reports too fast can't check in
+**Input:** a keeper sends 2,000 new listings a second. From the third second on, they also check in twice a second.
+
+**Right answer:** half of the listings get `ERR busy`, and each check-in gets a set. README.md gives the keeper's rate and everyone else's, and then says that a report beyond it "doesn't hold back your check-ins and acknowledgments". At 1,000 listings a second, all 40 check-ins got a set.
+
+**What it did:** all 40 check-ins got `ERR busy`. NOTES.md's limit of 1,000 requests a second allows that, so it may be README.md that's wrong.
+
+### Gaps for the owner to decide
+README.md or NOTES.md allows each of these. Each was seen, and could hurt a user.
+1. **Quiet phones in one place can hold up reports everywhere for half an hour.** With 400M, a million marks and 10,000 quiet hunters on one spot, the 34th correction to a mark of their set got no reply. Nor did listings 240 km away, until the crowd's subscriptions ended. With 3,000 hunters, it was the 129th. README.md says that reports "may have to wait", but not that they get no `ERR retry`.
+2. **While reports wait, sets and lookups disagree.** After step 3 of bug 1, `DESTROYED 19` got no reply, and `LOOK 19` said `DESTROYED`. A check-in at `51.519 0` was still given mark 19, with no warning.
+3. **One wrong position number shuts a hunter out until a restart.** After `AT 9223372036854775807 1 1`, a lower number gets `STALE`, and a higher one `ERR syntax`.
+4. **Delayed positions use up a hunter's check-ins.** After 25 old positions came at once, a new one got `ERR busy`. It has to be sent again a moment later.
