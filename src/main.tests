@@ -482,6 +482,36 @@ test "mistakes in an old folder are put right, and no late report brings them ba
   })
 }
 
+test "a report that overtakes the one that it undoes is refused, and can be sent again" {
+  with_scarce_marks(() => {
+    (ann, bob, kim) = (connect("ann"), connect("bob"), connect("kim"))
+    expect kim.send("LISTED 7 20 20") == "OK LISTED 7\n"
+    bob.expect_replies([
+      ("RETRACTED 7 1", "ERR changed RETRACTED 7 1"),
+      ("RECOVERED 7", "OK RECOVERED 7"),
+      ("RETRACTED 7 1", "OK RETRACTED 7 1"),
+      ("RETRACTED 7 1", "OK RETRACTED 7 1"),
+      ("RETRACTED 7 2", "OK RETRACTED 7 2"),
+      ("RETRACTED 7 3", "ERR changed RETRACTED 7 3"),
+      ("LOOK 7", "INFO 7 20 20 STANDING 0 UNFOUND 2"),
+    ])
+
+    kim.expect_replies([
+      ("CORRECTED 7 20 20 1", "ERR changed CORRECTED 7 1"),
+      ("CORRECTED 7 20 20", "OK CORRECTED 7"),
+    ])
+    ann.expect_replies([
+      ("RECOVERED 7", "OK RECOVERED 7"),
+      ("DESTROYED 7", "OK DESTROYED 7"),
+      ("RECOVERED 7 1", "OK RECOVERED 7 1"),
+      ("RECOVERED 7 2", "ERR gone RECOVERED 7 2"),
+      ("DESTROYED 7 2", "ERR changed DESTROYED 7 2"),
+    ])
+    expect kim.send("CORRECTED 7 20 20 1") == "OK CORRECTED 7 1\n"
+    expect ann.send("LOOK 7") == "INFO 7 20 20 STANDING 2 FOUND 1\n"
+  })
+}
+
 // ## Looking a mark up
 
 test "a lookup shows the mark, and only the asker's own find" {
