@@ -151,7 +151,11 @@ fn World.take_random_step(edit self, edit rng: random.Rng, step: PositionNumber)
     1..=3 => {
       // Half of the reports are about a few marks, so that those change again and again.
       mark = MarkNumber(rng.below([3, 40][rng.below(2)]))
-      @in_flight.push(:report(phone, @model.report(@phones[phone].name, mark, event)))
+      var report = @model.report(@phones[phone].name, mark, event)
+
+      // A phone may count a report of its own that's still on its way.
+      if event is not :listed(_) and rng.below(5) == 0 { report.count += 1 }
+      @in_flight.push(:report(phone, report))
     }
     4 => @tick(2s)
     else => {

@@ -149,6 +149,9 @@ pub fn Journal.record(edit self, hunter: Str, report: Report) fails Refusal {
     succeeds and identical(self, old self)
   }
 
+  // One whose count is higher than the present one is never accepted.
+  claim if succeeds { not (old self).is_behind(hunter, report) }
+
   // If it's news, it's then in the journal, and one that was there already never counts twice.
   claim if succeeds {
     (old self).bears_out(hunter, report) or @holds(hunter, report)

@@ -80,13 +80,14 @@ pub fn Model.refusal(self, hunter: Str, report: Report) -> Str? {
     return if event is :listed(_) { none } else { "unknown" }
   }
 
-  if @shows(hunter, report) { return none }
+  present = @report(hunter, mark, event).count
+  if @shows(hunter, report) and count <= present { return none }
   if event is :listed(place) {
     return if @places.get(mark) == place { "gone" } else { "taken" }
   }
 
   if event is :recovered and @destroyed.has(mark) { return "gone" }
-  if count != @report(hunter, mark, event).count { "changed" } else { none }
+  if count != present { "changed" } else { none }
 }
 
 pub fn Model.status(self, hunter: Str, mark: MarkNumber) -> Status? {
