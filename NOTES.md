@@ -15,7 +15,7 @@ There are none.
 9. When memory is full, every new report is put off.
 10. A report with an old edition or tally never changes anything, however late it comes, even after a restart.
 11. Only a keeper can move a mark or bring it back, and only I can change whether I've found it.
-12. `OK` is only sent if what the report says was so once it had been handled.
+12. `OK` is only sent if what the report says was so once it had been handled, and never if its count was higher than the present one.
 13. I'm never given a mark that's beyond my range, and one that's in range is only left out if my set is full of marks that come before it.
 
 ## Other rules
@@ -35,7 +35,7 @@ There are none.
 - A backlog goes out 8 copies at a time, each quarter of a second. So of 300 reports that touch a set at once, even a hunter who loses no datagrams misses 44. The set itself isn't delayed.
 - Up to 256 copies wait for a hunter. After that the oldest is dropped, and `MISSED` counts the drops since the subscription began. That includes a copy that arrived but wasn't acknowledged in time, so it can be too high, but never too low.
 - A report that would only widen a radius sends no update.
-- Requests that are on their way together may be handled in any order. So wait for a listing's `OK` before you report on that mark, or you may get `ERR unknown`. Wait for a find's `OK` before you retract it, too, or the retraction may get `OK` first, as already so, and the find then stand.
+- Requests that are on their way together may be handled in any order. So wait for a listing's `OK` before you report on that mark, or you may get `ERR unknown`. A report that overtakes the one before it gets `ERR changed` or `ERR gone`, and can be sent again once that one has its `OK`.
 - A cookie's age is judged when its request is taken up, by a clock that changing the date doesn't move. Using a cookie doesn't renew it.
 - A hunter has one subscription, at the address of their newest position.
 - A hunter may send 1,000 requests a second. Check-ins are limited to 5 a second, after a burst of 20. Beyond that, the reply is `ERR busy`.

@@ -52,7 +52,7 @@ Datagrams come late or twice, so a report says what its sender knew. A mark's *e
 
 1. `ERR keeper`, for a correction from someone who isn't one.
 2. `ERR unknown`, if there's no such mark.
-3. `OK`, if what it says is already so, whatever its count. Nothing is saved or copied.
+3. `OK`, if what it says is already so, and its count is no higher than the present one. Nothing is saved or copied.
 4. `ERR gone`, for a find of a destroyed mark.
 5. `ERR changed`, if its count isn't the present one. `LOOK` gives that.
 6. `OK`, once it's on disk. The count is then one higher.
@@ -99,7 +99,7 @@ The rules are numbered as in NOTES.md.
 | 9. Full memory | Nothing new is saved, of any kind or from anyone, unless the runtime said that there was room when that report was taken up. | That the room is enough, and that the reply is `ERR retry`. |
 | 10. Late reports | A report with a count only changes the journal if that count is the present one, which is then one higher. | That the counts outlast a restart, and that an old folder's reports count toward them. |
 | 11. Who changes what | A correction is only taken if its token was judged to be a keeper's, and nothing else moves a mark or brings it back. Only a hunter's own recovery or retraction changes whether they've found a mark, even while it's destroyed. | Who's a keeper. |
-| 12. True confirmations | A report is only confirmed if the journal then says the same, and the journal never refuses one that's already so. A lookup shows the journal's edition, state and, for a standing mark, place, with the asker's own find and tally. It saves nothing and subscribes nobody. | That a lookup takes in every confirmed report, and its place for a destroyed mark. |
+| 12. True confirmations | A report is only confirmed if the journal then says the same, and never if its count is higher than the present one. The journal refuses no other that's already so. A lookup shows the journal's edition, state and, for a standing mark, place, with the asker's own find and tally. It saves nothing and subscribes nobody. | That a lookup takes in every confirmed report, and its place for a destroyed mark. |
 | 13. Ranges | After any check-ins and reports, no mark of your set is beyond the range of your latest accepted check-in, from there or from anywhere within your radius. A standing, unfound mark in range is only left out of a set that's full of marks that come before it. | That a `MARK` line shows the meters that were compared with it. |
 
 The proofs of rules 7, 9 and 12 suppose that every report in the journal is about a listed mark, and that no two reached the same edition or tally. That's proved of a new journal, and to be kept by every change, but isn't checked when a folder is opened.

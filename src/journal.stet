@@ -143,10 +143,11 @@ fn count_after(report: Report?) -> Int { Int((report else return 0).count) + 1 }
 pub fn Journal.record(edit self, hunter: Str, report: Report) fails Refusal {
   claim if (old self).is_valid() { @is_valid() }
 
-  // A report is only accepted if what it says is then so. If it was already so, it's accepted.
+  // A report is only accepted if what it says is then so. If it was already so, it's accepted,
+  // unless its count is too high.
   claim if (old self).is_valid() and succeeds { @bears_out(hunter, report) }
   claim if (old self).is_valid() and (old self).bears_out(hunter, report) {
-    succeeds and identical(self, old self)
+    (succeeds or (old self).is_behind(hunter, report)) and identical(self, old self)
   }
 
   // One whose count is higher than the present one is never accepted.
@@ -182,31 +183,21 @@ pub fn Journal.is_news(self, hunter: Str, report: Report) -> Bool fails Refusal 
     return true
   }
 
-  present_count = match report.event {
+  (is_so, present_count) = match report.event {
     :listed(place) => {
       if place != status.place { fail :taken }
       if status.is_destroyed { fail :gone }
       return false
     }
-    :recovered => {
-      if status.is_found { return false }
-      if status.is_destroyed { fail :gone }
-      status.tally
-    }
-    :retracted => {
-      if not status.is_found { return false }
-      status.tally
-    }
-    :destroyed => {
-      if status.is_destroyed { return false }
-      status.edition
-    }
-    :corrected(place) => {
-      if not status.is_destroyed and place == status.place { return false }
-      status.edition
-    }
+    :recovered => (status.is_found, status.tally)
+    :retracted => (not status.is_found, status.tally)
+    :destroyed => (status.is_destroyed, status.edition)
+    :corrected(place) => (not status.is_destroyed and place == status.place, status.edition)
   }
 
+  // A higher count means that it has overtaken a report that will make it untrue.
+  if is_so and report.count <= present_count { return false }
+  if report.event is :recovered and status.is_destroyed { fail :gone }
   if report.count != present_count { fail :changed }
   true
 }

@@ -237,7 +237,7 @@ test "a refusal names the report and the reason" {
   })
 }
 
-test "a report needs the present count, unless it's already so, and its reply ends with its own" {
+test "a report needs the present count, or a lower one if it's already so, and its reply has it" {
   with_server(() => {
     (ann, bo) = (connect("ann"), connect("bo"))
     expect ann.send("RECOVERED 7 1") == "ERR unknown RECOVERED 7 1\n"
@@ -245,10 +245,12 @@ test "a report needs the present count, unless it's already so, and its reply en
     for report in ["RECOVERED 7", "DESTROYED 7"] {
       expect ann.send("{report} 1") == "ERR changed {report} 1\n"
       expect ann.send("{report} 0") == "OK {report}\n"
-      expect ann.send("{report} 5") == "OK {report} 5\n"
+      expect ann.send("{report} 1") == "OK {report} 1\n"
+      expect ann.send("{report} 5") == "ERR changed {report} 5\n"
     }
 
-    expect ann.send("RECOVERED 7 2") == "OK RECOVERED 7 2\n"
+    expect ann.send("RECOVERED 7 1") == "OK RECOVERED 7 1\n"
+    expect ann.send("RECOVERED 7 2") == "ERR gone RECOVERED 7 2\n"
     expect bo.send("RECOVERED 7 2") == "ERR gone RECOVERED 7 2\n"
     expect stored_rows("entries").size == 3
   })

@@ -76,13 +76,16 @@ def try_each_report(client, hunter, mark):
     assert client.ask(hunter, "LISTED 1 -40 170") == "OK LISTED 1\n"
     assert client.ask(hunter, "LISTED 3 -40 170") == "ERR gone LISTED 3\n"
     assert client.ask(hunter, "RECOVERED 2") == "ERR unknown RECOVERED 2\n"
-    assert client.ask(hunter, "RETRACTED 1 7") == "OK RETRACTED 1 7\n"
+    assert client.ask(hunter, "RETRACTED 1") == "OK RETRACTED 1\n"
+    assert client.ask(hunter, "RETRACTED 1 7") == "ERR changed RETRACTED 1 7\n"
+    assert client.ask(hunter, "RECOVERED 3 7") == "ERR gone RECOVERED 3 7\n"
     assert client.ask(hunter, "DESTROYED 1 7") == "ERR changed DESTROYED 1 7\n"
     assert client.ask(hunter, "LOOK 3") == "INFO 3 -40 170 DESTROYED 1 UNFOUND 0\n"
     reports = [f"RECOVERED {mark}", f"DESTROYED {mark + 1}", f"LISTED {mark + 1_000} -40 170",
                f"RETRACTED {mark + 2_000} 1"]
     if hunter < HUNTERS:
-        assert client.ask(hunter, "CORRECTED 1 -40 170 7") == "OK CORRECTED 1 7\n"
+        assert client.ask(hunter, "CORRECTED 1 -40 170") == "OK CORRECTED 1\n"
+        assert client.ask(hunter, "CORRECTED 1 -40 170 7") == "ERR changed CORRECTED 1 7\n"
         reports.append(f"CORRECTED {mark + 3_000} -40 170")
     return all([client.ask(hunter, report) == f"ERR retry {report.removesuffix(' -40 170')}\n"
                 for report in reports])
