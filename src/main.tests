@@ -1182,6 +1182,22 @@ test "a report that's saved though its request was stopped still reaches the set
   })
 }
 
+test "a set takes in a report that a lookup has shown, though the report's request was stopped" {
+  with_server(() => {
+    list_row()
+    (ann, cy) = (connect("ann"), connect("cy"))
+
+    // Some of these leave no time for a sweep to find it.
+    wait(each(0ms, 100ms, 200ms))
+    _ = simulate(
+      replay: "task_panic(Disk.sync_yielding, 1)",
+      () => cy.send("DESTROYED 1", limit: 20ms),
+    )
+    expect ann.send("LOOK 1", limit: 1ms) == "INFO 1 0 0.001 DESTROYED 1 UNFOUND 0\n"
+    expect numbers_in(ann.check_in("1 0 0")) == [2, 3]
+  })
+}
+
 test "whatever fails, a report is copied just if it was saved, unless the broker restarts" {
   with_server(() => {
     list_row()
