@@ -8,6 +8,7 @@ import system
 import tasks
 import server/config
 import server/saved_state
+import ./broker { Broker }
 import ./gate { Gate }
 import ./hub
 import ./journal { database }
@@ -31,6 +32,9 @@ claim before server.submit(hunter, _) inside server.respond {
 claim before server.look_up(hunter, _) inside server.respond {
   Gate.admit returned :admitted(hunter)
 }
+
+// No set is worked out until the broker has taken in the journal, which is what lookups show.
+claim before Broker.check_in(_, _, _, _, _, _) inside server.respond { hub.catch_up returned _ }
 
 // There's no other way to change the broker or the journal.
 claim never uses shared_state.change except [
