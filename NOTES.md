@@ -17,6 +17,7 @@ There are none.
 11. Only a keeper can move a mark or bring it back, and only I can change whether I've found it.
 12. `OK` is only sent if what the report says was so once it had been handled, and never if its count was higher than the present one.
 13. I'm never given a mark that's beyond my range, and one that's in range is only left out if my set is full of marks that come before it.
+14. My check-in's set takes in every report that `LOOK` had shown, or that had been confirmed, before I sent it.
 
 ## Other rules
 - Any hunter may list, recover or destroy any mark, and one report is enough.

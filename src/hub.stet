@@ -60,6 +60,7 @@ pub fn check_in(
   place: Place,
   range: Range?,
 ) -> Update {
+  catch_up()  // A report may have been saved, and looked up, before its own task gets this far.
   now = Clock.monotonic()
   shared_state.change(Hub, (state, _) => {
     state.broker.check_in(hunter, position, place, range, now)
