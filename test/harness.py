@@ -1,5 +1,7 @@
 """Starts the built broker and talks to it, for the scripts beside this file."""
+import contextlib
 import os
+import shutil
 import socket
 import subprocess
 import time
@@ -19,16 +21,29 @@ def write_hunters(keepers, others=0):
                         for hunter in range(keepers + others))
 
 
-def start(data="data", **settings):
+def start(data="data", nearest=SET_SIZE, **settings):
     """The settings are added to the broker's environment."""
     began = time.time()
     server = subprocess.Popen(
         [os.environ["PROGRAM"], "--listen", f"127.0.0.1:{PORT}", "--hunters", "hunters",
-         "--data", data, "--nearest", str(SET_SIZE)],
+         "--data", data, "--nearest", str(nearest)],
         env=os.environ | settings, stdout=subprocess.PIPE, text=True)
     assert server.stdout.readline().startswith("listening on"), "the broker didn't start"
     print(f"started in {time.time() - began:.1f} s")
     return server
+
+
+@contextlib.contextmanager
+def running(is_new=True, **settings):
+    """A broker that's killed afterward. Unless it's new, it has the folder of the one before."""
+    if is_new:
+        shutil.rmtree("data", ignore_errors=True)
+    broker = start(**settings)
+    try:
+        yield broker
+    finally:
+        broker.kill()
+        broker.wait()
 
 
 def clock_of(broker):
