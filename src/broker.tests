@@ -1,4 +1,6 @@
 import random
+import ./effort { steps_of }
+import ./ground
 import ./journal { Event, Journal, MarkNumber }
 import ./model { Model, random_grid, random_range }
 import ./place { Degrees, Latitude, Longitude }
@@ -14,6 +16,38 @@ test "a subscription lapses half an hour after its check-in, and a delayed one c
   expect broker.sweep(start + 40m).is_empty()
   expect broker.check_in("ann", 4, origin, none, start + 1h) fails Stale { newest: 5 }
   expect broker.sweep(start + 1h).is_empty()
+}
+
+// ## What a report costs
+
+fn Broker.take_in(edit self, hunter: Str, mark: Int, event: Event) {
+  @apply(Entry { hunter, report: Report { mark: MarkNumber(mark), event } }, Clock.monotonic())
+}
+
+// The marks are within 100 km of the center. The hunter is among them, or up to 20,000 km away, and
+// may have found all but a few.
+test "a report that doesn't touch a set costs little, wherever its subscriber is" (seed: u32) {
+  var rng = random.new(seed), alone = Broker(SetSize(1 + rng.below(10)))
+  center = rng.choice(ground.landmarks) else panic("there are landmarks")
+  places = List.filled_by(400, _ => ground.walk(center, 360.0 * rng.float(), 1e5 * rng.float()))
+  for mark in 0..300 { alone.take_in("kim", mark, :listed(places[mark])) }
+  for mark in 0..[0, 150, 290][rng.below(3)] { alone.take_in("ann", mark, :recovered) }
+
+  from = ground.walk(center, 360.0 * rng.float(), [0.0, 5e4, 1e6, 2e7][rng.below(4)])
+  var watched = copy alone
+  watched.check_in("ann", 1, from, random_range(edit rng, from, places), Clock.monotonic())
+  for unused in 300..400 {
+    place = places[unused]
+    events: [Event] = [:listed(place), :corrected(place), :destroyed, :recovered, :retracted]
+    event = events[rng.below(events.size)]
+    mark = if event is :listed(_) { unused } else { rng.below(300) }
+
+    was_in_set = watched.subscriptions.at("ann").view.has(MarkNumber(mark))
+    extra = steps_of(() => watched.take_in("kim", mark, event))
+      - steps_of(() => alone.take_in("kim", mark, event))
+    is_in_set = watched.subscriptions.at("ann").view.has(MarkNumber(mark))
+    if not was_in_set and not is_in_set { expect extra < 10_000 }
+  }
 }
 
 // ## Against the plain model
