@@ -35,12 +35,12 @@ There are none.
 - Updates that a report causes go out within a quarter of a second. An unacknowledged one is sent again after 1 s, and then at doubling intervals of up to 64 s.
 - A backlog goes out 8 copies at a time, each quarter of a second. So of 300 reports that touch a set at once, even a hunter who loses no datagrams misses 44. The set itself isn't delayed.
 - Up to 256 copies wait for a hunter. After that the oldest is dropped, and `MISSED` counts the drops since the subscription began. That includes a copy that arrived but wasn't acknowledged in time, so it can be too high, but never too low.
-- A report that would only widen a radius sends no update.
+- A report that would only widen a radius sends no update. One that narrows it only does so as far as its own mark calls for, so a check-in from the same place may give another radius.
 - Requests that are on their way together may be handled in any order. So wait for a listing's `OK` before you report on that mark, or you may get `ERR unknown`. A report that overtakes the one before it gets `ERR changed` or `ERR gone`, and can be sent again once that one has its `OK`.
 - A cookie's age is judged when its request is taken up, by a clock that changing the date doesn't move. Using a cookie doesn't renew it.
 - A hunter has one subscription, at the address of their newest position.
 - A hunter may send 1,000 requests a second. Check-ins are limited to 5 a second, after a burst of 20. Beyond that, the reply is `ERR busy`.
 - A report that gets `ERR busy` counts toward neither the hunter's reports nor their requests. A correction that gets `ERR keeper` counts toward both, so beyond the rate it gets `ERR busy` instead. A `LOOK`, or a command that gets `ERR syntax`, only counts as a request. A restart gives everyone a full allowance.
 - If a hunter has several lines in the file, each token is a keeper's or not by the number on its own line.
-- Each report is worked through for every set that it touches, and nobody is answered meanwhile. So a keeper's burst, or those of many hunters at once, can still hold everyone up for seconds.
+- Each report is worked through for every set that it touches, and nobody is answered meanwhile. That takes up to 10 ms for a set on the far side of the Earth from its marks. So one report that touches many distant sets, a keeper's burst, or those of many hunters at once, can hold everyone up for seconds. A report that touches nobody's set is quick, wherever the subscribers are.
 - A datagram gets no reply if it's under 24 bytes, over 512, or isn't a token of at least 16 bytes, a cookie and a command.

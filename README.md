@@ -70,7 +70,7 @@ An update is one datagram, and always has the whole set:
     MISSED COUNT                   only if copies have been dropped
     REPORT NUMBER DESTROYED MARK   for up to 8 copies, each as its command was written, less any count
 
-- RADIUS is in meters on the ground, around the position that the update names. Check in when you're further than that from it. With no range, it's 20000000 if there's no other mark for you to find. With one, it also ends before a mark could leave or join your set by crossing the range. It's always safe, but may not be the widest that is. It's 0 if less than a meter might change the set, or if the last mark shares its spot with eight more.
+- RADIUS is in meters on the ground, around the position that the update names. Check in when you're further than that from it. With no range, it's 20000000 if there's no other mark for you to find. With one, it also ends before a mark could leave or join your set by crossing the range. It's always safe, but may not be the widest that is. It's 0 if less than a meter might change the set, and may be if the last mark shares its spot with eight more.
 - The broker sends a new revision when a report touches your set or narrows your radius, and repeats it until you acknowledge it. Acknowledge every update, and show the one with the highest POSITION, and then REVISION.
 - A copy comes in each update until one of them is acknowledged. Their numbers only go up, so skip those that you've seen.
 - Behind a NAT, an update only gets through while the NAT remembers you. Its copies come with your next check-in, if you're still subscribed.

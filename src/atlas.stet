@@ -27,7 +27,7 @@ fn rank(from: Point, mark: Mark) -> (Int, MarkNumber) {
   (squared_distance(from, mark.point), mark.number)
 }
 
-fn is_nearer(from: Point, a: Mark, b: Mark) -> Bool {
+pub fn is_nearer(from: Point, a: Mark, b: Mark) -> Bool {
   claim result == precedes(from, a, b)
 
   rank(from, a) < rank(from, b)

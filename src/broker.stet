@@ -3,7 +3,7 @@ part proofs/broker
 
 import shared_state { Table, Visitor }
 import ./atlas { Mark }
-import ./catalog { Catalog }
+import ./catalog { Catalog, News }
 import ./journal { Entry, Report }
 import ./place { Place }
 import ./space { Point }
@@ -218,9 +218,28 @@ pub fn Broker.apply(edit self, entry: Entry, now: MonotonicTime) {
     }
   }
 
-  hunters = @hunters_near(entry)
+  news = News(entry)
   @entries_applied += 1
   @catalog.apply(entry)
+  hunters = hunters_affected(@subscriptions, @catalog, news, @set_size)
+  prove every hunter: Text {
+    if @subscriptions.get(hunter) is some(subscription) and not hunters.has(hunter) {
+      not subscription.view.has(entry.report.mark)
+        and @catalog.bears_out(hunter, subscription.view, @set_size)
+    }
+  } by {
+    if @subscriptions.get(hunter) is some(subscription) {
+      catalog.view_outlasts_news(
+        (old self).catalog,
+        @catalog,
+        news,
+        hunter,
+        subscription.view,
+        @set_size,
+      )
+    }
+  }
+
   report_copy = ReportCopy { number: @entries_applied, report: entry.report }
   for hunter in hunters {
     invariant every other: Text {
@@ -242,7 +261,15 @@ pub fn Broker.apply(edit self, entry: Entry, now: MonotonicTime) {
     }
 
     edit subscription = @subscriptions.at_to_edit(hunter)
-    view = @catalog.view_for(hunter, subscription.view.from, subscription.view.range, @set_size)
+    view = @catalog.view_after(news, hunter, subscription.view, @set_size)
+    proof catalog.view_outlasts_news(
+      (old self).catalog,
+      @catalog,
+      news,
+      hunter,
+      subscription.view,
+      @set_size,
+    )
     proof catalog.view_outlasts_report(
       (old self).catalog,
       @catalog,
@@ -256,47 +283,26 @@ pub fn Broker.apply(edit self, entry: Entry, now: MonotonicTime) {
   }
 }
 
-// Those whose set or radius the report might affect. Losing a mark from outside a set can only make
-// its radius safer.
-fn Broker.hunters_near(self, entry: Entry) -> Set<Text> {
+// Those whose set or radius the report might change.
+fn hunters_affected(
+  subscriptions: Table<Text, Subscription>,
+  after: Catalog,
+  news: News,
+  size: SetSize,
+) -> Set<Text> {
   claim every hunter: Text {
-    if @subscriptions.get(hunter) is some(subscription) and not result.has(hunter) {
-      match entry.report.event {
-        :listed(place) => not subscription.view.reaches(space.point_at(place))
-        :recovered | :destroyed => not subscription.view.has(entry.report.mark)
-        :retracted => not subscription.view.has(entry.report.mark) and hunter != entry.hunter
-        :corrected(place) => not subscription.view.has(entry.report.mark)
-          and not subscription.view.reaches(space.point_at(place))
-      }
+    if subscriptions.get(hunter) is some(subscription) and not result.has(hunter) {
+      after.radius_after(news, hunter, subscription.view, size) == subscription.view.radius
     }
   }
 
-  mark = entry.report.mark
-  match entry.report.event {
-    :listed(place) => {
-      point = space.point_at(place)
-      @hunters_whose((_, view) => view.reaches(point))
-    }
-    :recovered | :destroyed => @hunters_whose((_, view) => view.has(mark))
-    :retracted => @hunters_whose((hunter, view) => view.has(mark) or hunter == entry.hunter)
-    :corrected(place) => {
-      point = space.point_at(place)
-      @hunters_whose((_, view) => view.has(mark) or view.reaches(point))
-    }
-  }
-}
-
-fn Broker.hunters_whose(self, matches: pure fn(Text, View) -> Bool uses nothing) -> Set<Text> {
-  claim every hunter: Text {
-    if @subscriptions.get(hunter) is some(subscription) and matches(hunter, subscription.view) {
-      result.has(hunter)
-    }
-  }
-
-  hunters = @subscriptions.keys_where((hunter, subscription) => matches(hunter, subscription.view))
+  hunters = subscriptions.keys_where(
+    (hunter, subscription) => after.radius_after(news, hunter, subscription.view, size)
+      != subscription.view.radius
+  )
   prove every hunter: Text {
-    if @subscriptions.get(hunter) is some(subscription) and matches(hunter, subscription.view) {
-      hunters.has(hunter)
+    if subscriptions.get(hunter) is some(subscription) and not hunters.has(hunter) {
+      after.radius_after(news, hunter, subscription.view, size) == subscription.view.radius
     }
   }
 

@@ -3,10 +3,10 @@ part proofs/catalog
 
 import shared_state { Table, Visitor }
 import ./atlas { accounts_for, Atlas, is_ranking, Mark, precedes }
-import ./journal { Entry, MarkNumber }
+import ./journal { Entry, MarkNumber, Report }
 import ./place { Place }
 import ./space { Point }
-import ./view { Range, SetSize, View }
+import ./view { Radius, Range, SetSize, View }
 
 pub type Catalog {
   atlas: Atlas,                      // the marks that are still standing
@@ -91,13 +91,17 @@ pub spec fn Catalog.has_applied_to_finds(self, before: Catalog, entry: Entry) ->
   }
 }
 
-pub fn Catalog.apply(edit self, entry: Entry) {
-  claim @has_applied(old self, entry) and @has_applied_to_finds(old self, entry)
-  claim every other: Mark {
-    if entry.report.event is :listed(_) and (old self).atlas.has(other) {
+// It's `before` with just that entry applied, and if that's a listing, its number was new.
+pub spec fn Catalog.follows(self, before: Catalog, entry: Entry) -> Bool {
+  @has_applied(before, entry) and @has_applied_to_finds(before, entry) and every other: Mark {
+    if entry.report.event is :listed(_) and before.atlas.has(other) {
       other.number != entry.report.mark
     }
   }
+}
+
+pub fn Catalog.apply(edit self, entry: Entry) {
+  claim @follows(old self, entry)
 
   // A number is only ever listed once, so only a correction moves a mark or brings it back.
   claim if entry.report.event is :listed(_) { (old self).listed.get(entry.report.mark) is none }
@@ -131,21 +135,54 @@ pub fn Catalog.apply(edit self, entry: Entry) {
 // The view's set is exactly the hunter's nearest marks in range, in order. Anywhere within its
 // radius, they're still in range, and no other mark belongs among them.
 pub spec fn Catalog.bears_out(self, hunter: Text, view: View, size: SetSize) -> Bool {
-  is_ranking(view.marks, view.from, size)
-    and view.stays_in_range()
-    and view.has_safe_horizon(size)
-    and (every mark in view.marks { @offers(hunter, mark) })
-    and every to: Point {
-      every mark: Mark {
-        if view.covers(to) and @offers(hunter, mark) { view.is_fair_to(mark, to, size) }
-      }
+  view.is_sound(size) and (every mark in view.marks { @offers(hunter, mark) }) and every to: Point {
+    every mark: Mark {
+      if view.covers(to) and @offers(hunter, mark) { view.is_fair_to(mark, to, size) }
     }
+  }
 }
 
 pub fn Catalog.view_for(self, hunter: Text, from: Point, range: Range?, size: SetSize) -> View {
   claim result.from == from and result.range == range and @bears_out(hunter, result, size)
 
   view.survey(@atlas, from, range, size, mark => not @found.has((hunter, mark)))
+}
+
+// An entry, with any mark that it lists or moves, whose point is worked out once for everyone.
+pub type News { pub readonly entry: Entry, arrival: Mark? }
+  claim match @entry.report.event {
+    :listed(place) | :corrected(place) =>
+      Mark(@entry.report.mark, place) returns _ and @arrival == Mark(@entry.report.mark, place)
+    else => @arrival is none
+  }
+
+pub fn News.new(take entry: Entry) -> News {
+  claim result.entry == entry
+
+  arrival: Mark? = match entry.report.event {
+    :listed(place) | :corrected(place) => Mark(entry.report.mark, place)
+    else => none
+  }
+
+  News { entry, arrival }
+}
+
+// What's left of the radius of a view from just before the news, or none if it takes a search to
+// tell. That's only so if the news touches its set, or is its hunter's own retraction. Losing a
+// mark from outside a set can only make its radius safer.
+pub fn Catalog.radius_after(self, news: News, hunter: Text, view: View, size: SetSize) -> Radius? {
+  Report { mark, event, .. } = news.entry.report
+  if event is not :listed(_) and view.has(mark) { return none }
+  if event is :retracted and hunter == news.entry.hunter { return none }
+  radius = view.radius_beside(news.arrival else return view.radius, size)
+  if radius != view.radius and @found.has((hunter, mark)) { view.radius } else { radius }
+}
+
+pub fn Catalog.view_after(self, news: News, hunter: Text, view: View, size: SetSize) -> View {
+  radius = @radius_after(news, hunter, view, size)
+    else return @view_for(hunter, view.from, view.range, size)
+
+  View { ..view, radius }
 }
 
 // A hunter who checks in from anywhere within their radius, with the same range, is given the same

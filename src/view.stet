@@ -1,7 +1,7 @@
 // What a hunter is told: the nearest marks, and how far they can go before that could change.
 part proofs/view
 
-import ./atlas { accounts_for, Atlas, is_ranking, Mark, precedes }
+import ./atlas { accounts_for, Atlas, is_nearer, is_ranking, Mark, precedes }
 import ./journal { MarkNumber }
 import ./space { is_within, Point, separation, SquaredLength, squared_distance }
 
@@ -64,6 +64,11 @@ pub spec fn View.has_safe_horizon(self, size: SetSize) -> Bool {
   }
 }
 
+// All that can be said of a right view without knowing which marks there are.
+pub spec fn View.is_sound(self, size: SetSize) -> Bool {
+  is_ranking(@marks, @from, size) and @stays_in_range() and @has_safe_horizon(size)
+}
+
 pub fn survey(
   atlas: Atlas,
   from: Point,
@@ -99,7 +104,7 @@ pub fn survey(
   rivals = shortlist[marks.size..]
   leeway =
     min(leeway_of(from, marks, rivals, horizon), leeway_of_range(from, marks, rivals, range, size))
-  view = View { from, range, marks, radius: max(leeway - rounding_allowance, 0) / 100, horizon }
+  view = View { from, range, marks, radius: radius_for(leeway), horizon }
   prove every to: Point {
     every mark in view.marks {
       if view.covers(to) { is_in_range(to, mark.point, range) }
@@ -125,6 +130,8 @@ pub fn survey(
   view
 }
 
+fn radius_for(leeway: Centimeters) -> Radius { max(leeway - rounding_allowance, 0) / 100 }
+
 // How many of the marks, which are nearest first, come before the first that's out of range.
 fn count_in_range(from: Point, marks: [Mark], range: Range?) -> Size {
   claim result <= marks.size
@@ -146,8 +153,38 @@ pub fn View.has(self, number: MarkNumber) -> Bool {
   @marks.any(mark => mark.number == number)
 }
 
+// The radius that's left once there's one more mark, or none if that belongs in the set. It needs
+// no search, which can take milliseconds from far away.
+pub fn View.radius_beside(self, mark: Mark, size: SetSize) -> Radius? {
+  claim if result is some(radius) { radius <= @radius }
+  claim if result is some(radius) and @is_sound(size) {
+    every to: Point {
+      if View { ..self, radius }.covers(to) { @is_fair_to(mark, to, size) }
+    }
+  }
+
+  if not @reaches(mark.point) { return @radius }
+  if count_in_range(@from, [mark], @range) == 1
+      and (@marks.size < size or is_nearer(@from, mark, @marks[size - 1])) {
+    return none
+  }
+
+  leeway = min(
+    leeway_of(@from, @marks, [mark], none),
+    leeway_of_range(@from, @marks, [mark], @range, size),
+  )
+  radius = min(@radius, radius_for(leeway))
+  prove every to: Point {
+    if @is_sound(size) and View { ..self, radius }.covers(to) { @is_fair_to(mark, to, size) }
+  } by {
+    newcomer_stays_out(View { ..self, radius }, size, to, mark)
+  }
+
+  radius
+}
+
 // Whether a new mark at this point could change the set, here or anywhere within the radius.
-pub fn View.reaches(self, point: Point) -> Bool {
+fn View.reaches(self, point: Point) -> Bool {
   horizon = @horizon else return true
   squared_distance(@from, point) <= horizon
 }

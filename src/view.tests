@@ -179,3 +179,27 @@ test "with a range, the radius is safe, and as wide as the gaps around the set a
     expect numbers(survey(atlas, to, range, size, _ => true)).sorted() == numbers(view).sorted()
   }
 }
+
+// ## With one more mark
+
+// A radius of 0 would always be safe, and would wake every phone.
+test "a new mark joins a set just if a search says so, and narrows its radius no more" (
+  seed: u32,
+  size: SetSize,
+) {
+  var rng = random.new(seed)
+  atlas = atlas_of(List.filled_by(rng.below(40), _ => random_place(edit rng)))
+  from = space.point_at(random_place(edit rng))
+  range = Range.of(rng.below(1_600) - 400)
+  view = survey(atlas, from, range, size, _ => true)
+  for _ in 0..20 {
+    mark = Mark(100, random_place(edit rng))
+    var larger = copy atlas
+    larger.add(mark)
+    searched = survey(larger, from, range, size, _ => true)
+    match view.radius_beside(mark, size) {
+      none => expect searched.has(100)
+      some(radius) => expect not searched.has(100) and radius >= min(view.radius, searched.radius)
+    }
+  }
+}

@@ -83,3 +83,41 @@ pub proof fn views_agree(
     sets_agree(second.marks, first.marks, second.from, size, mark)
   }
 }
+
+// Where no search is called for, the old set and the radius that's left make a right view.
+pub proof fn view_outlasts_news(
+  before: Catalog,
+  after: Catalog,
+  news: News,
+  hunter: Text,
+  view: View,
+  size: SetSize,
+) {
+  require before.bears_out(hunter, view, size), after.follows(before, news.entry)
+  claim if after.radius_after(news, hunter, view, size) is some(radius) {
+    not view.has(news.entry.report.mark) and after.bears_out(hunter, View { ..view, radius }, size)
+  }
+
+  radius = after.radius_after(news, hunter, view, size) else return
+  narrowed = View { ..view, radius }
+  prove radius <= view.radius
+  prove every to: Point {
+    if narrowed.covers(to) { view.covers(to) }
+  }
+
+  prove narrowed.is_sound(size)
+  prove every mark in view.marks { after.offers(hunter, mark) }
+  prove every mark: Mark {
+    if after.offers(hunter, mark) and not before.offers(hunter, mark) {
+      news.arrival == mark and view.radius_beside(mark, size) == radius
+    }
+  }
+
+  prove every to: Point {
+    every mark: Mark {
+      if narrowed.covers(to) and after.offers(hunter, mark) { view.is_fair_to(mark, to, size) }
+    }
+  } by {
+    cases before.offers(hunter, mark)
+  }
+}

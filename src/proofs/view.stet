@@ -156,3 +156,28 @@ proof fn short_set_is_kept(view: View, shortlist: [Mark], size: SetSize, to: Poi
   to_next = squared_distance(view.from, next.point).isqrt()
   stays_out_of_range(view.from, to, other.point, 100 * view.radius + 2, to_next, meters)
 }
+
+// A mark that doesn't belong in a set stays out of it, within a radius that allows for that mark.
+proof fn newcomer_stays_out(view: View, size: SetSize, to: Point, other: Mark) {
+  require is_ranking(view.marks, view.from, size), view.covers(to)
+  require every mark in view.marks { is_in_range(view.from, mark.point, view.range) }
+  require not is_in_range(view.from, other.point, view.range)
+    or (view.marks.size == size and not precedes(view.from, other, view.marks[size - 1]))
+  require view.radius == 0
+    or 100 * view.radius + 2 <= min(
+      leeway_of(view.from, view.marks, [other], none),
+      leeway_of_range(view.from, view.marks, [other], view.range, size),
+    )
+  claim view.is_fair_to(other, to, size)
+
+  if to == view.from { return }
+  walk = 100 * view.radius + 2
+  if view.marks.size == size {
+    prove every mark in view.marks { not precedes(to, other, mark) } by {
+      rival_stays_behind(view.from, to, walk, mark, other)
+    }
+  } else if view.range is some(meters) {
+    to_other = squared_distance(view.from, other.point).isqrt()
+    stays_out_of_range(view.from, to, other.point, walk, to_other, meters)
+  }
+}
