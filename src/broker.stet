@@ -47,6 +47,16 @@ pub type Broker {
       @subscriptions.get(hunter)?.ends_at() == (old self).subscriptions.get(hunter)?.ends_at()
     }
   }
+  // A change needs memory for each row that it edits, and a whole crowd's may not fit.
+  claim every method except [apply] {
+    every a: Text {
+      every b: Text {
+        a == b
+          or identical(@subscriptions.get(a), (old self).subscriptions.get(a))
+          or identical(@subscriptions.get(b), (old self).subscriptions.get(b))
+      }
+    }
+  }
   // Nothing makes the broker forget a position, or go back to an older one.
   claim every method {
     every hunter: Text {
