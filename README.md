@@ -95,7 +95,7 @@ The rules are numbered as in NOTES.md.
 | 5. Saved reports | An accepted report is in the journal, unless what it says was already so. A repeat adds nothing, and no saved report is ever changed or removed. The code that saves a report only confirms it once the store says that it's saved. | Keeping reports through crashes, power cuts and disk faults. Which new reports are refused, and with what reason. That the broker goes on working, and can restart, when its memory is full. |
 | 6. Tokens and addresses | A check-in, acknowledgment, report or lookup is only handed on in the name that its token belongs to, and only with a whole cookie for its sender's address and port, from a period that began in the last 10 minutes. A cookie is good for at least 5 minutes. Any other request gets at most one reply, which is no larger than it was. | That the rest of the program keeps to that name and address, that the cookies' key is new at each start, that an old cookie differs from the good ones, and the rate limits. |
 | 7. Confirmed listings | A listing is only confirmed if the journal then has that mark standing at that place. | Whether the refusal is `gone` or `taken`. |
-| 8. Half-hour subscriptions | Every accepted check-in sets its subscription to end 30 minutes later, and nothing else moves that time. Each sweep for lapsed subscriptions ends just those whose time is up. | That sweeps take place. |
+| 8. Half-hour subscriptions | Every accepted check-in sets its subscription to end 30 minutes later, and nothing else moves that time. A sweep finds just those whose time is up, and can end no other. | That sweeps take place, and end each one that they find, even when memory is full. |
 | 9. Full memory | Nothing new is saved, of any kind or from anyone, unless the runtime said that there was room when that report was taken up. | That the room is enough, and that the reply is `ERR retry`. |
 | 10. Late reports | A report with a count only changes the journal if that count is the present one, which is then one higher. | That the counts outlast a restart, and that an old folder's reports count toward them. |
 | 11. Who changes what | A correction is only taken if its token was judged to be a keeper's, and nothing else moves a mark or brings it back. Only a hunter's own recovery or retraction changes whether they've found a mark, even while it's destroyed. | Who's a keeper. |

@@ -41,8 +41,8 @@ pub type Broker {
       }
     }
   }
-  // Only a check-in or a sweep begins or ends a subscription, or changes when it will end.
-  claim every method except [check_in, answer, sweep] {
+  // Only a check-in or a lapse begins or ends a subscription, or changes when it will end.
+  claim every method except [check_in, answer, end_if_lapsed] {
     every hunter: Text {
       @subscriptions.get(hunter)?.ends_at() == (old self).subscriptions.get(hunter)?.ends_at()
     }
@@ -162,43 +162,30 @@ pub fn Broker.take_update(edit self, hunter: Str, now: MonotonicTime) -> Update?
   subscription.take_update(now)
 }
 
-// Ends the subscriptions that have lapsed, and returns the hunters whose updates are due.
-pub fn Broker.sweep(edit self, now: MonotonicTime) -> List<Text> {
-  // A subscription is kept, as it was, just if its time isn't up.
+pub fn Broker.hunters_lapsed(self, now: MonotonicTime) -> List<Text> {
   claim every hunter: Text {
-    if (old self).subscriptions.get(hunter) is some(before) and now < before.ends_at() {
-      identical(@subscriptions.get(hunter), (old self).subscriptions.get(hunter))
-    } else {
-      @subscriptions.get(hunter) is none
-    }
+    result.has(hunter)
+      == (@subscriptions.get(hunter) is some(subscription) and now >= subscription.ends_at())
   }
 
-  // No update that's due is overlooked.
-  claim every hunter: Text {
-    if @subscriptions.get(hunter) is some(after) and after.is_due(now) { result.has(hunter) }
-  }
-
-  lapsed = @subscriptions.keys_where((_, subscription) => subscription.has_lapsed(now))
-  prove every hunter: Text {
-    lapsed.has(hunter) == (@subscriptions.get(hunter) is some(before) and now >= before.ends_at())
-  }
-
-  for done, hunter in lapsed {
-    invariant every other: Text {
-      if lapsed[..done].has(other) {
-        @subscriptions.get(other) is none
-      } else {
-        identical(@subscriptions.get(other), (old self).subscriptions.get(other))
-      }
-    }
-
-    @subscriptions.remove(hunter)
-  }
-
-  @hunters_due(now)
+  @subscriptions.keys_where((_, subscription) => subscription.has_lapsed(now))
 }
 
-fn Broker.hunters_due(self, now: MonotonicTime) -> List<Text> {
+// Returns true if it ended the subscription.
+pub fn Broker.end_if_lapsed(edit self, hunter: Str, now: MonotonicTime) -> Bool {
+  // A subscription is kept, as it was, just if its time isn't up.
+  claim result == ((old self).subscriptions.get(hunter) is some(before) and now >= before.ends_at())
+  claim if result { @subscriptions.get(hunter) is none } else { identical(self, old self) }
+  claim @differs_only_for(old self, hunter)
+
+  subscription = @subscriptions.get(hunter) else return false
+  if not subscription.has_lapsed(now) { return false }
+  @subscriptions.remove(hunter)
+  true
+}
+
+// No update that's due is overlooked.
+pub fn Broker.hunters_due(self, now: MonotonicTime) -> List<Text> {
   claim every hunter: Text {
     if @subscriptions.get(hunter) is some(subscription) and subscription.is_due(now) {
       result.has(hunter)

@@ -7,6 +7,12 @@ import ./place { Degrees, Latitude, Longitude }
 
 const origin = Place { latitude: 0, longitude: 0 }
 
+// Does what the hub's sweep does.
+fn Broker.sweep(edit self, now: MonotonicTime) -> List<Text> {
+  for hunter in @hunters_lapsed(now) { expect @end_if_lapsed(hunter, now) }
+  @hunters_due(now)
+}
+
 test "a subscription lapses half an hour after its check-in, and a delayed one can't revive it" {
   start = Clock.monotonic()
   var broker = Broker(2)

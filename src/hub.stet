@@ -77,7 +77,13 @@ pub fn acknowledge(hunter: Str, stamp: Stamp) {
 // Ends the subscriptions that have lapsed, and returns the hunters whose updates are due.
 pub fn sweep() -> List<Text> {
   now = Clock.monotonic()
-  shared_state.change(Hub, (state, _) => state.broker.sweep(now))
+  for hunter in shared_state.read(Hub, state => state.broker.hunters_lapsed(now)) {
+    shared_state.change(Hub, (state, _) => {
+      if state.broker.end_if_lapsed(hunter, now) { state.addresses.remove(hunter) }
+    })
+  }
+
+  shared_state.read(Hub, state => state.broker.hunters_due(now))
 }
 
 // A change copies each subscription that it edits, with its backlog, so this takes one at a time.
