@@ -48,7 +48,7 @@ pub type Broker {
     }
   }
   // A change needs memory for each row that it edits, and a whole crowd's may not fit.
-  claim every method except [apply] {
+  claim every method {
     every a: Text {
       every b: Text {
         a == b
