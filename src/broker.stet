@@ -18,11 +18,29 @@ pub type Broker {
 
   // These outlast the subscriptions, so that a delayed position can't start a new one.
   newest_positions: Table<Text, PositionNumber> = Table(),
+
+  // The latest entry, while subscribers are told of it one by one, and the catalog from before it.
+  news: News? = none,
+  earlier: ProofOnly<Catalog?> = proof_only(none),
 }
-  // Whatever has been reported, each subscriber's set is exact and their radius is safe.
+  // Whatever has been reported, each subscriber's set is exact and their radius is safe. Until they
+  // hear the latest entry, that's as things were just before it.
   claim every hunter: Text {
     if @subscriptions.get(hunter) is some(subscription) {
-      @catalog.bears_out(hunter, subscription.view, @set_size)
+      if @has_yet_to_hear(subscription) {
+        @earlier is some(earlier) and earlier.bears_out(hunter, subscription.view, @set_size)
+      } else {
+        @catalog.bears_out(hunter, subscription.view, @set_size)
+      }
+    }
+  }
+  claim if @news is some(news) {
+    @earlier is some(earlier) and @catalog.follows(earlier, news.entry)
+  }
+  // Nobody has heard an entry that's still to come.
+  claim @entries_applied >= 0 and every hunter: Text {
+    if @subscriptions.get(hunter) is some(subscription) {
+      subscription.latest_heard <= @entries_applied
     }
   }
   // Each subscription is at its hunter's newest position.
@@ -38,6 +56,15 @@ pub type Broker {
         @catalog.offers(hunter, mark) == (old self).catalog.offers(hunter, mark)
           and @catalog.has_found(hunter, mark.number)
             == (old self).catalog.has_found(hunter, mark.number)
+      }
+    }
+  }
+  // Only being told of a report counts as having heard it.
+  claim every method except [tell] {
+    every hunter: Text {
+      if (old self).subscriptions.get(hunter) is some(before)
+          and @subscriptions.get(hunter) is some(after) {
+        after.latest_heard == before.latest_heard
       }
     }
   }
@@ -78,11 +105,19 @@ spec fn Broker.differs_only_for(self, before: Broker, hunter: Str) -> Bool {
   identical(@catalog, before.catalog)
     and @entries_applied == before.entries_applied
     and @set_size == before.set_size
+    and identical(@news, before.news)
     and every other: Text {
       other == hunter
         or (identical(@subscriptions.get(other), before.subscriptions.get(other))
           and @newest_positions.get(other) == before.newest_positions.get(other))
     }
+}
+
+// Every subscriber whom the latest entry concerns has been told of it.
+pub fn Broker.is_settled(self) -> Bool { @news is none }
+
+fn Broker.has_yet_to_hear(self, subscription: Subscription) -> Bool {
+  not @is_settled() and subscription.latest_heard < @entries_applied
 }
 
 pub data Stale { newest: PositionNumber }
@@ -95,6 +130,8 @@ pub fn Broker.check_in(
   range: Range?,
   now: MonotonicTime,
 ) fails Stale {
+  require @is_settled()  // Or a move could lose a copy.
+
   // A position is refused just when it's no newer than one before it, and then it changes nothing.
   claim fails == ((old self).newest_positions.get(hunter) is some(newest) and position <= newest)
   claim if fails stale {
@@ -195,120 +232,114 @@ pub fn Broker.hunters_due(self, now: MonotonicTime) -> List<Text> {
   @subscriptions.keys_where((_, subscription) => subscription.is_due(now))
 }
 
-// Takes in the journal's next entry.
-pub fn Broker.apply(edit self, entry: Entry, now: MonotonicTime) {
-  claim @entries_applied == old @entries_applied + 1 and @catalog.has_applied(old @catalog, entry)
-  claim @catalog.has_applied_to_finds(old @catalog, entry)
-
-  // The report is copied to just the subscribers whose sets it touches, and nobody's subscription
-  // begins or ends.
+// Takes in the journal's next entry. The caller then has to `tell` each of `hunters_to_tell`, until
+// there are none.
+pub fn Broker.apply(edit self, entry: Entry) {
+  require @is_settled()
+  claim @entries_applied == old @entries_applied + 1 and @catalog.follows(old @catalog, entry)
+  claim @news is some(news) and news.entry == entry
+  claim identical(@subscriptions, old @subscriptions)
   claim every hunter: Text {
-    if (old self).subscriptions.get(hunter) is some(before) {
-      @subscriptions.get(hunter) is some(after)
-        and after.has_heard(
-          before,
-          ReportCopy { number: @entries_applied, report: entry.report },
-          now,
-        )
-    } else {
-      @subscriptions.get(hunter) is none
+    if @subscriptions.get(hunter) is some(subscription) { @has_yet_to_hear(subscription) }
+  }
+
+  @earlier = proof_only(some(@catalog))
+  @entries_applied += 1
+  @catalog.apply(entry)
+  @news = News(entry)
+}
+
+// Those who have yet to hear the latest entry, and whose set or radius it might change. If there
+// are none, the broker is settled.
+pub fn Broker.hunters_to_tell(edit self) -> List<Text> {
+  claim @is_settled() == result.is_empty()
+  claim identical(self, old self) or identical(self, Broker { ..old self, news: none })
+
+  // The report is only left untold if it doesn't touch the set, which is still the right one.
+  claim if @is_settled() and old @news is some(news) {
+    every hunter: Text {
+      if @subscriptions.get(hunter) is some(subscription)
+          and (old self).has_yet_to_hear(subscription) {
+        not subscription.view.has(news.entry.report.mark)
+      }
     }
   }
 
-  news = News(entry)
-  @entries_applied += 1
-  @catalog.apply(entry)
-  hunters = hunters_affected(@subscriptions, @catalog, news, @set_size)
+  news = @news else return []
+  hunters = @hunters_affected(news)
+  if not hunters.is_empty() { return hunters }
   prove every hunter: Text {
-    if @subscriptions.get(hunter) is some(subscription) and not hunters.has(hunter) {
-      not subscription.view.has(entry.report.mark)
+    if @subscriptions.get(hunter) is some(subscription) and @has_yet_to_hear(subscription) {
+      not subscription.view.has(news.entry.report.mark)
         and @catalog.bears_out(hunter, subscription.view, @set_size)
     }
   } by {
-    if @subscriptions.get(hunter) is some(subscription) {
-      catalog.view_outlasts_news(
-        (old self).catalog,
-        @catalog,
-        news,
-        hunter,
-        subscription.view,
-        @set_size,
-      )
-    }
+    prove not hunters.has(hunter)
+    unaffected_view_is_right(self, hunter)
   }
 
-  report_copy = ReportCopy { number: @entries_applied, report: entry.report }
-  for hunter in hunters {
-    invariant every other: Text {
-      if _rest.has(other) {
-        identical(@subscriptions.get(other), (old self).subscriptions.get(other))
-      } else if @subscriptions.get(other) is some(subscription) {
-        @catalog.bears_out(other, subscription.view, @set_size)
-      }
-    }
-
-    invariant every other: Text {
-      if (old self).subscriptions.get(other) is some(before) {
-        _rest.has(other)
-          or (@subscriptions.get(other) is some(after)
-            and after.has_heard(before, report_copy, now))
-      } else {
-        @subscriptions.get(other) is none
-      }
-    }
-
-    edit subscription = @subscriptions.at_to_edit(hunter)
-    view = @catalog.view_after(news, hunter, subscription.view, @set_size)
-    proof catalog.view_outlasts_news(
-      (old self).catalog,
-      @catalog,
-      news,
-      hunter,
-      subscription.view,
-      @set_size,
-    )
-    proof catalog.view_outlasts_report(
-      (old self).catalog,
-      @catalog,
-      hunter,
-      entry.report.mark,
-      subscription.view,
-      view,
-      @set_size,
-    )
-    subscription.hear(report_copy, view, now)
-  }
+  @news = none
+  []
 }
 
-// Those whose set or radius the report might change.
-fn hunters_affected(
-  subscriptions: Table<Text, Subscription>,
-  after: Catalog,
-  news: News,
-  size: SetSize,
-) -> Set<Text> {
+fn Broker.hunters_affected(self, news: News) -> List<Text> {
   claim every hunter: Text {
-    if subscriptions.get(hunter) is some(subscription) and not result.has(hunter) {
-      after.radius_after(news, hunter, subscription.view, size) == subscription.view.radius
+    if @subscriptions.get(hunter) is some(subscription)
+        and @has_yet_to_hear(subscription)
+        and not result.has(hunter) {
+      @catalog.radius_after(news, hunter, subscription.view, @set_size) == subscription.view.radius
     }
   }
 
-  hunters = subscriptions.keys_where(
-    (hunter, subscription) => after.radius_after(news, hunter, subscription.view, size)
-      != subscription.view.radius
+  @subscriptions.keys_where(
+    (hunter, subscription) => @has_yet_to_hear(subscription)
+      and @catalog.radius_after(news, hunter, subscription.view, @set_size)
+        != subscription.view.radius
   )
-  prove every hunter: Text {
-    if subscriptions.get(hunter) is some(subscription) and not hunters.has(hunter) {
-      after.radius_after(news, hunter, subscription.view, size) == subscription.view.radius
-    }
-  }
-
-  Set.of(hunters)
 }
 
-// Whatever has been reported since they checked in, a subscriber has the set that a check-in with
-// their range would give, from where they are or from anywhere within their radius.
+pub fn Broker.tell(edit self, hunter: Str, now: MonotonicTime) {
+  // A subscriber hears each report once at most, and gets a copy just if it touches their set.
+  claim if @news is some(news)
+      and (old self).subscriptions.get(hunter) is some(before)
+      and (old self).has_yet_to_hear(before) {
+    @subscriptions.get(hunter) is some(after)
+      and after.has_heard(
+        before,
+        ReportCopy { number: @entries_applied, report: news.entry.report },
+        now,
+      )
+      and not @has_yet_to_hear(after)
+  } else {
+    identical(self, old self)
+  }
+
+  claim @differs_only_for(old self, hunter)
+
+  news = @news else return
+  before = @subscriptions.get(hunter) else return
+  if not @has_yet_to_hear(before) { return }
+  spec mark = news.entry.report.mark
+  view = @catalog.view_after(news, hunter, before.view, @set_size)
+  prove @catalog.bears_out(hunter, view, @set_size)
+      and (before.view.has(mark)
+        or view.has(mark)
+        or view.radius < before.view.radius
+        or @catalog.bears_out(hunter, before.view, @set_size)) by {
+    if @earlier is some(earlier) {
+      catalog.view_outlasts_news(earlier, @catalog, news, hunter, before.view, @set_size)
+      catalog.view_outlasts_report(earlier, @catalog, hunter, mark, before.view, view, @set_size)
+    }
+  }
+
+  report_copy = ReportCopy { number: @entries_applied, report: news.entry.report }
+  @subscriptions.at_to_edit(hunter).hear(report_copy, view, now)
+}
+
+// Whatever has been reported since they checked in, a settled broker's subscriber has the set that
+// a check-in with their range would give, from where they are or from anywhere within their radius.
 pub proof fn subscription_is_current(broker: Broker, hunter: Text, to: Point, mark: Mark) {
+  require broker.is_settled()
   claim if broker.subscriptions.get(hunter) is some(subscription) {
     fresh = broker.catalog.view_for(hunter, to, subscription.view.range, broker.set_size)
     (to != subscription.view.from or subscription.view.marks == fresh.marks)

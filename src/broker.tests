@@ -13,6 +13,30 @@ fn Broker.sweep(edit self, now: MonotonicTime) -> List<Text> {
   @hunters_due(now)
 }
 
+// Does what the hub does with an entry.
+fn Broker.take_in(edit self, entry: Entry, now: MonotonicTime) {
+  @apply(entry)
+  while not @is_settled() {
+    for hunter in @hunters_to_tell() { @tell(hunter, now) }
+  }
+}
+
+test "if telling a crowd is cut short, the next try tells the rest, and nobody gets two copies" {
+  now = Clock.monotonic()
+  var broker = Broker(2)
+  for hunter in ["ann", "bo", "cy"] { broker.check_in(hunter, 1, origin, none, now) }
+  broker.apply(Entry { hunter: "kim", report: Report { mark: 7, event: :listed(origin) } })
+  broker.tell("bo", now)
+  expect broker.hunters_to_tell().sorted() == ["ann", "cy"] and not broker.is_settled()
+
+  for hunter in ["ann", "bo", "cy"] {
+    broker.tell(hunter, now)
+    expect broker.take_update(hunter, now)?.copies.size == 1
+  }
+
+  expect broker.hunters_to_tell().is_empty() and broker.is_settled()
+}
+
 test "a subscription lapses half an hour after its check-in, and a delayed one can't revive it" {
   start = Clock.monotonic()
   var broker = Broker(2)
@@ -26,8 +50,8 @@ test "a subscription lapses half an hour after its check-in, and a delayed one c
 
 // ## What a report costs
 
-fn Broker.take_in(edit self, hunter: Str, mark: Int, event: Event) {
-  @apply(Entry { hunter, report: Report { mark: MarkNumber(mark), event } }, Clock.monotonic())
+fn Broker.report(edit self, hunter: Str, mark: Int, event: Event) {
+  @take_in(Entry { hunter, report: Report { mark: MarkNumber(mark), event } }, Clock.monotonic())
 }
 
 // The marks are within 100 km of the center. The hunter is among them, or up to 20,000 km away, and
@@ -36,8 +60,8 @@ test "a report that doesn't touch a set costs little, wherever its subscriber is
   var rng = random.new(seed), alone = Broker(SetSize(1 + rng.below(10)))
   center = rng.choice(ground.landmarks) else panic("there are landmarks")
   places = List.filled_by(400, _ => ground.walk(center, 360.0 * rng.float(), 1e5 * rng.float()))
-  for mark in 0..300 { alone.take_in("kim", mark, :listed(places[mark])) }
-  for mark in 0..[0, 150, 290][rng.below(3)] { alone.take_in("ann", mark, :recovered) }
+  for mark in 0..300 { alone.report("kim", mark, :listed(places[mark])) }
+  for mark in 0..[0, 150, 290][rng.below(3)] { alone.report("ann", mark, :recovered) }
 
   from = ground.walk(center, 360.0 * rng.float(), [0.0, 5e4, 1e6, 2e7][rng.below(4)])
   var watched = copy alone
@@ -49,8 +73,8 @@ test "a report that doesn't touch a set costs little, wherever its subscriber is
     mark = if event is :listed(_) { unused } else { rng.below(300) }
 
     was_in_set = watched.subscriptions.at("ann").view.has(MarkNumber(mark))
-    extra = steps_of(() => watched.take_in("kim", mark, event))
-      - steps_of(() => alone.take_in("kim", mark, event))
+    extra = steps_of(() => watched.report("kim", mark, event))
+      - steps_of(() => alone.report("kim", mark, event))
     is_in_set = watched.subscriptions.at("ann").view.has(MarkNumber(mark))
     if not was_in_set and not is_in_set { expect extra < 10_000 }
   }
@@ -128,7 +152,7 @@ fn World.submit(edit self, hunter: Str, report: Report) {
   }
 
   expect not @model.shows(hunter, report)
-  @broker.apply(entry, @now)
+  @broker.take_in(entry, @now)
 
   before = copy @model
   @model.apply(hunter, report)
@@ -169,7 +193,7 @@ fn World.restart(edit self) {
   }
 
   @broker = Broker(SetSize(@model.set_size))
-  while @journal.entry(@broker.entries_applied + 1) is some(entry) { @broker.apply(entry, @now) }
+  while @journal.entry(@broker.entries_applied + 1) is some(entry) { @broker.take_in(entry, @now) }
 }
 
 fn World.take_random_step(edit self, edit rng: random.Rng, step: PositionNumber) {

@@ -38,18 +38,23 @@ pub fn has_room_for_report() -> Bool {
 
 // Gives the broker each saved entry that it hasn't had. Whichever task gets here first does the
 // work, so the entries are applied once each, and in order. One entry may touch every hunter, so
-// each is a change of its own, and a task that runs out of time has still made progress.
+// each is told in a change of its own, which fits in memory however large the crowd is. If a task
+// is stopped, the next goes on from there.
 pub fn catch_up() {
   saved = database.state()
   loop {
-    now = Clock.monotonic()
-    is_done = shared_state.change(Hub, (state, _) => {
-      entry = saved.entry(state.broker.entries_applied + 1) else return true
-      state.broker.apply(entry, now)
-      false
-    })
+    hunters = shared_state.change(Hub, (state, _) => {
+      if state.broker.is_settled() {
+        state.broker.apply(saved.entry(state.broker.entries_applied + 1) else return none)
+      }
 
-    if is_done { return }
+      some(state.broker.hunters_to_tell())
+    }) else return
+
+    now = Clock.monotonic()
+    for hunter in hunters {
+      shared_state.change(Hub, (state, _) => state.broker.tell(hunter, now))
+    }
   }
 }
 

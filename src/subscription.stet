@@ -38,6 +38,7 @@ type Outbox {
 
 pub type Subscription {
   pub readonly view: View,
+  pub readonly latest_heard: Int = 0,  // the number of the last report that it was told of
   outbox: Outbox,
   lapses_at: MonotonicTime,
   sent: ProofOnly<List<Update>> = proof_only([]),  // every update that has been taken
@@ -58,6 +59,7 @@ pub type Subscription {
   claim every update in @sent { update.stamp <= @outbox.stamp }
   // Only a check-in changes when it lapses.
   claim every method except [move] { @lapses_at == old @lapses_at }
+  claim every method except [hear] { @latest_heard == old @latest_heard }
 
 pub spec fn Subscription.stamp(self) -> Stamp { @outbox.stamp }
 
@@ -108,7 +110,7 @@ pub spec fn Subscription.has_heard(
 
   if not before.view.has(mark) and not @view.has(mark) {
     // It gets no copy, and only changes if its radius has to be narrowed.
-    identical(self, before)
+    identical(self, Subscription { ..before, latest_heard: report_copy.number })
       or (is_revised
         and @view.radius < before.view.radius
         and @copies() == before.copies()
@@ -128,12 +130,14 @@ pub fn Subscription.hear(edit self, report_copy: ReportCopy, take view: View, no
     @has_heard(old self, report_copy, now)
   }
 
+  claim @latest_heard == report_copy.number
   claim @view == view
     or (@view == old @view
       and not @view.has(report_copy.report.mark)
       and not view.has(report_copy.report.mark)
       and @view.radius <= view.radius)
 
+  @latest_heard = report_copy.number
   mark = report_copy.report.mark
   touches_set = @view.has(mark) or view.has(mark)
 

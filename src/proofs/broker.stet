@@ -1,5 +1,26 @@
-// That one hunter's check-in makes no difference to another's. Nothing calls these.
+// Why a view is right once the news has been told, and that one hunter's check-in makes no
+// difference to another's. No code calls these.
 part of broker
+
+// A subscriber whose radius the news leaves as it was needn't be told.
+proof fn unaffected_view_is_right(broker: Broker, hunter: Text) {
+  claim if broker.news is some(news)
+      and broker.subscriptions.get(hunter) is some(subscription)
+      and broker.has_yet_to_hear(subscription)
+      and broker.catalog.radius_after(news, hunter, subscription.view, broker.set_size)
+        == subscription.view.radius {
+    not subscription.view.has(news.entry.report.mark)
+      and broker.catalog.bears_out(hunter, subscription.view, broker.set_size)
+  }
+
+  news = broker.news else return
+  earlier = broker.earlier else return
+  subscription = broker.subscriptions.get(hunter) else return
+  if not broker.has_yet_to_hear(subscription) { return }
+  catalog.view_outlasts_news(
+    earlier, broker.catalog, news, hunter, subscription.view, broker.set_size,
+  )
+}
 
 type Answer = update(Update?) | stale(Stale)
 
@@ -11,6 +32,7 @@ fn Broker.answer(
   range: Range?,
   now: MonotonicTime,
 ) -> Answer {
+  require @is_settled()
   claim @differs_only_for(old self, hunter)
   claim match result {
     :stale(stale) =>
@@ -40,6 +62,7 @@ pub fn keeps_position_private(
   asked: (PositionNumber, Place, Range?),
   now: MonotonicTime,
 ) -> Bool fails nothing {
+  require broker.is_settled()
   claim result
 
   if outsider == owner { return true }
