@@ -12,7 +12,7 @@ There are none.
 6. Nobody can act or be subscribed in my name without my token, and a forged request never gets a stranger more bytes than it had. The limit of that is a cookie's window: whoever has left an address can forge requests from it for up to 10 minutes, and a check-in among those can draw updates to it for 30 minutes more. Nothing is done on a cookie that was last sent more than 10 minutes ago.
 7. `OK LISTED` is only sent if that mark was standing, at that place, when the report was handled.
 8. Every accepted check-in subscribes me for 30 minutes, unless the broker restarts.
-9. When memory is full, every new report is put off.
+9. When memory is full, every new report is put off, so the broker never saves more than it can start again with under the same limit. Copies that wait for quiet hunters are dropped before that.
 10. A report with an old edition or tally never changes anything, however late it comes, even after a restart.
 11. Only a keeper can move a mark or bring it back, and only I can change whether I've found it.
 12. `OK` is only sent if what the report says was so once it had been handled, and never if its count was higher than the present one.
@@ -34,7 +34,8 @@ There are none.
 - A copy doesn't say who made the report, since that would show where they are. Positions and ranges are never saved.
 - Updates that a report causes go out within a quarter of a second. An unacknowledged one is sent again after 1 s, and then at doubling intervals of up to 64 s.
 - A backlog goes out 8 copies at a time, each quarter of a second. So of 300 reports that touch a set at once, even a hunter who loses no datagrams misses 44. The set itself isn't delayed.
-- Up to 256 copies wait for a hunter. After that the oldest is dropped, and `MISSED` counts the drops since the subscription began. That includes a copy that arrived but wasn't acknowledged in time, so it can be too high, but never too low.
+- Up to 256 copies wait for a hunter. After that, or sooner if memory is short, the oldest are dropped, and `MISSED` counts the drops since the subscription began. That includes a copy that arrived but wasn't acknowledged in time, so it can be too high, but never too low.
+- When copies are dropped for lack of memory, the longest backlogs are cut, whether or not their hunters are quiet. Each of them is sent a new revision.
 - A report that would only widen a radius sends no update. One that narrows it only does so as far as its own mark calls for, so a check-in from the same place may give another radius.
 - Requests that are on their way together may be handled in any order. So wait for a listing's `OK` before you report on that mark, or you may get `ERR unknown`. A report that overtakes the one before it gets `ERR changed` or `ERR gone`, and can be sent again once that one has its `OK`.
 - A cookie's age is judged when its request is taken up, by a clock that changing the date doesn't move. Using a cookie doesn't renew it.

@@ -10,7 +10,9 @@ Build it with `stet build`, which writes tmp/main. Each hunter needs a line in a
 
 `--nearest` is the size of a set, from 1 to 10 (5 by default), and `--data` is the folder for the reports (data by default). A folder from before there were corrections still opens, but the older program refuses one that has a correction or a retraction. The file of hunters is read at startup. Nothing is encrypted, so anyone who can watch the traffic can see tokens and positions.
 
-Every report stays in memory. Once they fill about half of the limit, which is `STET_MEMORY` or else the container's or the machine's, new ones of every kind get `ERR retry` and the log says why. Memory that's freed may let some more in later. Everything else goes on working. A limit of 400 MB is enough for a million marks. Allow up to 100 KB more for each hunter who falls behind with their copies, or reports may have to wait until they catch up.
+Every report stays in memory. Once they fill about half of the limit, which is `STET_MEMORY` or else the container's or the machine's, new ones of every kind get `ERR retry` and the log says why. Memory that's freed may let some more in later. Everything else goes on working. A limit of 400 MB is enough for a million marks.
+
+Hunters who go quiet lose their copies rather than hold anyone up. Up to 256 wait for each, but beyond one each, at about 128 bytes a copy, they may only fill 1/128 of the limit and a third of the room that's left for reports. When they would need more, every backlog is cut to its newest 128, or 64, and so on, until they fit. A hunter's newest copy is always kept, and those that are dropped are counted in `MISSED`.
 
 To try it from bash:
 

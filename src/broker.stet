@@ -15,6 +15,7 @@ pub type Broker {
   pub readonly entries_applied: Int = 0,
   catalog: Catalog = Catalog(),
   subscriptions: Table<Text, Subscription> = Table(),
+  pub readonly copies_waiting: Int = 0,  // for all of the subscribers together
 
   // These outlast the subscriptions, so that a delayed position can't start a new one.
   newest_positions: Table<Text, PositionNumber> = Table(),
@@ -113,6 +114,8 @@ spec fn Broker.differs_only_for(self, before: Broker, hunter: Str) -> Bool {
     }
 }
 
+pub fn Broker.subscriber_count(self) -> Size { @subscriptions.size() }
+
 // Every subscriber whom the latest entry concerns has been told of it.
 pub fn Broker.is_settled(self) -> Bool { @news is none }
 
@@ -179,7 +182,9 @@ pub fn Broker.acknowledge(edit self, hunter: Str, stamp: Stamp, now: MonotonicTi
   claim @differs_only_for(old self, hunter)
 
   if edit @subscriptions.get_to_edit(hunter) is some(subscription) {
+    @copies_waiting -= subscription.backlog()
     subscription.acknowledge(stamp, now)
+    @copies_waiting += subscription.backlog()
   }
 }
 
@@ -217,6 +222,7 @@ pub fn Broker.end_if_lapsed(edit self, hunter: Str, now: MonotonicTime) -> Bool 
 
   subscription = @subscriptions.get(hunter) else return false
   if not subscription.has_lapsed(now) { return false }
+  @copies_waiting -= subscription.backlog()
   @subscriptions.remove(hunter)
   true
 }
@@ -333,7 +339,30 @@ pub fn Broker.tell(edit self, hunter: Str, now: MonotonicTime) {
   }
 
   report_copy = ReportCopy { number: @entries_applied, report: news.entry.report }
-  @subscriptions.at_to_edit(hunter).hear(report_copy, view, now)
+  edit subscription = @subscriptions.at_to_edit(hunter)
+  @copies_waiting -= subscription.backlog()
+  subscription.hear(report_copy, view, now)
+  @copies_waiting += subscription.backlog()
+}
+
+// Those who have more than `count` copies waiting.
+pub fn Broker.hunters_behind(self, count: Size) -> List<Text> {
+  @subscriptions.keys_where((_, subscription) => subscription.backlog() > count)
+}
+
+pub fn Broker.keep_newest_copies(edit self, hunter: Str, count: Size, now: MonotonicTime) {
+  claim if (old self).subscriptions.get(hunter) is some(before) {
+    @subscriptions.get(hunter) is some(after) and after.has_kept_newest(before, count, now)
+  } else {
+    @subscriptions.get(hunter) is none
+  }
+
+  claim @differs_only_for(old self, hunter)
+
+  edit subscription = @subscriptions.get_to_edit(hunter) else return
+  @copies_waiting -= subscription.backlog()
+  subscription.keep_newest_copies(count, now)
+  @copies_waiting += subscription.backlog()
 }
 
 // Whatever has been reported since they checked in, a settled broker's subscriber has the set that

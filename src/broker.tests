@@ -21,6 +21,25 @@ fn Broker.take_in(edit self, entry: Entry, now: MonotonicTime) {
   }
 }
 
+fn Broker.has_counted_its_copies(self) -> Bool {
+  @copies_waiting == @subscriptions.keys().sum(hunter => @subscriptions.at(hunter).backlog())
+}
+
+test "copies are counted as they're queued, cut and left to lapse, and only long backlogs are cut" {
+  now = Clock.monotonic()
+  var broker = Broker(2)
+  broker.check_in("ann", 1, origin, none, now)
+  broker.report("kim", 7, :listed(origin))
+  for _ in 0..300 { broker.report("kim", 7, :corrected(origin)) }
+  broker.check_in("bo", 1, origin, none, now + 1m)
+  for _ in 0..4 { broker.report("kim", 7, :corrected(origin)) }
+  expect broker.copies_waiting == 256 + 4 and broker.hunters_behind(4) == ["ann"]
+
+  broker.keep_newest_copies("ann", 4, now)
+  expect broker.copies_waiting == 8 and broker.take_update("ann", now)?.missed == 301
+  expect broker.sweep(now + 30m) == ["bo"] and broker.copies_waiting == 4
+}
+
 test "if telling a crowd is cut short, the next try tells the rest, and nobody gets two copies" {
   now = Clock.monotonic()
   var broker = Broker(2)
@@ -270,6 +289,7 @@ fn play(
 
   for step in 1..=400 {
     world.take_random_step(edit rng, step)
+    expect world.broker.has_counted_its_copies()
     if restarts_at.has(step) { world.restart() }
     if step % 100 == 0 {
       world.settle()

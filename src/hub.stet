@@ -1,15 +1,12 @@
 // Shares the broker among tasks, and joins it to the clock, the journal and hunters' addresses.
 import net
 import shared_state { SharedState, Table, Visitor }
-import server/config
 import ./broker { Broker }
 import ./journal { database }
 import ./place { Place }
-import ./subscription { PositionNumber, Stamp, Update }
+import ./room { Load }
+import ./subscription { max_waiting_copies, PositionNumber, Stamp, Update }
 import ./view { Range, SetSize }
-
-// A table that doubles takes up to this much more for each row that it has.
-const spare_bytes_per_entry = 64
 
 pub shared port Hub = SharedState<State>
 
@@ -27,13 +24,26 @@ pub fn new(set_size: SetSize) -> SharedState<State> {
   shared_state.new(State { broker: Broker(set_size) }, State.visit_tables)
 }
 
-// A saved report is with us for good, so it's only safe to save one while the broker has the memory
-// to take it in, both now and after a restart. The store's own limit leaves none.
-pub fn has_room_for_report() -> Bool {
-  claim last config.has_memory_for_growth returned has_memory and result == has_memory
+pub fn load() -> Load {
+  entries_saved = database.state().size()
+  shared_state.read(Hub, state => Load {
+    entries_saved,
+    entries_applied: state.broker.entries_applied,
+    subscribers: state.broker.subscriber_count(),
+    copies: state.broker.copies_waiting,
+  })
+}
 
-  entries = shared_state.read(Hub, state => state.broker.entries_applied)
-  config.has_memory_for_growth(entries * spare_bytes_per_entry)
+// Cuts the longest backlogs by half, until the rest fit.
+fn shed_copies() {
+  var kept = max_waiting_copies
+  while kept > 1 and not load().has_room_for_copies() {
+    kept /= 2
+    now = Clock.monotonic()
+    for hunter in shared_state.read(Hub, state => state.broker.hunters_behind(kept)) {
+      shared_state.change(Hub, (state, _) => state.broker.keep_newest_copies(hunter, kept, now))
+    }
+  }
 }
 
 // Gives the broker each saved entry that it hasn't had. Whichever task gets here first does the
@@ -55,6 +65,8 @@ pub fn catch_up() {
     for hunter in hunters {
       shared_state.change(Hub, (state, _) => state.broker.tell(hunter, now))
     }
+
+    shed_copies()
   }
 }
 

@@ -67,6 +67,8 @@ pub Journal is saved_state.Stored {
   }
 }
 
+pub fn Journal.size(self) -> Int { @entries.size() }
+
 pub fn Journal.entry(self, number: Int) -> Entry? { @entries.get(number) }
 
 // Returns none if the mark has never been listed.

@@ -9,6 +9,7 @@ import ./gate { Gate }
 import ./hub
 import ./journal { database, MarkNumber, Refusal, Report }
 import ./protocol
+import ./room { Load }
 
 // A request has this long to be saved and answered, and a shutdown waits for it.
 const request_timeout = 4s
@@ -33,8 +34,8 @@ pub fn serve(socket: net.Socket, gate: Gate) {
 
 fn push_updates(socket: net.Socket) {
   while tasks.sleep(sweep_interval) is :woke {
-    // A report may have been saved though its request failed. If its copies don't fit in memory,
-    // updates must still go out, since it's their acknowledgments that make room.
+    // A report may have been saved though its request failed. If it can't be taken in, updates must
+    // still go out, since their acknowledgments make room.
     tasks.isolated(hub.catch_up) catch stop { Log.line("can't take in a report yet: {stop}") }
     tasks.isolated(() => send_due_updates(socket)) catch stop {
       Log.line("a sweep was stopped: {stop}")
@@ -179,10 +180,10 @@ fn submit(hunter: Str, report: Report) -> Text {
 
   // While memory is short, the journal is only given what's already so, which adds nothing.
   claim before journal.Journal.record(saved, _, _) {
-    hub.has_room_for_report returned true or saved.bears_out(hunter, report)
+    Load.has_room_for_report returned true or saved.bears_out(hunter, report)
   }
 
-  has_room = hub.has_room_for_report()
+  has_room = hub.load().has_room_for_report()
   database.change(rules.no_caller(), (saved, _) => {
     if not has_room and saved.is_news(hunter, report) { fail error.new(507, "memory is short") }
     saved.record(hunter, report)

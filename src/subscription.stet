@@ -6,7 +6,7 @@ import ./view { View }
 const lifetime = 30m  // after the latest check-in
 const first_retry_delay = 1s
 const max_retry_delay = 64s
-const max_waiting_copies = 256
+pub const max_waiting_copies = 256
 pub const copies_per_update = 8  // This keeps a datagram under 1,200 bytes.
 
 // A hunter gives each position a higher number than the last.
@@ -149,12 +149,41 @@ pub fn Subscription.hear(edit self, report_copy: ReportCopy, take view: View, no
 }
 
 fn Outbox.enqueue(edit self, report_copy: ReportCopy) {
-  if @waiting.size >= max_waiting_copies {
-    _ = @waiting.remove(0)
-    @missed += 1
-  }
-
+  if @waiting.size >= max_waiting_copies { @drop_oldest(1) }
   @waiting.push(Waiting { report_copy })
+}
+
+pub fn Subscription.backlog(self) -> Size { @outbox.waiting.size }
+
+// How a subscription has to differ from what it was `before` its backlog was cut. Each copy that's
+// dropped is counted, and the hunter is told.
+pub spec fn Subscription.has_kept_newest(
+  self,
+  before: Subscription,
+  count: Size,
+  now: MonotonicTime,
+) -> Bool {
+  dropped = before.copies().size - count
+  if dropped <= 0 { return identical(self, before) }
+  @copies() == before.copies()[dropped..]
+    and @missed() == before.missed() + dropped
+    and @view == before.view
+    and @stamp().position == before.stamp().position
+    and @is_due(now)
+}
+
+pub fn Subscription.keep_newest_copies(edit self, count: Size, now: MonotonicTime) {
+  claim @has_kept_newest(old self, count, now)
+
+  dropped = @backlog() - count
+  if dropped <= 0 { return }
+  @outbox.drop_oldest(dropped)
+  @outbox.revise(now)
+}
+
+fn Outbox.drop_oldest(edit self, count: Size) {
+  @waiting.remove_range(0, count)
+  @missed += count
 }
 
 fn Outbox.revise(edit self, now: MonotonicTime) {

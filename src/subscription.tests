@@ -30,6 +30,22 @@ test "a backlog arrives in order, and an overflow drops the oldest copies and sa
   expect received == List.filled_by(count - missed, i => missed + i + 1)
 }
 
+test "a backlog that's cut keeps its newest copies, whichever update was acknowledged meanwhile" {
+  now = Clock.monotonic()
+  var subscription = after_reports(20, now), received = List<Int>()
+  earlier = subscription.take_update(now) else panic("it's due")
+  kept = each(1, 8, 12, 20, 32)
+  subscription.keep_newest_copies(kept, now)
+  if kept <= 12 { subscription.acknowledge(earlier.stamp, now) }  // All that it had are gone.
+  while subscription.take_update(now + 1s) is some(update) {
+    expect update.missed == max(20 - kept, 0)
+    for each in update.copies { received.push(each.number) }
+    subscription.acknowledge(update.stamp, now)
+  }
+
+  expect received == List.filled_by(20, i => i + 1).last_items(kept)
+}
+
 test "a late acknowledgment settles just the copies that its update had" {
   now = Clock.monotonic()
   var subscription = after_reports(5, now)
