@@ -1,5 +1,6 @@
 // These tests run the real main on a simulated network, disk and clock.
 import random
+import runtime
 import tasks
 import server/scenarios {
   checkpoint, move_clock, power_loss, send_sigterm, set_disk_fault, start, stored_rows,
@@ -668,6 +669,31 @@ test "a hunter who checks in too often is told to wait, and others aren't" {
     expect bo.check_in("1 0 0").starts_with("SET 1 ")
     wait(200ms)
     expect ann.check_in("21 0 0").starts_with("SET 21 ")
+  })
+}
+
+test "with no room for a subscriber, a check-in does nothing, and subscribers are still served" {
+  with_server(() => {
+    list_row()
+    (ann, bo, cy) = (connect("ann"), connect("bo"), connect("cy"))
+    _ = ann.check_in("1 0 0")
+    runtime.simulate_memory_shortage(true)
+    expect bo.send("AT 1 0 0") == "ERR retry\n" and bo.receive(5s) == ""
+    expect numbers_in(ann.check_in("2 0 0.005")) == [4, 3]
+
+    runtime.simulate_memory_shortage(false)
+    expect cy.send("DESTROYED 1") == "OK DESTROYED 1\n" and bo.receive(5s) == ""
+    expect numbers_in(bo.check_in("1 0 0")) == [2, 3]
+  })
+}
+
+test "a lapsed hunter who finds no room is still told of a stale position" {
+  with_server(() => {
+    _ = connect("ann").check_in("5 0 0")
+    wait(31m, jumps: 10)
+    ann = connect("ann")
+    runtime.simulate_memory_shortage(true)
+    ann.expect_replies([("AT 6 0 0", "ERR retry"), ("AT 5 0 0", "STALE 5")])
   })
 }
 
