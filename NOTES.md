@@ -18,6 +18,7 @@ There are none.
 12. `OK` is only sent if what the report says was so once it had been handled, and never if its count was higher than the present one.
 13. I'm never given a mark that's beyond my range, and one that's in range is only left out if my set is full of marks that come before it.
 14. My check-in's set takes in every report that `LOOK` had shown, or that had been confirmed, before I sent it.
+15. A check-in is only put off for lack of room if it would begin a subscription. Then it subscribes nobody, and doesn't use up its position number.
 
 ## Other rules
 - Any hunter may list, recover or destroy any mark, and one report is enough.
@@ -39,6 +40,7 @@ There are none.
 - A report that would only widen a radius sends no update. One that narrows it only does so as far as its own mark calls for, so a check-in from the same place may give another radius.
 - Requests that are on their way together may be handled in any order. So wait for a listing's `OK` before you report on that mark, or you may get `ERR unknown`. A report that overtakes the one before it gets `ERR changed` or `ERR gone`, and can be sent again once that one has its `OK`.
 - A cookie's age is judged when its request is taken up, by a clock that changing the date doesn't move. Using a cookie doesn't renew it.
+- A check-in that gets `ERR retry` counts as a request, but not toward the limit on check-ins. An old position gets `STALE`, whether or not there's room.
 - A hunter has one subscription, at the address of their newest position.
 - A hunter may send 1,000 requests a second. Check-ins are limited to 5 a second, after a burst of 20. Beyond that, the reply is `ERR busy`.
 - A report that gets `ERR busy` counts toward neither the hunter's reports nor their requests. A correction that gets `ERR keeper` counts toward both, so beyond the rate it gets `ERR busy` instead. A `LOOK`, or a command that gets `ERR syntax`, only counts as a request. A restart gives everyone a full allowance.

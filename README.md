@@ -10,7 +10,9 @@ Build it with `stet build`, which writes tmp/main. Each hunter needs a line in a
 
 `--nearest` is the size of a set, from 1 to 10 (5 by default), and `--data` is the folder for the reports (data by default). A folder from before there were corrections still opens, but the older program refuses one that has a correction or a retraction. The file of hunters is read at startup. Nothing is encrypted, so anyone who can watch the traffic can see tokens and positions.
 
-Every report stays in memory. Once they fill about half of the limit, which is `STET_MEMORY` or else the container's or the machine's, new ones of every kind get `ERR retry` and the log says why. Memory that's freed may let some more in later. Everything else goes on working. A limit of 400 MB is enough for a million marks.
+Every report stays in memory. Once they fill about half of the limit, which is `STET_MEMORY` or else the container's or the machine's, new ones of every kind get `ERR retry` and the log says why. Memory that's freed may let some more in later. Everything else goes on working, and the folder opens again with the same limit. A limit of 400 MB is enough for a million marks and 10,000 hunters.
+
+A subscriber takes about 1 KB. Even when it's too full for reports, the broker takes one for each 8 KB of the limit, which is 4,096 with 32 MB, unless 73% of the limit is in use first. That can happen a little sooner with large sets, long names or a long file of hunters. It takes more than that while they leave room for reports, with 1.2 KB each to spare. Beyond the limit, a new subscriber's check-in gets `ERR retry`, and those who are subscribed are served as ever.
 
 Hunters who go quiet lose their copies rather than hold anyone up. Up to 256 wait for each, but beyond one each, at about 128 bytes a copy, they may only fill 1/128 of the limit and a third of the room that's left for reports. When they would need more, every backlog is cut to its newest 128, or 64, and so on, until they fit. A hunter's newest copy is always kept, and those that are dropped are counted in `MISSED`.
 
@@ -37,7 +39,7 @@ A cookie is good for at least 5 minutes after the broker sends it, and for no mo
 
 | Command | Meaning | Reply |
 |-|-|-|
-| `AT POSITION LAT LON [RANGE]` | Checks in, and subscribes you for 30 minutes. Give each `AT` a higher POSITION number than the last, even a retry. | An update, or `STALE N` if the broker already has position N, which is at least as new |
+| `AT POSITION LAT LON [RANGE]` | Checks in, and subscribes you for 30 minutes. Give each `AT` a higher POSITION number than the last, even a retry. | An update, or `STALE N` if the broker already has position N, which is at least as new, or `ERR retry` if there's no room for another subscriber. That doesn't subscribe you or use up the number, so send it again later |
 | `ACK POSITION REVISION` | Acknowledges an update. | None |
 | `LISTED MARK LAT LON` | There's a new mark. | `OK LISTED MARK` |
 | `RECOVERED MARK [TALLY]` | You found the mark, so it leaves your set. | `OK RECOVERED MARK [TALLY]` |

@@ -123,6 +123,12 @@ fn Broker.has_yet_to_hear(self, subscription: Subscription) -> Bool {
   not @is_settled() and subscription.latest_heard < @entries_applied
 }
 
+// Whether a check-in with this position would begin a subscription.
+pub fn Broker.would_subscribe(self, hunter: Str, position: PositionNumber) -> Bool {
+  not @subscriptions.has(hunter)
+    and not (@newest_positions.get(hunter) is some(newest) and position <= newest)
+}
+
 pub data Stale { newest: PositionNumber }
 
 pub fn Broker.check_in(

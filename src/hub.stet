@@ -70,6 +70,16 @@ pub fn catch_up() {
   }
 }
 
+// Only a check-in that would begin a subscription needs any.
+pub fn has_room_for_check_in(hunter: Str, position: PositionNumber) -> Bool {
+  claim result
+    == (Broker.would_subscribe(_, hunter, position) returned false
+      or Load.has_room_for_subscriber returned true)
+
+  not shared_state.read(Hub, state => state.broker.would_subscribe(hunter, position))
+    or load().has_room_for_subscriber()
+}
+
 pub fn check_in(
   hunter: Str,
   sender: net.Peer,
@@ -79,11 +89,15 @@ pub fn check_in(
 ) -> Update {
   catch_up()  // A report may have been saved, and looked up, before its own task gets this far.
   now = Clock.monotonic()
-  shared_state.change(Hub, (state, _) => {
+  (is_new, update) = shared_state.change(Hub, (state, _) => {
+    is_new = state.broker.would_subscribe(hunter, position)
     state.broker.check_in(hunter, position, place, range, now)
     state.addresses.put(hunter, sender)
-    state.broker.take_update(hunter, now) else panic("a new position makes an update due")
+    (is_new, state.broker.take_update(hunter, now) else panic("a new position makes an update due"))
   })
+
+  if is_new { shed_copies() }
+  update
 }
 
 pub fn acknowledge(hunter: Str, stamp: Stamp) {

@@ -103,6 +103,11 @@ fn respond(gate: Gate, datagram: Datagram) -> Text? {
       }
   }
 
+  // A check-in that there's no room for subscribes nobody, and doesn't use up its position.
+  claim before hub.check_in(hunter, _, position, _, _) {
+    hub.has_room_for_check_in(hunter, position) returned true
+  }
+
   // A lookup saves nothing, and neither starts nor renews a subscription.
   claim if protocol.parse_command returned some(:look(_)) {
     submit never called and hub.check_in never called
@@ -126,6 +131,8 @@ fn respond(gate: Gate, datagram: Datagram) -> Text? {
   command = parsed else return protocol.rejection("syntax")
   match command {
     :check_in(position, place, range) => {
+      // This comes first, since counting a whole crowd's check-ins would take memory too.
+      if not hub.has_room_for_check_in(hunter, position) { return protocol.rejection("retry") }
       if not rate.spend(check_ins_per_hunter, hunter, 1) { return protocol.rejection("busy") }
       update = hub.check_in(hunter, datagram.sender, position, place, range) catch stale {
         return protocol.stale(stale.newest)
