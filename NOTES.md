@@ -44,6 +44,7 @@ There are none.
 - A hunter has one subscription, at the address of their newest position.
 - A hunter may send 1,000 requests a second. Check-ins are limited to 5 a second, after a burst of 20. Beyond that, the reply is `ERR busy`.
 - A report that gets `ERR busy` counts toward neither the hunter's reports nor their requests. A correction that gets `ERR keeper` counts toward both, so beyond the rate it gets `ERR busy` instead. A `LOOK`, or a command that gets `ERR syntax`, only counts as a request. A restart gives everyone a full allowance.
+- The broker counts reports separately for one hunter for each 16 KB of its memory limit, which is 25,600 with 400 MB. If more than that are reporting at once, the rest share allowances, and may get `ERR busy` early.
 - If a hunter has several lines in the file, each token is a keeper's or not by the number on its own line.
 - Each report is worked through for every set that it touches, and nobody is answered meanwhile. That takes up to 10 ms for a set on the far side of the Earth from its marks. So one report that touches many distant sets, a keeper's burst, or those of many hunters at once, can hold everyone up for seconds. A report that touches nobody's set is quick, wherever the subscribers are.
 - A datagram gets no reply if it's under 24 bytes, over 512, or isn't a token of at least 16 bytes, a cookie and a command.

@@ -12,7 +12,7 @@ Build it with `stet build`, which writes tmp/main. Each hunter needs a line in a
 
 Every report stays in memory. Once they fill about half of the limit, which is `STET_MEMORY` or else the container's or the machine's, new ones of every kind get `ERR retry` and the log says why. Memory that's freed may let some more in later. Everything else goes on working, and the folder opens again with the same limit. A limit of 400 MB is enough for a million marks and 10,000 hunters.
 
-A subscriber takes about 1 KB. Even when it's too full for reports, the broker takes one for each 8 KB of the limit, which is 4,096 with 32 MB, unless 73% of the limit is in use first. That can happen a little sooner with large sets, long names or a long file of hunters. It takes more than that while they leave room for reports, with 1.2 KB each to spare. Beyond the limit, a new subscriber's check-in gets `ERR retry`, and those who are subscribed are served as ever.
+A subscriber takes about 1 KB. Even when it's too full for reports, the broker takes one for each 8 KB of the limit, which is 4,096 with 32 MB, unless 73% of the limit is in use first. That can come at about one for each 10 KB, mostly after a restart, or sooner with long names. It takes more than that while they leave room for reports, with 1.2 KB each to spare. Beyond the limit, a new subscriber's check-in gets `ERR retry`, and those who are subscribed are served as ever.
 
 Hunters who go quiet lose their copies rather than hold anyone up. Up to 256 wait for each, but beyond one each, at about 128 bytes a copy, they may only fill 1/128 of the limit and a third of the room that's left for reports. When they would need more, every backlog is cut to its newest 128, or 64, and so on, until they fit. A hunter's newest copy is always kept, and those that are dropped are counted in `MISSED`.
 

@@ -12,7 +12,7 @@ const bytes_per_unapplied_entry = 256  // what the catalog may yet need for it
 const bytes_per_copy = 128
 
 // Reports stop at 70% of the limit, less their spare bytes. That's always an eighth or more, which
-// has room for a subscriber, of about 1 KB, for each 8 KB of the limit.
+// subscribers may have, at about 1 KB each.
 const subscribers_share = 8
 const bytes_per_subscriber = 1_024
 
@@ -21,6 +21,10 @@ const max_percent_for_subscribers = 73
 
 // However full the broker is, copies may have one part in this many of the limit.
 const copies_share = 128
+
+// The rate limiter keeps some 300 bytes for each hunter who has lately reported, and never gives
+// them back. So it may count one for each 16 KB of the limit, and any more have to share counts.
+pub fn max_reporters() -> Int? { (try runtime.read(:memory_limit)) / (16 << 10) }
 
 pub data Load { entries_saved: Int, entries_applied: Int, subscribers: Int, copies: Int }
 

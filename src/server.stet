@@ -168,9 +168,10 @@ fn look_up(hunter: Str, mark: MarkNumber) -> Text {
 
 // A report counts toward both limits or neither, so a flood of them can't hold back a check-in.
 fn spend_on_report(hunter: Str) -> Bool {
-  receipt = rate.try_charge(reports_per_hunter, hunter, 1) else return false
+  reports = rate.Rate { ..reports_per_hunter, max_keys: room.max_reporters() }
+  receipt = rate.try_charge(reports, hunter, 1) else return false
   is_allowed = rate.spend(requests_per_hunter, hunter, 1)
-  if is_allowed { rate.commit(take receipt) } else { rate.refund(reports_per_hunter, take receipt) }
+  if is_allowed { rate.commit(take receipt) } else { rate.refund(reports, take receipt) }
   is_allowed
 }
 

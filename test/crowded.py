@@ -43,7 +43,7 @@ def check_any_order(seed):
         assert check_in(Client(), ANN, "0 0 1")
         subscribers = sorted(set(hunters) - set(gather(len(hunters), first_words)))
         print(f"{listed} marks left room for {len(subscribers)} subscribers")
-        assert len(subscribers) >= 120 * megabytes
+        assert len(subscribers) >= 100 * megabytes
 
         # Each has a full set from here on, and each correction that's taken touches them all.
         crowd, keeper, edition = Client(), Client(), 0
@@ -62,7 +62,7 @@ def check_any_order(seed):
         assert ann.ask(ANN, "AT 1000 44 9") == ann.receive(), "an update is sent again"
 
     with running(is_new=False, **settings):
-        assert gather(120 * megabytes, "44 6") == []
+        assert gather(100 * megabytes, "44 6") == []
 
 
 if __name__ == "__main__":
