@@ -8,7 +8,7 @@ Build it with `stet build`, which writes tmp/main. Each hunter needs a line in a
     echo 'ann 0 only-an-example-token' > tmp/hunters
     tmp/main --listen 127.0.0.1:9000 --hunters tmp/hunters --data tmp/data --nearest 2
 
-`--nearest` is the size of a set, from 1 to 10 (5 by default), and `--data` is the folder for the reports (data by default). A folder from before there were corrections still opens, but the older program refuses one that has a correction or a retraction. The file of hunters is read at startup. Nothing is encrypted, so anyone who can watch the traffic can see tokens and positions.
+`--nearest` is the size of a set, from 1 to 10 (5 by default), and `--data` is the folder for the reports (data by default). A folder from before there were corrections still opens, but the older program refuses one that has a correction or a retraction. After a crash, a journal that has been cut short opens with the reports that are left. The file of hunters is read at startup. Nothing is encrypted, so anyone who can watch the traffic can see tokens and positions.
 
 Every report stays in memory. Once they fill about half of the limit, which is `STET_MEMORY` or else the container's or the machine's, new ones of every kind get `ERR retry` and the log says why. Memory that's freed may let some more in later. Everything else goes on working, and the folder opens again with the same limit. A limit of 400 MB is enough for a million marks and 10,000 hunters.
 
@@ -65,7 +65,7 @@ A listing of a number that's in use gets `ERR taken` if the mark is now at anoth
 
 A refusal names its report, as in `ERR taken LISTED 7` or `ERR changed DESTROYED 3 1`. `ERR retry` means that it may not have been saved, so send it again later. Send a report again, with the same count, until it's answered, since a repeat does no harm. Any request may get `ERR token`, `ERR syntax` or `ERR busy`.
 
-A keeper may send 1,000 reports a second. Anyone else may send 20 at once, and then one a second, counting repeats and refused reports. A report beyond that gets `ERR busy`, isn't saved and doesn't count, so send it again later. It doesn't hold back your check-ins and acknowledgments, or anyone else's reports.
+A keeper may send 1,000 requests a second, which covers their check-ins and acknowledgments as well as their reports. So a keeper who reports faster than that may get `ERR busy` for those too. Anyone else may send 20 reports at once, and then one a second, counting repeats and refused reports. A report beyond that gets `ERR busy`, isn't saved and doesn't count, so send it again later. It doesn't hold back your check-ins and acknowledgments, or anyone else's reports.
 
 An update is one datagram, and always has the whole set:
 
