@@ -12,7 +12,7 @@ There are none.
 6. Nobody can act or be subscribed in my name without my token, and a forged request never gets a stranger more bytes than it had. The limit of that is a cookie's window: whoever has left an address can forge requests from it for up to 10 minutes, and a check-in among those can draw updates to it for 30 minutes more. Nothing is done on a cookie that was last sent more than 10 minutes ago.
 7. `OK LISTED` is only sent if that mark was standing, at that place, when the report was handled.
 8. Every accepted check-in subscribes me for 30 minutes, unless the broker restarts.
-9. When memory is full, every new report is put off, so the broker never saves more than it can start again with under the same limit. Copies that wait for quiet hunters are dropped before that.
+9. When memory is full, every new report is put off, so the broker never saves more than it can start again with under the same limit. Copies that wait for quiet hunters are dropped first, down to their share.
 10. A report with an old edition or tally never changes anything, however late it comes, even after a restart.
 11. Only a keeper can move a mark or bring it back, and only I can change whether I've found it.
 12. `OK` is only sent if what the report says was so once it had been handled, and never if its count was higher than the present one.

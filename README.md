@@ -88,39 +88,42 @@ The rules all rest on these steps, which are only tested:
 - Giving the proved code the right time.
 - Turning its answer into the right reply or update, with the right text.
 
-The rules are numbered as in NOTES.md.
+The rules are numbered as in NOTES.md. Subscribers are told of a report one by one, and "after any check-ins and reports" means once that's done. Until you're told, your set and radius are proved right for just before that report.
 
 | Rule | Proved | Only tested |
 |-|-|-|
 | 1. Exact sets | After any check-ins and reports, your set is exactly the nearest standing marks that you haven't found, within your range if you gave one. They're at their present places, nearest first, and a tie on the grid goes to the lower number. | How closely the grid's order agrees with the order on the ground. |
 | 2. Safe radii | After any check-ins and reports, a check-in from anywhere within your radius, with the same range, would give the same marks, though perhaps in another order. If a report changes your set or narrows your radius, an update is due at once. | That a walk on the ground is no shorter than the line on the grid, over the poles and the date line too. That a radius is at least about half the gap to the next mark, or the gap to the range's edge if that's less, since the proof would allow 0. |
 | 3. Delayed positions | A position is refused as stale just when its number is no higher than one that has been accepted from that hunter, and then the broker changes nothing. A subscription is always at the newest position. | Refusing a position that was delayed across a restart, and that it can't change where updates go. |
-| 4. Copies | A report is queued for just the subscribers whose sets it touches. While you're subscribed, a copy waits until you acknowledge an update that had it, or it's counted in `MISSED`. That supposes that you only acknowledge updates that were sent. An update has the oldest 8, and falls due again within 64 s until it's acknowledged. | That due updates are sent, on time and to the right address. That they're still sent when a backlog fills the memory. That copies stay in order. |
+| 4. Copies | A report is queued for just the subscribers whose sets it touches. While you're subscribed, a copy waits until you acknowledge an update that had it, or it's counted in `MISSED`, even if it's dropped for lack of memory. Only the oldest are dropped. That supposes that you only acknowledge updates that were sent. An update has the oldest 8, and falls due again within 64 s until it's acknowledged. | That due updates are sent, on time and to the right address. That copies stay in order, and are only dropped early when memory is short. |
 | 5. Saved reports | An accepted report is in the journal, unless what it says was already so. A repeat adds nothing, and no saved report is ever changed or removed. The code that saves a report only confirms it once the store says that it's saved. | Keeping reports through crashes, power cuts and disk faults. Which new reports are refused, and with what reason. That the broker goes on working, and can restart, when its memory is full. |
 | 6. Tokens and addresses | A check-in, acknowledgment, report or lookup is only handed on in the name that its token belongs to, and only with a whole cookie for its sender's address and port, from a period that began in the last 10 minutes. A cookie is good for at least 5 minutes. Any other request gets at most one reply, which is no larger than it was. | That the rest of the program keeps to that name and address, that the cookies' key is new at each start, that an old cookie differs from the good ones, and the rate limits. |
 | 7. Confirmed listings | A listing is only confirmed if the journal then has that mark standing at that place. | Whether the refusal is `gone` or `taken`. |
 | 8. Half-hour subscriptions | Every accepted check-in sets its subscription to end 30 minutes later, and nothing else moves that time. A sweep finds just those whose time is up, and can end no other. | That sweeps take place, and end each one that they find, even when memory is full. |
-| 9. Full memory | Nothing new is saved, of any kind or from anyone, unless the runtime said that there was room when that report was taken up. | That the room is enough, and that the reply is `ERR retry`. |
+| 9. Full memory | Nothing new is saved, of any kind or from anyone, unless the runtime said that there was room when that report was taken up. | That the room is enough to start again with, that copies give way to reports, and that the reply is `ERR retry`. |
 | 10. Late reports | A report with a count only changes the journal if that count is the present one, which is then one higher. | That the counts outlast a restart, and that an old folder's reports count toward them. |
 | 11. Who changes what | A correction is only taken if its token was judged to be a keeper's, and nothing else moves a mark or brings it back. Only a hunter's own recovery or retraction changes whether they've found a mark, even while it's destroyed. | Who's a keeper. |
 | 12. True confirmations | A report is only confirmed if the journal then says the same, and never if its count is higher than the present one. The journal refuses no other that's already so. A lookup shows the journal's edition, state and, for a standing mark, place, with the asker's own find and tally. It saves nothing and subscribes nobody. | That a lookup takes in every confirmed report, and its place for a destroyed mark. |
 | 13. Ranges | After any check-ins and reports, no mark of your set is beyond the range of your latest accepted check-in, from there or from anywhere within your radius. A standing, unfound mark in range is only left out of a set that's full of marks that come before it. | That a `MARK` line shows the meters that were compared with it. |
+| 14. Sets that are up to date | No check-in is handled until the code that brings saved reports to the broker has run for it. | That it brings every one that has been confirmed or looked up. |
+| 15. Room for subscribers | A check-in is only handed on if there was room for it, and only one that would begin a subscription needs any. | How much room there is, that the others are then served, and that the reply is `ERR retry`. |
 
 The proofs of rules 7, 9 and 12 suppose that every report in the journal is about a listed mark, and that no two reached the same edition or tally. That's proved of a new journal, and to be kept by every change, but isn't checked when a folder is opened.
 
 The limit of rule 6 is a cookie's window, since a cookie only shows that its holder was at that address in the last 10 minutes. So for that long, a hunter with a token can still subscribe an address that they've left, and its updates can go on for the subscription's 30 minutes, which makes 40 in all.
 
-It's also proved that one hunter's check-in, with any range, makes no difference to the broker's answer to another's, and that every report is checked against its sender's rate of reports, unless they're a keeper. What that check allows is only tested. That copies don't show who made a report, and that positions, ranges and tokens stay out of the journal and the log, is only tested. Nothing checks what a reply's timing shows.
+It's also proved that one hunter's check-in, with any range, makes no difference to the broker's answer to another's. That leaves out memory, since a new subscriber can take the last of the room, or cause copies to be dropped. It's proved that no change to the broker edits more than one subscription, so that none has to copy a crowd's. And it's proved that every report is checked against its sender's rate of reports, unless they're a keeper. What that check allows is only tested. That copies don't show who made a report, and that positions, ranges and tokens stay out of the journal and the log, is only tested. Nothing checks what a reply's timing shows.
 
-Two things are checked at run time:
+Three things are checked at run time:
+- The broker takes no check-in, and no further report, while it's still telling subscribers of one.
 - The store refuses a change that saves a listing twice, or any other report twice with one count.
 - The broker checks that each listing's number is new, and panics rather than take it in if it isn't. That's how the proofs know that no two of its marks have one number, and that a listing never brings a destroyed one back.
 
-The tests compare the broker with a plain model, over a network that loses, repeats and reorders, and through restarts. They do that around the poles and the date line, with marks from 2 m to 3,000 km apart, with ranges and without, and walk each radius to its edge.
+The tests compare the broker with a plain model, over a network that loses, repeats and reorders, and through restarts. They do that around the poles and the date line, with marks from 2 m to 3,000 km apart, with ranges and without, and walk each radius to its edge. They also count the steps of a search among destroyed marks and marks that share a spot, and of a report that touches nobody's set.
 
-The scripts in test/ run the built program: memory.py and backlog.py fill its memory, history.py does that and times it while marks are changed again and again, ranges.py times it with ranges, and load.py gives it a large catalog and a crowd. With a million marks and 10,000 hunters, it used up to 235 MB and restarted in about 2.5 s. A check-in took 40 µs among the marks, and 3 to 10 ms from the far side of the Earth. A range made it no slower. Moving every mark left check-ins as fast, but a restart goes through each move again, and took three times as long.
+The scripts in test/ run the built program: memory.py fills its memory with reports, backlog.py and quiet.py with copies, and crowded.py with subscribers. history.py fills it and times it while marks are changed again and again, ranges.py times it with ranges, distant.py with a crowd on the far side of the Earth, and load.py gives it a large catalog and a crowd. With a million marks and 10,000 hunters, it used up to 235 MB and restarted in about 2.5 s. A check-in took 40 µs among the marks, and 3 to 10 ms from the far side of the Earth. A range made it no slower. Moving every mark left check-ins as fast, but a restart goes through each move again, and took three times as long.
 
-The gate doesn't run those in slow/, which can take over a minute each: memory_limits.py fills the memory under several limits, and hard_catalogs.py times searches among destroyed marks and marks that share a spot. Run each in an empty folder, with the built program's path in `PROGRAM` and a free port in `PORT`.
+The gate doesn't run those in slow/, which can take over a minute each: memory_limits.py fills the memory under several limits, hard_catalogs.py times searches among destroyed marks and marks that share a spot, crowds.py runs the crowds at their full sizes, and lapse.py waits 31 minutes for a crowd's subscriptions to end. Run each in an empty folder, with the built program's path in `PROGRAM` and a free port in `PORT`.
 
 ## The code
-In src/, `server` receives datagrams, `protocol` reads and writes them, and `gate` admits their senders. `journal` judges and saves the reports, and answers lookups. `hub` feeds the reports to the `broker`, which holds a `catalog` of marks and a `subscription` for each hunter. `view` works out a set and its radius, from the tree in `atlas` and the geometry in `space`. Lemmas, and the terms of the journal's claims, are in src/proofs/. The tests' plain model is in model.tests, and their walks on the ground are in ground.tests.
+In src/, `server` receives datagrams, `protocol` reads and writes them, and `gate` admits their senders. `journal` judges and saves the reports, and answers lookups. `hub` feeds the reports to the `broker`, which holds a `catalog` of marks and a `subscription` for each hunter. `room` shares out the memory. `view` works out a set and its radius, from the tree in `atlas` and the geometry in `space`. Lemmas, and the terms of the journal's claims, are in src/proofs/. The tests' plain model is in model.tests, and their walks on the ground are in ground.tests.
