@@ -286,7 +286,6 @@ pub fn Broker.hunters_to_tell(edit self) -> List<Text> {
         and @catalog.bears_out(hunter, subscription.view, @set_size)
     }
   } by {
-    prove not hunters.has(hunter)
     unaffected_view_is_right(self, hunter)
   }
 

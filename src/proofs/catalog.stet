@@ -100,24 +100,15 @@ pub proof fn view_outlasts_news(
 
   radius = after.radius_after(news, hunter, view, size) else return
   narrowed = View { ..view, radius }
-  prove radius <= view.radius
   prove every to: Point {
     if narrowed.covers(to) { view.covers(to) }
   }
 
   prove narrowed.is_sound(size)
-  prove every mark in view.marks { after.offers(hunter, mark) }
-  prove every mark: Mark {
-    if after.offers(hunter, mark) and not before.offers(hunter, mark) {
-      news.arrival == mark and view.radius_beside(mark, size) == radius
-    }
-  }
 
   prove every to: Point {
     every mark: Mark {
       if narrowed.covers(to) and after.offers(hunter, mark) { view.is_fair_to(mark, to, size) }
     }
-  } by {
-    cases before.offers(hunter, mark)
   }
 }
