@@ -157,6 +157,10 @@ pub fn Broker.check_in(
       and subscription.view == @catalog.view_for(hunter, space.point_at(place), range, @set_size)
   }
 
+  // The hub can tell beforehand whether it needs room for a new subscriber.
+  claim (old self).would_subscribe(hunter, position)
+    == (succeeds and (old self).subscriptions.get(hunter) is none)
+
   // No copy is lost or gained by moving, and nothing changes for anyone else.
   claim if (old self).subscriptions.get(hunter) is some(before) {
     @subscriptions.get(hunter) is some(after)
