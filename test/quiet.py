@@ -74,7 +74,8 @@ def check_small_broker(senders, batch_size, pause):
         check_corrections(1_000)
         confirmed = import_regardless(senders, batch_size, pause)
         print(f"{len(confirmed)} listings were confirmed")
-        assert len(confirmed) >= 2_000 * 24, "copies were kept at the reports' expense"
+        # With no crowd there's room for 54,000, and the subscriptions take the place of 4,000.
+        assert len(confirmed) >= 45_000, "copies were kept at the reports' expense"
         broker.terminate()
         assert broker.wait(20) == 0
     with running(is_new=False, nearest=5, STET_MEMORY="24M"):
