@@ -92,23 +92,20 @@ The rules are numbered as in NOTES.md. Subscribers are told of a report one by o
 
 | Rule | Proved | Only tested |
 |-|-|-|
-| 1. Exact sets | After any check-ins and reports, your set is exactly the nearest standing marks that you haven't found, within your range if you gave one. They're at their present places, nearest first, and a tie on the grid goes to the lower number. | How closely the grid's order agrees with the order on the ground. |
+| 1. Exact sets | After any check-ins and reports, your set is exactly the nearest standing marks that you haven't found, within your range if you gave one. They're at their present places, nearest first, and a tie on the grid goes to the lower number. | How closely the grid's order agrees with the order on the ground. That a `MARK` line shows the meters that were compared with the range. |
 | 2. Safe radii | After any check-ins and reports, a check-in from anywhere within your radius, with the same range, would give the same marks, though perhaps in another order. If a report changes your set or narrows your radius, an update is due at once. | That a walk on the ground is no shorter than the line on the grid, over the poles and the date line too. That a radius is at least about half the gap to the next mark, or the gap to the range's edge if that's less, since the proof would allow 0. |
 | 3. Delayed positions | A position is refused as stale just when its number is no higher than one that has been accepted from that hunter, and then the broker changes nothing. A subscription is always at the newest position. | Refusing a position that was delayed across a restart, and that it can't change where updates go. |
 | 4. Copies | A report is queued for just the subscribers whose sets it touches. While you're subscribed, a copy waits until you acknowledge an update that had it, or it's counted in `MISSED`, even if it's dropped for lack of memory. Only the oldest are dropped. That supposes that you only acknowledge updates that were sent. An update has the oldest 8, and falls due again within 64 s until it's acknowledged. | That due updates are sent, on time and to the right address. That copies stay in order, and are only dropped early when memory is short. |
-| 5. Saved reports | An accepted report is in the journal, unless what it says was already so. A repeat adds nothing, and no saved report is ever changed or removed. The code that saves a report only confirms it once the store says that it's saved. | Keeping reports through crashes, power cuts and disk faults. Which new reports are refused, and with what reason. That the broker goes on working, and can restart, when its memory is full. |
+| 5. Saved reports | An accepted report is in the journal, unless what it says was already so. A repeat adds nothing, and no saved report is ever changed or removed. The code that saves a report only confirms it once the store says that it's saved. A report with a count only changes the journal if that count is the present one, which is then one higher. | Keeping reports through crashes, power cuts and disk faults. Which new reports are refused, and with what reason. That the broker goes on working, and can restart, when its memory is full. That the counts outlast a restart, and that an old folder's reports count toward them. |
 | 6. Tokens and addresses | A check-in, acknowledgment, report or lookup is only handed on in the name that its token belongs to, and only with a whole cookie for its sender's address and port, from a period that began in the last 10 minutes. A cookie is good for at least 5 minutes. Any other request gets at most one reply, which is no larger than it was. | That the rest of the program keeps to that name and address, that the cookies' key is new at each start, that an old cookie differs from the good ones, and the rate limits. |
-| 7. Confirmed listings | A listing is only confirmed if the journal then has that mark standing at that place. | Whether the refusal is `gone` or `taken`. |
+| 7. True confirmations | A report is only confirmed if the journal then says the same, which for a listing is that the mark is standing at that place, and never if its count is higher than the present one. The journal refuses no other that's already so. A lookup shows the journal's edition, state and, for a standing mark, place, with the asker's own find and tally. It saves nothing and subscribes nobody. | Whether a listing's refusal is `gone` or `taken`. That a lookup takes in every confirmed report, and its place for a destroyed mark. |
 | 8. Half-hour subscriptions | Every accepted check-in sets its subscription to end 30 minutes later, and nothing else moves that time. A sweep finds just those whose time is up, and can end no other. | That sweeps take place, and end each one that they find, even when memory is full. |
 | 9. Full memory | Nothing new is saved, of any kind or from anyone, unless the runtime said that there was room when that report was taken up. | That the room is enough to start again with, that copies give way to reports, and that the reply is `ERR retry`. |
-| 10. Late reports | A report with a count only changes the journal if that count is the present one, which is then one higher. | That the counts outlast a restart, and that an old folder's reports count toward them. |
-| 11. Who changes what | A correction is only taken if its token was judged to be a keeper's, and nothing else moves a mark or brings it back. Only a hunter's own recovery or retraction changes whether they've found a mark, even while it's destroyed. | Who's a keeper. |
-| 12. True confirmations | A report is only confirmed if the journal then says the same, and never if its count is higher than the present one. The journal refuses no other that's already so. A lookup shows the journal's edition, state and, for a standing mark, place, with the asker's own find and tally. It saves nothing and subscribes nobody. | That a lookup takes in every confirmed report, and its place for a destroyed mark. |
-| 13. Ranges | After any check-ins and reports, no mark of your set is beyond the range of your latest accepted check-in, from there or from anywhere within your radius. A standing, unfound mark in range is only left out of a set that's full of marks that come before it. | That a `MARK` line shows the meters that were compared with it. |
-| 14. Sets that are up to date | No check-in is handled until the code that brings saved reports to the broker has run for it. | That it brings every one that has been confirmed or looked up. |
-| 15. Room for subscribers | A check-in is only handed on if there was room for it, and only one that would begin a subscription needs any. | How much room there is, that the others are then served, and that the reply is `ERR retry`. |
+| 10. Who changes what | A correction is only taken if its token was judged to be a keeper's, and nothing else moves a mark or brings it back. Only a hunter's own recovery or retraction changes whether they've found a mark, even while it's destroyed. | Who's a keeper. |
+| 11. Sets that are up to date | No check-in is handled until the code that brings saved reports to the broker has run for it. | That it brings every one that has been confirmed or looked up. |
+| 12. Room for subscribers | A check-in is only handed on if there was room for it, and only one that would begin a subscription needs any. | How much room there is, that the others are then served, and that the reply is `ERR retry`. |
 
-The proofs of rules 7, 9 and 12 suppose that every report in the journal is about a listed mark, and that no two reached the same edition or tally. That's proved of a new journal, and to be kept by every change, but isn't checked when a folder is opened.
+The proofs of rules 7 and 9 suppose that every report in the journal is about a listed mark, and that no two reached the same edition or tally. That's proved of a new journal, and to be kept by every change, but isn't checked when a folder is opened.
 
 The limit of rule 6 is a cookie's window, since a cookie only shows that its holder was at that address in the last 10 minutes. So for that long, a hunter with a token can still subscribe an address that they've left, and its updates can go on for the subscription's 30 minutes, which makes 40 in all.
 
