@@ -5,31 +5,34 @@ import sys
 
 sys.path.insert(0, str(pathlib.Path(__file__).resolve().parent.parent / "test"))
 
-from crowd import KEEPERS, import_marks, in_spain
 from crowded import check_any_order
 from distant import check_distant_crowd
-from harness import Client, running, write_hunters
-from quiet import KIM, check_corrections, check_small_broker
+from harness import KIM, Client, crowd_of, in_spain, listings, report_all, running
+from quiet import check_corrections, check_small_broker
 
 MARKS = 1_000_000
 
 
+def import_catalog():
+    report_all(listings((1_000 + i, in_spain(i)) for i in range(MARKS)))
+
+
 def check_large_broker(is_restarted):
     """The same marks take more memory after a restart."""
-    write_hunters(KEEPERS, others=2 + 10_000)
+    crowd = crowd_of(10_000)
     if is_restarted:
-        with running(STET_MEMORY="400M"):
-            assert import_marks(1_000, map(in_spain, range(MARKS))) == MARKS
-    with running(is_new=not is_restarted, nearest=5, STET_MEMORY="400M"):
+        with running(crowd, megabytes=400):
+            import_catalog()
+    with running(crowd, nearest=5, megabytes=400, is_new=not is_restarted):
         if not is_restarted:
-            assert import_marks(1_000, map(in_spain, range(MARKS))) == MARKS
-        check_corrections(10_000, entries_before=MARKS)
+            import_catalog()
+        check_corrections(crowd, entries_before=MARKS)
         assert Client().ask(KIM, "LISTED 5000000 40 -4") == "OK LISTED 5000000\n"
 
 
 for is_restarted in [False, True]:
     check_large_broker(is_restarted)
-check_distant_crowd(MARKS, hunters=1_000)
+check_distant_crowd(MARKS, crowd_of(1_000))
 for seed in range(24):
     check_any_order(seed)
-check_small_broker(senders=1, batch_size=20, pause=0.05)
+check_small_broker(senders=[KIM], batch_size=20, pause=0.05)
