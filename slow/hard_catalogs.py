@@ -5,8 +5,7 @@ import sys
 
 sys.path.insert(0, str(pathlib.Path(__file__).resolve().parent.parent / "test"))
 
-from harness import write_hunters
-from search import HUNTERS, random_place, rng, time_check_ins
+from harness import random_place, rng, time_searches
 
 MARKS = 80_000
 
@@ -29,10 +28,9 @@ def draw_catalogs():
 
 
 if __name__ == "__main__":
-    write_hunters(HUNTERS)
-    usual = time_check_ins([(mark, random_place()) for mark in range(MARKS)], [])
+    usual = time_searches([(mark, random_place()) for mark in range(MARKS)])
     slowdowns = {
-        name: round(time_check_ins(marks, destroyed) / usual, 1)
+        name: round(time_searches(marks, destroyed) / usual, 1)
         for name, marks, destroyed in draw_catalogs()
     }
     print(slowdowns)

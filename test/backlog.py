@@ -4,9 +4,9 @@ import contextlib
 import select
 import time
 
-from harness import Client, clock_of, start, write_hunters
+from harness import KIM, Client, clock_of, crowd_of, from_keepers, running
 
-HUNTERS = 1_000
+EVERYONE = crowd_of(1_000)
 SOCKETS = 50
 
 
@@ -23,8 +23,10 @@ def build_backlog(clients, crowds):
     """Each mark is nearer to its crowd than the one before, and the hunters hear nothing."""
     reporter = Client()
     for crowd in range(crowds):
-        for step in range(300):
-            reporter.send(step, f"LISTED {1_000 * (crowd + 1) + step} {crowd} 9.{1_000 - step:07}")
+        reports = (f"LISTED {1_000 * (crowd + 1) + step} {crowd} 9.{1_000 - step:07}"
+                   for step in range(300))
+        for keeper, report in from_keepers(reports):
+            reporter.send(keeper, report)
         list(take_datagrams(clients + [reporter], 0.1))
     list(take_datagrams(clients + [reporter], 3))
 
@@ -41,11 +43,11 @@ def connect_after_burst(broker):
 def check_recovery(broker, clients, crowds):
     """Once they acknowledge their updates, new reports are confirmed and reach them all."""
     reporter = connect_after_burst(broker)
-    unconfirmed, waiting = set(range(crowds)), set(range(HUNTERS))
+    unconfirmed, waiting = set(range(crowds)), set(EVERYONE)
     deadline = clock_of(broker) + 60
     while clock_of(broker) < deadline:
         for crowd in unconfirmed:
-            reporter.send(0, f"LISTED {crowd} {crowd} 9")
+            reporter.send(KIM, f"LISTED {crowd} {crowd} 9")
         for client, text in take_datagrams(clients + [reporter], 1):
             match text.split():
                 case ["OK", "LISTED", crowd]:
@@ -61,19 +63,13 @@ def check_recovery(broker, clients, crowds):
 
 
 def check_crowds(megabytes, crowds):
-    broker = start(f"data-{megabytes}-{crowds}", STET_MEMORY=f"{megabytes}M")
-    try:
-        # A hunter's own number is their position's, which tells their updates apart.
+    with running(EVERYONE, megabytes=megabytes) as broker:
         clients = [Client() for _ in range(SOCKETS)]
-        for hunter in range(HUNTERS):
+        for hunter in EVERYONE:
             clients[hunter % SOCKETS].check_in(hunter, hunter, (hunter % crowds, 9))
         build_backlog(clients, crowds)
         check_recovery(broker, clients, crowds)
-    finally:
-        broker.kill()
-        broker.wait()
 
 
-write_hunters(HUNTERS)
 for megabytes, crowds in [(24, 1), (32, 2)]:
     check_crowds(megabytes, crowds)

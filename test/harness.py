@@ -2,13 +2,16 @@
 import contextlib
 import itertools
 import os
+import random
 import shutil
 import socket
 import subprocess
 import time
 
 PORT = int(os.environ["PORT"])
+SCALE = int(os.environ.get("SCALE", 1))  # Some scripts multiply their sizes by this.
 SET_SIZE = 10
+rng = random.Random(1)
 
 # Hunters go by number. Only keepers can send reports by the thousand.
 KEEPERS = range(200)
@@ -27,24 +30,6 @@ def token(hunter):
 
 # ## The broker
 
-def write_hunters(keepers, others=0):
-    with open("hunters", "w") as file:
-        file.writelines(f"hunter{hunter} {int(hunter < keepers)} {token(hunter)}\n"
-                        for hunter in range(keepers + others))
-
-
-def start(data="data", nearest=SET_SIZE, **settings):
-    """The settings are added to the broker's environment."""
-    began = time.time()
-    server = subprocess.Popen(
-        [os.environ["PROGRAM"], "--listen", f"127.0.0.1:{PORT}", "--hunters", "hunters",
-         "--data", data, "--nearest", str(nearest)],
-        env=os.environ | settings, stdout=subprocess.PIPE, text=True)
-    assert server.stdout.readline().startswith("listening on"), "the broker didn't start"
-    print(f"started in {time.time() - began:.1f} s")
-    return server
-
-
 @contextlib.contextmanager
 def running(crowd=(), nearest=SET_SIZE, megabytes=None, is_new=True):
     """A broker that knows the keepers, Ann, Bob and the crowd, and is killed afterward.
@@ -53,9 +38,19 @@ def running(crowd=(), nearest=SET_SIZE, megabytes=None, is_new=True):
     """
     if is_new:
         shutil.rmtree("data", ignore_errors=True)
-    write_hunters(len(KEEPERS), others=2 + len(crowd))
-    broker = start(nearest=nearest, **{"STET_MEMORY": f"{megabytes}M"} if megabytes else {})
+    with open("hunters", "w") as file:
+        file.writelines(f"hunter{hunter} {int(hunter in KEEPERS)} {token(hunter)}\n"
+                        for hunter in [*KEEPERS, ANN, BOB, *crowd])
+
+    began = time.time()
+    broker = subprocess.Popen(
+        [os.environ["PROGRAM"], "--listen", f"127.0.0.1:{PORT}", "--hunters", "hunters",
+         "--data", "data", "--nearest", str(nearest)],
+        env=os.environ | ({"STET_MEMORY": f"{megabytes}M"} if megabytes else {}),
+        stdout=subprocess.PIPE, text=True)
     try:
+        assert broker.stdout.readline().startswith("listening on"), "the broker didn't start"
+        print(f"started in {time.time() - began:.1f} s")
         yield broker
     finally:
         broker.kill()
@@ -80,6 +75,10 @@ def clock_of(broker):
 
 def words_for(place):
     return f"{place[0]:.7f} {place[1]:.7f}"
+
+
+def random_place():
+    return round(rng.uniform(44, 48), 7), round(rng.uniform(6, 12), 7)
 
 
 def in_spain(i):
@@ -149,6 +148,22 @@ class Client:
         head, *lines = [line.split() for line in update.splitlines()]
         return [int(line[1]) for line in lines if line[0] == "MARK"], int(head[3])
 
+    def check_in_at_once(self, hunters, first_position, places, within=None):
+        """Returns how long it took, and the lines of each hunter's set."""
+        positions = range(first_position, first_position + len(hunters))
+        began, sets = time.perf_counter(), {}
+        for hunter, position, place in zip(hunters, positions, places, strict=True):
+            self.send(hunter, check_in_command(position, place, within))
+        while len(sets) < len(hunters):
+            head, *lines = self.receive().splitlines()
+            assert head.startswith("SET "), head
+            if (position := int(head.split()[1])) in positions:  # It may be an earlier update.
+                sets[position] = lines
+        seconds = time.perf_counter() - began
+        for hunter, position in zip(hunters, positions):
+            self.send(hunter, f"ACK {position} 0")
+        return seconds, [sets[position] for position in positions]
+
 
 def check_in_command(position, place, within=None):
     """`within` is the range, in meters."""
@@ -166,7 +181,7 @@ def from_keepers(commands):
 
 
 def batches(requests, size=100):
-    """A socket has room for 100 datagrams."""
+    """Splits them up, so that they never overflow a socket."""
     requests = iter(requests)
     while batch := list(itertools.islice(requests, size)):
         yield batch
@@ -209,3 +224,20 @@ def gather(crowd, place, within=None):
         except PutOff:
             put_off.append(hunter)
     return put_off
+
+
+def time_searches(marks, destroyed=(), moves=()):
+    """Returns the best time for a batch of check-ins, which a busy machine hardly changes.
+
+    They're made on a new broker, once it has been told of the marks and what became of them.
+    """
+    with running():
+        report_all(listings(marks))
+        report_all(f"DESTROYED {mark}" for mark in destroyed)
+        for edition, places in enumerate(moves):
+            report_all(f"CORRECTED {mark} {words_for(to)} {edition}" for mark, to in places)
+        client, times = Client(), []
+        for first_position in range(0, 1_000, 100):
+            places = [random_place() for _ in range(100)]
+            times.append(client.check_in_at_once(KEEPERS[:100], first_position, places)[0])
+        return min(times)

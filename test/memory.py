@@ -1,73 +1,51 @@
 #!/usr/bin/env python3
-"""Sends the built broker reports until its memory is full, and checks that new ones are put off."""
-import itertools
-import os
-import random
-import shutil
+"""Sends the built broker reports until its memory is full, and checks that new ones are put off.
 
-from harness import Client, start, write_hunters
+SCALE multiplies the limit under which the same marks are changed again and again.
+"""
+from harness import (
+    KEEPERS, KIM, SCALE, Client, batches, crowd_of, fill_memory, from_keepers, random_place,
+    running,
+)
 
-SCALE = int(os.environ.get("SCALE", 1))
-HUNTERS = 1_000
 ATTEMPTS = 20
-rng = random.Random(1)
 
 
-def draw_batches(finds, destroyed):
-    """Each mark is listed, found by that many hunters, and destroyed with that chance.
+def draw_reversals(marks):
+    """Each mark is found, destroyed, retracted and corrected, over and over, by one keeper.
 
     A batch's reports may be handled in any order, so none depends on another.
     """
-    for first in range(0, 1_000_000 * SCALE, 100):
-        marks = range(first, first + 100)
-        yield [(mark, f"LISTED {mark} {rng.uniform(44, 48):.7f} {rng.uniform(6, 12):.7f}")
-               for mark in marks]
-        for shift in rng.sample(range(HUNTERS), finds):
-            yield [(mark + shift, f"RECOVERED {mark}") for mark in marks]
-        yield [(mark, f"DESTROYED {mark}") for mark in marks if rng.random() < destroyed]
+    yield [(mark, f"LISTED {mark} 45 9") for mark in marks]
+    for count in range(0, 1_000_000 * SCALE, 2):
+        yield [(mark, f"RECOVERED {mark} {count}") for mark in marks]
+        yield [(mark, f"DESTROYED {mark} {count}") for mark in marks]
+        yield [(mark, f"RETRACTED {mark} {count + 1}") for mark in marks]
+        yield [(mark, f"CORRECTED {mark} {random_place()[0]} 9 {count + 1}") for mark in marks]
 
 
-def fill(batches):
-    """Every report is answered. Returns how many were confirmed before one was put off."""
-    client, confirmed = Client(), 0
-    for batch in batches:
-        for hunter, report in batch:
-            client.send(hunter % HUNTERS, report)
-        replies = [client.receive() for _ in batch]
-        if any(reply.startswith("ERR retry ") for reply in replies):
-            return confirmed
-        assert all(reply.startswith("OK ") for reply in replies), replies
-        confirmed += len(batch)
-    raise AssertionError("memory never ran out")
-
-
-def check_service(position):
+def check_service(hunters, first_position):
     """Every hunter can check in, and a repeat is confirmed. Returns the sets and radii."""
     client = Client()
-    assert client.ask(0, "LISTED 4294967295 46 9") == "OK LISTED 4294967295\n"
-    return [client.check_in(hunter, position + hunter, (46, 9)) for hunter in range(HUNTERS)]
+    assert client.ask(KIM, "LISTED 4294967295 46 9") == "OK LISTED 4294967295\n"
+    return [client.check_in(hunter, first_position + hunter, (46, 9)) for hunter in hunters]
 
 
-def check_full_broker(megabytes, batches):
-    shutil.rmtree("data", ignore_errors=True)
-    broker = start(STET_MEMORY=f"{megabytes}M")
-    try:
-        assert Client().ask(0, "LISTED 4294967295 46 9") == "OK LISTED 4294967295\n"
-        confirmed = fill(batches)
+def check_full_broker(megabytes, report_batches):
+    crowd = crowd_of(800)
+    hunters = [*KEEPERS, *crowd]
+    with running(crowd, megabytes=megabytes):
+        assert Client().ask(KIM, "LISTED 4294967295 46 9") == "OK LISTED 4294967295\n"
+        confirmed = fill_memory(report_batches)
         print(f"{megabytes} MB held {confirmed} reports")
         assert confirmed >= 2_000 * megabytes, "it gave up with most of its memory unused"
 
-        sets = check_service(0)
+        sets = check_service(hunters, first_position=0)
         client = Client()
-        assert client.ask(0, f"AT {HUNTERS} 46 9") == client.receive(), "an update is sent again"
+        assert client.ask(KIM, "AT 2000 46 9") == client.receive(), "an update is sent again"
 
-        broker.kill()
-        broker.wait()
-        broker = start(STET_MEMORY=f"{megabytes}M")
-        assert check_service(2 * HUNTERS) == sets
-    finally:
-        broker.kill()
-        broker.wait()
+    with running(crowd, megabytes=megabytes, is_new=False):
+        assert check_service(hunters, first_position=3_000) == sets
 
 
 def try_each_report(client, hunter, mark):
@@ -83,7 +61,7 @@ def try_each_report(client, hunter, mark):
     assert client.ask(hunter, "LOOK 3") == "INFO 3 -40 170 DESTROYED 1 UNFOUND 0\n"
     reports = [f"RECOVERED {mark}", f"DESTROYED {mark + 1}", f"LISTED {mark + 1_000} -40 170",
                f"RETRACTED {mark + 2_000} 1"]
-    if hunter < HUNTERS:
+    if hunter in KEEPERS:
         assert client.ask(hunter, "CORRECTED 1 -40 170") == "OK CORRECTED 1\n"
         assert client.ask(hunter, "CORRECTED 1 -40 170 7") == "ERR changed CORRECTED 1 7\n"
         reports.append(f"CORRECTED {mark + 3_000} -40 170")
@@ -96,34 +74,31 @@ def check_every_report_is_put_off(megabytes):
 
     So this tops it up again, until it stays full for a keeper's reports and another hunter's.
     """
-    shutil.rmtree("data", ignore_errors=True)
-    broker = start(STET_MEMORY=f"{megabytes}M")
-    try:
+    crowd = crowd_of(ATTEMPTS)
+    with running(crowd, megabytes=megabytes):
         client = Client()
         for mark in [1, 3, *range(1_000, 1_000 + 4 * ATTEMPTS)]:
-            assert client.ask(0, f"LISTED {mark} -40 170") == f"OK LISTED {mark}\n"
-        assert client.ask(0, "DESTROYED 3") == "OK DESTROYED 3\n"
+            assert client.ask(KIM, f"LISTED {mark} -40 170") == f"OK LISTED {mark}\n"
+        assert client.ask(KIM, "DESTROYED 3") == "OK DESTROYED 3\n"
 
         # Each attempt needs a mark to move, and for each of its hunters, a find to retract.
         for attempt, mark in enumerate(range(3_000, 3_000 + 4 * ATTEMPTS, 4)):
-            assert client.ask(0, f"LISTED {mark + 1_000} -41 170") == f"OK LISTED {mark + 1_000}\n"
-            for hunter, found in [(0, mark), (HUNTERS + attempt, mark + 2)]:
-                assert client.ask(0, f"LISTED {found} -40 170") == f"OK LISTED {found}\n"
+            moved = mark + 1_000
+            assert client.ask(KIM, f"LISTED {moved} -41 170") == f"OK LISTED {moved}\n"
+            for hunter, found in [(KIM, mark), (crowd[attempt], mark + 2)]:
+                assert client.ask(KIM, f"LISTED {found} -40 170") == f"OK LISTED {found}\n"
                 assert client.ask(hunter, f"RECOVERED {found}") == f"OK RECOVERED {found}\n"
 
-        listings = ((mark, f"LISTED {mark} 46 9") for mark in range(10_000, 1_000_000))
-        fill(list(itertools.islice(listings, 100)) for _ in range(9_000))
+        reports = from_keepers(f"LISTED {mark} 46 9" for mark in range(10_000, 1_000_000))
+        fill_memory(batches(reports))
         for attempt in range(ATTEMPTS):
-            fill([listing] for listing in listings)
-            if (try_each_report(client, 0, 1_000 + 4 * attempt)
-                    and try_each_report(client, HUNTERS + attempt, 1_002 + 4 * attempt)):
+            fill_memory(batches(reports, size=1))
+            if (try_each_report(client, KIM, 1_000 + 4 * attempt)
+                    and try_each_report(client, crowd[attempt], 1_002 + 4 * attempt)):
                 return
         raise AssertionError("some kind of report was never put off")
-    finally:
-        broker.kill()
-        broker.wait()
 
 
 if __name__ == "__main__":
-    write_hunters(HUNTERS, others=ATTEMPTS)
     check_every_report_is_put_off(24)
+    check_full_broker(24 * SCALE, draw_reversals(range(100)))

@@ -4,30 +4,13 @@
 MARKS sets the size of the catalog.
 """
 import os
-import time
 
-from harness import Client, start, write_hunters
-from search import HUNTERS, random_place, send_all
+from harness import Client, crowd_of, listings, random_place, report_all, running
 
 MARKS = int(os.environ.get("MARKS", 20_000))
 RANGES = [1, 3_000, 12_700_000, 20_000_000]
 BATCH = 50
-
-
-def check_in_batch(client, first_hunter, position, places, ending):
-    """Returns how long it took, and each update's marks. Their positions tell the updates apart."""
-    began, sets = time.perf_counter(), {}
-    for i, place in enumerate(places):
-        client.send(first_hunter + i, f"AT {position + i} {place[0]} {place[1]}{ending}")
-    while len(sets) < len(places):
-        head, *lines = client.receive().splitlines()
-        assert head.startswith("SET "), head
-        if int(head.split()[1]) >= position:  # An earlier update may be sent again.
-            sets[int(head.split()[1]) - position] = lines
-    seconds = time.perf_counter() - began
-    for i in range(len(places)):
-        client.send(first_hunter + i, f"ACK {position + i} 0")
-    return seconds, [sets[i] for i in range(len(places))]
+CROWD = crowd_of(BATCH * (len(RANGES) + 1))  # a batch for each range, and one for none
 
 
 def check_ranges(name, first_position, choose_place):
@@ -38,8 +21,8 @@ def check_ranges(name, first_position, choose_place):
         places = [choose_place() for _ in range(BATCH)]
         for i, meters in enumerate(times):
             position += BATCH
-            ending = "" if meters is None else f" {meters}"
-            seconds, sets = check_in_batch(client, i * BATCH, position, places, ending)
+            hunters = CROWD[i * BATCH:(i + 1) * BATCH]
+            seconds, sets = client.check_in_at_once(hunters, position, places, within=meters)
             times[meters].append(seconds)
             if meters is None:
                 whole_sets = sets
@@ -51,12 +34,7 @@ def check_ranges(name, first_position, choose_place):
     assert max(micros.values()) < 4 * micros[None]
 
 
-write_hunters(max(HUNTERS, BATCH * (len(RANGES) + 1)))
-broker = start()
-try:
-    send_all([f"LISTED {mark} %s %s" % random_place() for mark in range(MARKS)])
+with running(CROWD):
+    report_all(listings((mark, random_place()) for mark in range(MARKS)))
     check_ranges("among the marks", 0, random_place)
     check_ranges("on the far side of the Earth", 1_000_000, lambda: (-46, -171))
-finally:
-    broker.kill()
-    broker.wait()
