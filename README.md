@@ -118,9 +118,9 @@ Three things are checked at run time:
 
 The tests compare the broker with a plain model, over a network that loses, repeats and reorders, and through restarts. They do that around the poles and the date line, with marks from 2 m to 3,000 km apart, with ranges and without, and walk each radius to its edge. They also count the steps of a search among destroyed marks and marks that share a spot, and of a report that touches nobody's set.
 
-The scripts in test/ run the built program: memory.py fills its memory with reports, backlog.py and quiet.py with copies, and crowded.py with subscribers. history.py fills it and times it while marks are changed again and again, ranges.py times it with ranges, distant.py with a crowd on the far side of the Earth, and load.py gives it a large catalog and a crowd. With a million marks and 10,000 hunters, it used up to 235 MB and restarted in about 2.5 s. A check-in took 40 µs among the marks, and 3 to 10 ms from the far side of the Earth. A range made it no slower. Moving every mark left check-ins as fast, but a restart goes through each move again, and took three times as long.
+The scripts in test/ run the built program: too_many_reports.py fills its memory with reports, backlog.py and quiet.py with copies, and too_many_subscribers.py with subscribers. history.py times it while marks are changed again and again, ranges.py times it with ranges, distant.py with a crowd on the far side of the Earth, and load.py gives it a large catalog and a crowd. With a million marks and 10,000 hunters, it used up to 235 MB and restarted in about 2.5 s. A check-in took 40 µs among the marks, and 3 to 10 ms from the far side of the Earth. A range made it no slower. Moving every mark left check-ins as fast, but a restart goes through each move again, and took three times as long.
 
-The gate doesn't run those in slow/, which can take over a minute each: memory_limits.py fills the memory under several limits, hard_catalogs.py times searches among destroyed marks and marks that share a spot, crowds.py runs the crowds at their full sizes, and lapse.py waits 31 minutes for a crowd's subscriptions to end. Run each in an empty folder, with the built program's path in `PROGRAM` and a free port in `PORT`.
+The gate doesn't run those in slow/, which can take over a minute each: memory_limits.py fills the memory under several limits, hard_catalogs.py times searches among destroyed marks and marks that share a spot, full_size.py runs the crowds at their full sizes, and lapse.py waits 31 minutes for a crowd's subscriptions to end. Run each in an empty folder, with the built program's path in `PROGRAM` and a free port in `PORT`.
 
 ## The code
 In src/, `server` receives datagrams, `protocol` reads and writes them, and `gate` admits their senders. `journal` judges and saves the reports, and answers lookups. `hub` feeds the reports to the `broker`, which holds a `catalog` of marks and a `subscription` for each hunter. `room` shares out the memory. `view` works out a set and its radius, from the tree in `atlas` and the geometry in `space`. Lemmas, and the terms of the journal's claims, are in src/proofs/. The tests' plain model is in model.tests, and their walks on the ground are in ground.tests.

@@ -6,8 +6,8 @@ import time
 
 sys.path.insert(0, str(pathlib.Path(__file__).resolve().parent.parent / "test"))
 
-from crowded import check_crowd_on_full_broker
 from harness import BOB, Client
+from too_many_subscribers import check_crowd_on_full_broker
 
 
 def check_service_after_lapse(put_off):

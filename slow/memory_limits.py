@@ -10,7 +10,7 @@ import sys
 sys.path.insert(0, str(pathlib.Path(__file__).resolve().parent.parent / "test"))
 
 from harness import KEEPERS, SCALE, batches, from_keepers, listings, random_place, rng
-from memory import check_full_broker
+from too_many_reports import check_full_broker
 
 
 def draw_batches(finds, destroyed):

@@ -5,10 +5,10 @@ import sys
 
 sys.path.insert(0, str(pathlib.Path(__file__).resolve().parent.parent / "test"))
 
-from crowded import check_any_order
 from distant import check_distant_crowd
 from harness import KIM, Client, crowd_of, in_spain, listings, report_all, running
 from quiet import check_corrections, check_small_broker
+from too_many_subscribers import check_any_order
 
 MARKS = 1_000_000
 
