@@ -3,89 +3,19 @@ import random
 import runtime
 import tasks
 import server/scenarios {
-  checkpoint, move_clock, power_loss, send_sigterm, set_disk_fault, start, stored_rows,
-  udp_connect_to, wait, write_bytes,
+  checkpoint, move_clock, power_loss, send_sigterm, set_disk_fault, start, stored_rows, wait,
 }
 import ./ground
 import ./journal { Event, MarkNumber, Report }
 import ./model { Model, random_grid, random_range }
 import ./place { Place }
 import ./view { Range }
+import ./scenes/rig {
+  body_of, connect, exchange, list_row, listings, numbers_in, one_destroyed, Phone, token_of,
+  two_found, with_server,
+}
 
 with scenarios
-
-fn token_of(name: Str) -> Text { "secret-token-of-{name}" }
-
-// Only kim and lee are keepers.
-fn with_server(data: [(Str, [u8])] = [], scenario: fn()) {
-  hunters = [("ann", 0), ("bo", 0), ("bob", 0), ("cy", 0), ("kim", 1), ("lee", 1 << 30)]
-    .map(((name, number)) => "{name} {number} {token_of(name)}\n")
-    .join("")
-  scenarios.run(
-    main,
-    settings: ["--listen", "127.0.0.1:8090", "--hunters", "hunters", "--nearest", "2"],
-    files: [("hunters", hunters.bytes)] + data,
-    scenario,
-  )
-}
-
-// Sends a datagram, unless it's empty, and returns the next one that arrives in time.
-fn exchange(socket: Str, text: Str, limit: Duration = 2s) -> Text {
-  udp_connect_to(socket, 8090)
-  write_bytes(socket, text, limit).bytes().utf8_lossy()
-}
-
-// Each socket has an address of its own.
-data Phone { socket: Text, token: Text, cookie: Text }
-
-fn fetch_cookie(socket: Str, token: Str) -> Text {
-  reply = exchange(socket, "{token} - HELLO")
-  reply.trim().strip_prefix("COOKIE ") else panic("a request with no cookie is challenged")
-}
-
-fn connect(name: Str, socket: Str = "") -> Phone {
-  (address, token) = ("{name} {socket}", token_of(name))
-  Phone { socket: address, token, cookie: fetch_cookie(address, token) }
-}
-
-fn Phone.send(self, command: Str, limit: Duration = 2s) -> Text {
-  exchange(@socket, "{@token} {@cookie} {command}", limit)
-}
-
-fn Phone.receive(self, limit: Duration = 500ms) -> Text { exchange(@socket, "", limit) }
-
-// Throws away whatever has arrived, and returns the last of it.
-fn Phone.drain(self) -> Text {
-  var latest = ""
-  loop {
-    datagram = @receive(1ms)
-    if datagram == "" { return latest }
-    latest = datagram
-  }
-}
-
-fn Phone.with_new_cookie(self) -> Phone {
-  _ = @drain()
-  Phone { ..self, cookie: fetch_cookie(@socket, @token) }
-}
-
-fn Phone.acknowledge(self, update: Str) {
-  ["SET", position, revision, ..] = update.words().list() else panic("not an update: {update}")
-  expect @send("ACK {position} {revision}", limit: 1ms) == ""
-}
-
-// Returns the update, once it has been acknowledged.
-fn Phone.check_in(self, position_and_place: Str) -> Text {
-  update = @send("AT {position_and_place}")
-  @acknowledge(update)
-  update
-}
-
-fn Phone.take_push(self) -> Text {
-  update = @receive()
-  @acknowledge(update)
-  update
-}
 
 // ## Who may send
 
@@ -395,14 +325,6 @@ test "a mark that's moved and brought back is still found, and is listed by its 
   })
 }
 
-// Sends each command in turn, and checks its reply.
-fn Phone.expect_replies(self, exchanges: [(Str, Str)]) {
-  for (command, reply) in exchanges { expect @send(command) == "{reply}\n" }
-}
-
-// Returns the lines that follow the radius.
-fn body_of(update: Str) -> List<Text> { update.lines()[1..].map(line => Text(line)) }
-
 test "mistakes in an old folder are put right, and no late report brings them back" {
   with_server(data: [("data/state.1", one_destroyed)], () => {
     var ann = connect("ann"), bob = connect("bob"), kim = connect("kim")
@@ -575,11 +497,6 @@ test "a lookup takes in a report once it's confirmed, even as a repeat, and not 
 
 // ## Old data
 
-// The program wrote these before reports had counts, as data/state.1. In each, kim listed marks 1
-// to 3 and then destroyed 3. In the second, ann had found 3 and 2 by then.
-const one_destroyed: [u8] = embed "old_data/one_destroyed.bin"
-const two_found: [u8] = embed "old_data/two_found.bin"
-
 test "a folder from before there were counts still opens, and its reports count" {
   with_server(data: [("data/state.1", two_found)], () => {
     expect numbers_in(connect("ann").check_in("1 51.51 -0.12")) == [1]
@@ -591,16 +508,6 @@ test "a folder from before there were counts still opens, and its reports count"
 }
 
 // ## Checking in
-
-// Marks 1 to 4 are in a row along the equator, where a thousandth of a degree is 111.3 m.
-fn list_row() {
-  cy = connect("cy")
-  for i in 1..=4 { expect cy.send("LISTED {i} 0 0.00{i}") == "OK LISTED {i}\n" }
-}
-
-fn numbers_in(update: Str) -> List<Int> {
-  update.lines().filter_map(line => (try (try line.strip_prefix("MARK ")).words().first()).to_int())
-}
 
 test "a hunter is told the nearest marks, and a radius" {
   with_server(() => {
@@ -795,16 +702,6 @@ test "a new range drops no copy that's waiting" {
 }
 
 // ## Bursts of reports
-
-// Sends the commands 100 in an instant, so that none overflows the socket, and returns the replies
-// in any order.
-fn Phone.send_burst(self, commands: [Text]) -> List<Text> {
-  tasks.map(commands, max_tasks: 100, command => @send(command))
-}
-
-fn listings(first: Int, count: Int, place: Str) -> List<Text> {
-  List.filled_by(count, i => "LISTED {first + i} {place}")
-}
 
 test "a hunter's burst of reports is cut short, and holds nothing else back" {
   with_server(() => {
