@@ -31,24 +31,24 @@ test "copies are counted as they're queued, cut and left to lapse, and only long
   broker.check_in("ann", 1, origin, none, now)
   broker.report("kim", 7, :listed(origin))
   for _ in 0..300 { broker.report("kim", 7, :corrected(origin)) }
-  broker.check_in("bo", 1, origin, none, now + 1m)
+  broker.check_in("bob", 1, origin, none, now + 1m)
   for _ in 0..4 { broker.report("kim", 7, :corrected(origin)) }
   expect broker.copies_waiting == 256 + 4 and broker.hunters_behind(4) == ["ann"]
 
   broker.keep_newest_copies("ann", 4, now)
   expect broker.copies_waiting == 8 and broker.take_update("ann", now)?.missed == 301
-  expect broker.sweep(now + 30m) == ["bo"] and broker.copies_waiting == 4
+  expect broker.sweep(now + 30m) == ["bob"] and broker.copies_waiting == 4
 }
 
 test "if telling a crowd is cut short, the next try tells the rest, and nobody gets two copies" {
   now = Clock.monotonic()
   var broker = Broker(2)
-  for hunter in ["ann", "bo", "cy"] { broker.check_in(hunter, 1, origin, none, now) }
+  for hunter in ["ann", "bob", "cy"] { broker.check_in(hunter, 1, origin, none, now) }
   broker.apply(Entry { hunter: "kim", report: Report { mark: 7, event: :listed(origin) } })
-  broker.tell("bo", now)
+  broker.tell("bob", now)
   expect broker.hunters_to_tell().sorted() == ["ann", "cy"] and not broker.is_settled()
 
-  for hunter in ["ann", "bo", "cy"] {
+  for hunter in ["ann", "bob", "cy"] {
     broker.tell(hunter, now)
     expect broker.take_update(hunter, now)?.copies.size == 1
   }
@@ -130,7 +130,7 @@ type World {
   broker: Broker,
   now: MonotonicTime,
   journal: Journal = Journal.new(),
-  phones: List<Phone> = [Phone { name: "ann" }, Phone { name: "bo" }, Phone { name: "cy" }],
+  phones: List<Phone> = [Phone { name: "ann" }, Phone { name: "bob" }, Phone { name: "cy" }],
   in_flight: List<Packet> = [],
 }
 

@@ -11,7 +11,7 @@ test "the catalog won't take a second mark with one number, even if the first wa
   var catalog = Catalog()
   catalog.apply(listing(7, Place { latitude: 1, longitude: 2 }))
   if each(false, true) {
-    catalog.apply(Entry { hunter: "bo", report: Report { mark: 7, event: :destroyed } })
+    catalog.apply(Entry { hunter: "bob", report: Report { mark: 7, event: :destroyed } })
   }
 
   sim.allow_panics(1)

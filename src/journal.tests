@@ -5,11 +5,11 @@ const destruction = Report { mark: 7, event: :destroyed }
 test "a repeat adds nothing, and succeeds while what it says is still so" {
   var journal = Journal {}
   for report in [listing, recovery, listing] { journal.record("ann", report) }
-  journal.record("bo", listing)
+  journal.record("bob", listing)
   for report in [destruction, recovery, destruction] { journal.record("ann", report) }
 
-  expect journal.record(each("ann", "bo"), listing) fails :gone
-  journal.record("bo", destruction)
+  expect journal.record(each("ann", "bob"), listing) fails :gone
+  journal.record("bob", destruction)
   expect journal.entries.all().map(row => row.value().report) == [listing, recovery, destruction]
 }
 
@@ -17,8 +17,8 @@ test "each hunter can recover a mark, until it's destroyed" {
   var journal = Journal {}
   journal.record("ann", listing)
   journal.record("ann", recovery)
-  journal.record("bo", recovery)
-  journal.record("bo", destruction)
+  journal.record("bob", recovery)
+  journal.record("bob", destruction)
   expect journal.record("cy", recovery) fails :gone
   expect journal.entries.size() == 4
 }

@@ -80,7 +80,7 @@ test "a cookie expires, and the subscription that it began goes on" {
     reply = ann.send("AT 2 51.51 -0.12")
     cookie = reply.trim().strip_prefix("COOKIE ") else panic("an old cookie is challenged")
     expect cookie != ann.cookie
-    expect connect("bo").send("DESTROYED 2") == "OK DESTROYED 2\n"
+    expect connect("bob").send("DESTROYED 2") == "OK DESTROYED 2\n"
     update = ann.receive()
     expect update == "SET 1 1 20000000\nMARK 1 51.5 -0.12 111\nREPORT 5 DESTROYED 2\n"
     expect ann.receive(2s) == update
@@ -164,13 +164,13 @@ test "a refusal names the report and the reason" {
     expect ann.send("LISTED 7 1 1") == "OK LISTED 7\n"
     expect ann.send("RECOVERED 7") == "OK RECOVERED 7\n"
     expect ann.send("DESTROYED 7") == "OK DESTROYED 7\n"
-    expect connect("bo").send("RECOVERED 7") == "ERR gone RECOVERED 7\n"
+    expect connect("bob").send("RECOVERED 7") == "ERR gone RECOVERED 7\n"
   })
 }
 
 test "a report needs the present count, or a lower one if it's already so, and its reply has it" {
   with_server(() => {
-    (ann, bo) = (connect("ann"), connect("bo"))
+    (ann, bob) = (connect("ann"), connect("bob"))
     expect ann.send("RECOVERED 7 1") == "ERR unknown RECOVERED 7 1\n"
     expect ann.send("LISTED 7 1 1") == "OK LISTED 7\n"
     for report in ["RECOVERED 7", "DESTROYED 7"] {
@@ -182,7 +182,7 @@ test "a report needs the present count, or a lower one if it's already so, and i
 
     expect ann.send("RECOVERED 7 1") == "OK RECOVERED 7 1\n"
     expect ann.send("RECOVERED 7 2") == "ERR gone RECOVERED 7 2\n"
-    expect bo.send("RECOVERED 7 2") == "ERR gone RECOVERED 7 2\n"
+    expect bob.send("RECOVERED 7 2") == "ERR gone RECOVERED 7 2\n"
     expect stored_rows("entries").size == 3
   })
 }
@@ -202,7 +202,7 @@ test "listing a destroyed mark again is refused, and other repeats are confirmed
 
 test "of hunters who list one number at once in different places, just one succeeds" {
   with_server(() => {
-    phones = ["ann", "bo", "cy"].map(name => connect(name))
+    phones = ["ann", "bob", "cy"].map(name => connect(name))
     replies = simulate(only: [], () => tasks.map_index(3, i => phones[i].send("LISTED 7 {i} 0")))
     expect replies.sorted() == ["ERR taken LISTED 7\n", "ERR taken LISTED 7\n", "OK LISTED 7\n"]
   })
@@ -240,14 +240,14 @@ test "a shutdown waits for a report that's being saved" {
 test "a retraction gives a mark back to its sender alone, and is copied without its tally" {
   with_server(() => {
     list_row()
-    (ann, bo, cy) = (connect("ann"), connect("bo"), connect("cy"))
-    for phone in [ann, bo] { expect phone.send("RECOVERED 1") == "OK RECOVERED 1\n" }
-    for phone in [ann, bo, cy] { _ = phone.check_in("1 0 0") }
+    (ann, bob, cy) = (connect("ann"), connect("bob"), connect("cy"))
+    for phone in [ann, bob] { expect phone.send("RECOVERED 1") == "OK RECOVERED 1\n" }
+    for phone in [ann, bob, cy] { _ = phone.check_in("1 0 0") }
 
     expect ann.send("RETRACTED 1 1") == "OK RETRACTED 1 1\n"
     update = "SET 1 1 222\nMARK 1 0 0.001 111\nMARK 2 0 0.002 223\nREPORT 7 RETRACTED 1\n"
-    expect ann.take_push() == update and cy.take_push() == update and bo.receive(5s) == ""
-    expect numbers_in(bo.check_in("2 0 0")) == [2, 3]
+    expect ann.take_push() == update and cy.take_push() == update and bob.receive(5s) == ""
+    expect numbers_in(bob.check_in("2 0 0")) == [2, 3]
   })
 }
 
@@ -311,10 +311,10 @@ test "a mark that's moved and brought back is still found, and is listed by its 
       start([])
     }
 
-    (ann, bo) = (connect("ann"), connect("bo"))
+    (ann, bob) = (connect("ann"), connect("bob"))
     expect ann.send("LOOK 3") == "INFO 3 51.52 -0.12 STANDING 2 FOUND 1\n"
     expect numbers_in(ann.check_in("1 51.52 -0.12")) == [1]
-    bo.expect_replies([
+    bob.expect_replies([
       ("LISTED 3 51.51 -0.12", "ERR taken LISTED 3"),
       ("LISTED 3 51.52 -0.12", "OK LISTED 3"),
       ("DESTROYED 3 2", "OK DESTROYED 3 2"),
@@ -441,15 +441,15 @@ test "a report that overtakes the one that it undoes is refused, and can be sent
 
 test "a lookup shows the mark, and only the asker's own find" {
   with_server(() => {
-    (ann, bo) = (connect("ann"), connect("bo"))
+    (ann, bob) = (connect("ann"), connect("bob"))
     expect ann.send("LOOK 7") == "ERR unknown LOOK 7\n"
     expect ann.send("LISTED 7 51.50 -0.12") == "OK LISTED 7\n"
     expect ann.send("RECOVERED 7") == "OK RECOVERED 7\n"
     expect ann.send("LOOK 7") == "INFO 7 51.5 -0.12 STANDING 0 FOUND 1\n"
-    expect bo.send("LOOK 7") == "INFO 7 51.5 -0.12 STANDING 0 UNFOUND 0\n"
+    expect bob.send("LOOK 7") == "INFO 7 51.5 -0.12 STANDING 0 UNFOUND 0\n"
     expect ann.send("DESTROYED 7") == "OK DESTROYED 7\n"
-    expect bo.send("LOOK 7") == "INFO 7 51.5 -0.12 DESTROYED 1 UNFOUND 0\n"
-    expect Phone { ..bo, token: token_of("eve") }.send("LOOK 7") == "ERR token\n"
+    expect bob.send("LOOK 7") == "INFO 7 51.5 -0.12 DESTROYED 1 UNFOUND 0\n"
+    expect Phone { ..bob, token: token_of("eve") }.send("LOOK 7") == "ERR token\n"
   })
 }
 
@@ -468,22 +468,22 @@ test "a lookup saves nothing, starts no subscription, and works while the disk i
 
 test "a lookup counts as a request, and not as a report" {
   with_server(() => {
-    bo = connect("bo")
-    expect bo.send_burst(List.filled(900, "LOOK 7")).all(reply => reply == "ERR unknown LOOK 7\n")
-    expect bo.send_burst(listings(100, 20, "10 10")).all(reply => reply.starts_with("OK "))
-    expect bo.send("LOOK 7") == "ERR unknown LOOK 7\n"
-    expect bo.send_burst(List.filled(500, "LOOK 7")).has("ERR busy\n")
+    bob = connect("bob")
+    expect bob.send_burst(List.filled(900, "LOOK 7")).all(reply => reply == "ERR unknown LOOK 7\n")
+    expect bob.send_burst(listings(100, 20, "10 10")).all(reply => reply.starts_with("OK "))
+    expect bob.send("LOOK 7") == "ERR unknown LOOK 7\n"
+    expect bob.send_burst(List.filled(500, "LOOK 7")).has("ERR busy\n")
   })
 }
 
 test "a lookup takes in a report once it's confirmed, even as a repeat, and not before it's saved" {
   with_server(() => {
     list_row()
-    (ann, bo) = (connect("ann"), connect("bo"))
+    (ann, bob) = (connect("ann"), connect("bob"))
     set_disk_fault(:slow(1s))
     _ = tasks.all(
       () => {
-        expect bo.send("DESTROYED 1", limit: 4s) == "OK DESTROYED 1\n"
+        expect bob.send("DESTROYED 1", limit: 4s) == "OK DESTROYED 1\n"
       },
       () => {
         wait(100ms)
@@ -500,7 +500,7 @@ test "a lookup takes in a report once it's confirmed, even as a repeat, and not 
 test "a folder from before there were counts still opens, and its reports count" {
   with_server(data: [("data/state.1", two_found)], () => {
     expect numbers_in(connect("ann").check_in("1 51.51 -0.12")) == [1]
-    expect numbers_in(connect("bo").check_in("1 51.51 -0.12")) == [2, 1]
+    expect numbers_in(connect("bob").check_in("1 51.51 -0.12")) == [2, 1]
     ann = connect("ann")
     expect ann.send("LOOK 2") == "INFO 2 51.503 -0.12 STANDING 0 FOUND 1\n"
     expect ann.send("LOOK 3") == "INFO 3 51.51 -0.12 DESTROYED 1 FOUND 1\n"
@@ -511,7 +511,7 @@ test "a folder from before there were counts still opens, and its reports count"
 
 test "a hunter is told the nearest marks, and a radius" {
   with_server(() => {
-    expect connect("bo").check_in("1 0 0") == "SET 1 0 20000000\n"
+    expect connect("bob").check_in("1 0 0") == "SET 1 0 20000000\n"
     ann = connect("ann")
     list_row()
     expect ann.check_in("2 0 0") == "SET 2 0 222\nMARK 1 0 0.001 111\nMARK 2 0 0.002 223\n"
@@ -532,7 +532,7 @@ test "a found mark leaves its finder's set, and a destroyed one everyone's" {
 
     expect connect("cy").send("LISTED 2 0 0.002") == "ERR gone LISTED 2\n"
     expect numbers_in(connect("ann").check_in("1 0 0")) == [3, 4]
-    expect numbers_in(connect("bo").check_in("1 0 0")) == [1, 3]
+    expect numbers_in(connect("bob").check_in("1 0 0")) == [1, 3]
   })
 }
 
@@ -541,7 +541,7 @@ test "a delayed or repeated position is refused" {
     ann = connect("ann")
     expect ann.check_in("9 0 0").starts_with("SET 9 ")
     expect ann.send("AT {each(0, 8, 9)} 1 1") == "STALE 9\n"
-    expect connect("bo").check_in("1 0 0").starts_with("SET 1 ")
+    expect connect("bob").check_in("1 0 0").starts_with("SET 1 ")
   })
 }
 
@@ -570,10 +570,10 @@ test "a position that's delayed across a restart is refused" {
 
 test "a hunter who checks in too often is told to wait, and others aren't" {
   with_server(() => {
-    (ann, bo) = (connect("ann"), connect("bo"))
+    (ann, bob) = (connect("ann"), connect("bob"))
     for position in 1..=20 { _ = ann.send("AT {position} 0 0", limit: 1ms) }
     expect ann.send("AT 21 0 0", limit: 1ms) == "ERR busy\n"
-    expect bo.check_in("1 0 0").starts_with("SET 1 ")
+    expect bob.check_in("1 0 0").starts_with("SET 1 ")
     wait(200ms)
     expect ann.check_in("21 0 0").starts_with("SET 21 ")
   })
@@ -582,15 +582,15 @@ test "a hunter who checks in too often is told to wait, and others aren't" {
 test "with no room for a subscriber, a check-in does nothing, and subscribers are still served" {
   with_server(() => {
     list_row()
-    (ann, bo, cy) = (connect("ann"), connect("bo"), connect("cy"))
+    (ann, bob, cy) = (connect("ann"), connect("bob"), connect("cy"))
     _ = ann.check_in("1 0 0")
     runtime.simulate_memory_shortage(true)
-    expect bo.send("AT 1 0 0") == "ERR retry\n" and bo.receive(5s) == ""
+    expect bob.send("AT 1 0 0") == "ERR retry\n" and bob.receive(5s) == ""
     expect numbers_in(ann.check_in("2 0 0.005")) == [4, 3]
 
     runtime.simulate_memory_shortage(false)
-    expect cy.send("DESTROYED 1") == "OK DESTROYED 1\n" and bo.receive(5s) == ""
-    expect numbers_in(bo.check_in("1 0 0")) == [2, 3]
+    expect cy.send("DESTROYED 1") == "OK DESTROYED 1\n" and bob.receive(5s) == ""
+    expect numbers_in(bob.check_in("1 0 0")) == [2, 3]
   })
 }
 
@@ -705,17 +705,17 @@ test "a new range drops no copy that's waiting" {
 
 test "a hunter's burst of reports is cut short, and holds nothing else back" {
   with_server(() => {
-    (ann, bo, kim) = (connect("ann"), connect("bo"), connect("kim"))
+    (ann, bob, kim) = (connect("ann"), connect("bob"), connect("kim"))
     expect kim.send("LISTED 1 51.5 -0.12") == "OK LISTED 1\n"
-    replies = bo.send_burst(listings(100, 100, "10 10"))
+    replies = bob.send_burst(listings(100, 100, "10 10"))
     unsaved =
       List.filled_by(100, i => 100 + i).filter(mark => not replies.has("OK LISTED {mark}\n"))
     expect unsaved.size == 80 and replies.count(reply => reply == "ERR busy\n") == 80
 
-    expect bo.check_in("1 10 10").starts_with("SET 1 0 ")
+    expect bob.check_in("1 10 10").starts_with("SET 1 0 ")
     expect ann.send("RECOVERED 1") == "OK RECOVERED 1\n"
     wait(2s)
-    expect bo.send("LISTED {unsaved[0]} 10 10") == "OK LISTED {unsaved[0]}\n"
+    expect bob.send("LISTED {unsaved[0]} 10 10") == "OK LISTED {unsaved[0]}\n"
     expect kim.send("DESTROYED {unsaved[1]}") == "ERR unknown DESTROYED {unsaved[1]}\n"
   })
 }
@@ -738,7 +738,7 @@ test "whatever a hunter reports, and from wherever, they get 20 at once and then
 ) {
   with_server(() => {
     var rng = random.new(seed)
-    phones = ["ann", "bo"].map(name => [connect(name), connect(name, socket: "other")])
+    phones = ["ann", "bob"].map(name => [connect(name), connect(name, socket: "other")])
 
     // Each hunter saves up time, to a limit, and a report costs a second of it.
     var savings = [20s, 20s]
@@ -761,25 +761,25 @@ test "whatever a hunter reports, and from wherever, they get 20 at once and then
 
 test "a flood of reports that are turned away holds back no check-in or acknowledgment" {
   with_server(() => {
-    bo = connect("bo")
+    bob = connect("bob")
     reports = listings(100, 1_500, "10 10")
-    expect bo.send_burst(reports).count(reply => reply == "ERR busy\n") == 1_480
+    expect bob.send_burst(reports).count(reply => reply == "ERR busy\n") == 1_480
     expect stored_rows("entries").size == 20
 
     // The rest of his 1,000 requests are still his to spend.
-    expect bo.send_burst(List.filled(900, "HELLO")).all(reply => reply == "ERR syntax\n")
-    expect bo.check_in("1 10 10").starts_with("SET 1 0 ") and bo.receive(5s) == ""
+    expect bob.send_burst(List.filled(900, "HELLO")).all(reply => reply == "ERR syntax\n")
+    expect bob.check_in("1 10 10").starts_with("SET 1 0 ") and bob.receive(5s) == ""
   })
 }
 
 test "reports that are turned away because of other requests don't count either" {
   with_server(() => {
-    bo = connect("bo")
-    _ = bo.send_burst(List.filled(1_200, "HELLO"))
-    first = bo.send_burst(listings(100, 20, "10 10"))
+    bob = connect("bob")
+    _ = bob.send_burst(List.filled(1_200, "HELLO"))
+    first = bob.send_burst(listings(100, 20, "10 10"))
     refused = first.count(reply => reply == "ERR busy\n")
     wait(100ms)
-    second = bo.send_burst(listings(200, 20, "10 10"))
+    second = bob.send_burst(listings(200, 20, "10 10"))
     expect refused > 0 and second.count(reply => reply.starts_with("OK ")) == refused
   })
 }
@@ -830,9 +830,9 @@ test "updates follow a hunter to a new address, and a delayed position can't pul
 test "a subscription lasts half an hour from the latest check-in, and others' lapses don't end it" {
   with_server(() => {
     list_row()
-    (ann, bo) = (connect("ann"), connect("bo"))
+    (ann, bob) = (connect("ann"), connect("bob"))
     _ = ann.check_in("1 0 0")
-    _ = bo.check_in("1 0 0")
+    _ = bob.check_in("1 0 0")
     wait(15m)
     _ = connect("ann").check_in("2 0 0")
     wait(29m)
@@ -840,7 +840,7 @@ test "a subscription lasts half an hour from the latest check-in, and others' la
     expect cy.send("DESTROYED 1") == "OK DESTROYED 1\n"
     update = ann.receive()
     ann.with_new_cookie().acknowledge(update)
-    expect update.ends_with("REPORT 5 DESTROYED 1\n") and bo.receive() == ""
+    expect update.ends_with("REPORT 5 DESTROYED 1\n") and bob.receive() == ""
     wait(1m)
     expect cy.send("DESTROYED 2") == "OK DESTROYED 2\n"
     expect ann.receive() == ""
@@ -884,9 +884,9 @@ test "nothing but an accepted check-in renews a subscription" {
 test "each kind of report is copied to the hunters whose sets it touches, and no others" {
   with_server(() => {
     list_row()
-    (ann, bo, cy) = (connect("ann"), connect("bo"), connect("cy"))
+    (ann, bob, cy) = (connect("ann"), connect("bob"), connect("cy"))
     expect numbers_in(ann.check_in("1 0 0")) == [1, 2]
-    expect numbers_in(bo.check_in("1 0 0.005")) == [4, 3]
+    expect numbers_in(bob.check_in("1 0 0.005")) == [4, 3]
 
     expect cy.send("RECOVERED 1") == "OK RECOVERED 1\n"
     expect ann.take_push()
@@ -901,7 +901,7 @@ test "each kind of report is copied to the hunters whose sets it touches, and no
       == "SET 1 3 111\nMARK 9 0 -0.001 111\nMARK 2 0 0.002 223\nREPORT 7 LISTED 9 0 -0.001\n"
 
     expect cy.send("LISTED 9 0 -0.001") == "OK LISTED 9\n"
-    expect ann.receive(5s) == "" and bo.receive() == ""
+    expect ann.receive(5s) == "" and bob.receive() == ""
   })
 }
 
@@ -977,20 +977,20 @@ test "a hunter who falls too far behind is told how many copies they missed, and
 test "nothing that a hunter is sent shows where another is, or who made a report" {
   with_server(() => {
     list_row()
-    (ann, bo, cy) = (connect("ann"), connect("bo"), connect("cy"))
+    (ann, bob, cy) = (connect("ann"), connect("bob"), connect("cy"))
     if each<Str?>(none, "1 0 0", "7 0 0.001", "7 50 50", "7 0 0 150") is some(secret) {
       _ = ann.check_in(secret)
     }
 
     reporter = each(ann, cy)
 
-    expect bo.check_in("1 0 0") == "SET 1 0 222\nMARK 1 0 0.001 111\nMARK 2 0 0.002 223\n"
-    expect bo.send("AT 0 0 0") == "STALE 1\n"
+    expect bob.check_in("1 0 0") == "SET 1 0 222\nMARK 1 0 0.001 111\nMARK 2 0 0.002 223\n"
+    expect bob.send("AT 0 0 0") == "STALE 1\n"
     _ = reporter.send("RECOVERED 1")
-    expect bo.take_push()
+    expect bob.take_push()
       == "SET 1 1 222\nMARK 1 0 0.001 111\nMARK 2 0 0.002 223\nREPORT 5 RECOVERED 1\n"
-    expect bo.send("LISTED 1 0 0") == "ERR taken LISTED 1\n"
-    expect bo.send("RECOVERED 4") == "OK RECOVERED 4\n" and bo.receive(5s) == ""
+    expect bob.send("LISTED 1 0 0") == "ERR taken LISTED 1\n"
+    expect bob.send("RECOVERED 4") == "OK RECOVERED 4\n" and bob.receive(5s) == ""
   })
 }
 
@@ -1015,12 +1015,12 @@ test "positions, ranges and tokens are never saved or logged, even when the disk
 test "a report and a check-in at the same time leave the right set, with a copy if it changed" {
   with_server(() => {
     list_row()
-    (ann, bo, cy) = (connect("ann"), connect("bo"), connect("cy"))
+    (ann, bob, cy) = (connect("ann"), connect("bob"), connect("cy"))
     (first, destroyed, listed) = simulate(
       only: [],
       () => tasks.all(
         () => ann.send("AT 1 0 0"),
-        () => bo.send("DESTROYED 1"),
+        () => bob.send("DESTROYED 1"),
         () => cy.send("LISTED 9 0 0.0015"),
       ),
     )
@@ -1049,10 +1049,10 @@ test "whatever fails, a confirmed report is kept, and one that's sent again coun
     expect connect("cy", socket: "new").send("DESTROYED 1") == "OK DESTROYED 1\n"
     power_loss()
     start([])
-    bo = connect("bo")
-    expect numbers_in(bo.check_in("1 0 0")) == [2, 3]
-    expect bo.send("RECOVERED 2") == "OK RECOVERED 2\n"
-    expect bo.take_push().ends_with("REPORT 6 RECOVERED 2\n")
+    bob = connect("bob")
+    expect numbers_in(bob.check_in("1 0 0")) == [2, 3]
+    expect bob.send("RECOVERED 2") == "OK RECOVERED 2\n"
+    expect bob.take_push().ends_with("REPORT 6 RECOVERED 2\n")
   })
 }
 
@@ -1151,12 +1151,12 @@ test "a report that's saved too late for a reply still reaches the sets it touch
 test "whatever fails, a report that's been copied, or confirmed as a repeat, is kept" {
   with_server(() => {
     list_row()
-    (ann, bo, cy) = (connect("ann"), connect("bo"), connect("cy"))
+    (ann, bob, cy) = (connect("ann"), connect("bob"), connect("cy"))
     _ = ann.check_in("1 0 0")
     heard = simulate(
       () => tasks.all(
         () => ann.receive(2s),
-        () => bo.send("DESTROYED 1"),
+        () => bob.send("DESTROYED 1"),
         () => cy.send("DESTROYED 1"),
       )
     )
@@ -1303,7 +1303,7 @@ fn play(seed: u32, has_ranges: Bool) {
   with_server(() => {
     var rng = random.new(seed)
     places = random_grid(edit rng)
-    hunters = ["kim", "bo", "cy"].map(name => Hunter { name, phone: connect(name) })
+    hunters = ["kim", "bob", "cy"].map(name => Hunter { name, phone: connect(name) })
     var hunt = Hunt { model: Model { set_size: 2 }, hunters, has_ranges }
     for step in 1..=90 {
       hunt.take_random_step(edit rng, places, step)

@@ -9,7 +9,7 @@ pub fn token_of(name: Str) -> Text { "secret-token-of-{name}" }
 
 // Only kim and lee are keepers.
 pub fn with_server(data: [(Str, [u8])] = [], scenario: fn()) {
-  hunters = [("ann", 0), ("bo", 0), ("bob", 0), ("cy", 0), ("kim", 1), ("lee", 1 << 30)]
+  hunters = [("ann", 0), ("bob", 0), ("cy", 0), ("kim", 1), ("lee", 1 << 30)]
     .map(((name, number)) => "{name} {number} {token_of(name)}\n")
     .join("")
   scenarios.run(
