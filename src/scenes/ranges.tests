@@ -1,24 +1,19 @@
 // Check-ins that give a range.
 import server/scenarios
-import ./rig { body_of, connect, list_row, one_destroyed, with_server }
+import ./rig { body_of, connect, list_row, with_server }
 
 with scenarios
 
-// Mark 1 is at 10 10 and ann has found it, mark 2 is in London, and mark 3 is destroyed. That takes
-// 11 reports.
+// Only mark 2 is left in London. Mark 1 is far away, and ann has found it.
 fn with_scarce_marks(scenario: fn()) {
-  with_server(data: [("data/state.1", one_destroyed)], () => {
-    for (name, report) in [
-      ("kim", "CORRECTED 3 51.51 -0.12 1"),
-      ("ann", "RECOVERED 1"),
-      ("kim", "CORRECTED 1 51.5085 -0.12"),
-      ("ann", "RETRACTED 1 1"),
-      ("kim", "CORRECTED 1 10 10 1"),
-      ("ann", "RECOVERED 1 2"),
-      ("bob", "DESTROYED 3 2"),
-    ] {
-      expect connect(name).send(report).starts_with("OK ")
-    }
+  with_server(() => {
+    connect("ann").expect_replies([
+      ("LISTED 1 10 10", "OK LISTED 1"),
+      ("LISTED 2 51.503 -0.12", "OK LISTED 2"),
+      ("LISTED 3 51.51 -0.12", "OK LISTED 3"),
+      ("RECOVERED 1", "OK RECOVERED 1"),
+      ("DESTROYED 3", "OK DESTROYED 3"),
+    ])
 
     scenario()
   })
@@ -51,16 +46,16 @@ test "a range leaves out the marks beyond it, and their copies, until the next c
       ("LOOK 4", "INFO 4 51.51 -0.12 STANDING 0 UNFOUND 0"),
       ("DESTROYED 4", "OK DESTROYED 4"),
     ])
-    expect body_of(bob.take_push()) == [two, five, "REPORT 15 DESTROYED 4"]
+    expect body_of(bob.take_push()) == [two, five, "REPORT 9 DESTROYED 4"]
     expect ann.receive(5s) == ""
 
     // A mark is corrected out of range, and back in.
     expect kim.send("CORRECTED 2 51.5 -0.136035") == "OK CORRECTED 2\n"
-    moved_out = "REPORT 16 CORRECTED 2 51.5 -0.136035"
+    moved_out = "REPORT 10 CORRECTED 2 51.5 -0.136035"
     expect body_of(ann.take_push()) == [moved_out]
     expect body_of(bob.take_push()) == [five, six, moved_out]
     expect kim.send("CORRECTED 2 51.503 -0.12 1") == "OK CORRECTED 2 1\n"
-    moved_in = "REPORT 17 CORRECTED 2 51.503 -0.12"
+    moved_in = "REPORT 11 CORRECTED 2 51.503 -0.12"
     expect body_of(ann.take_push()) == [two, moved_in]
     expect body_of(bob.take_push()) == [two, five, moved_in]
 
@@ -80,7 +75,7 @@ test "a new mark just out of range narrows a short set's radius, and isn't copie
   with_scarce_marks(() => {
     (bob, kim) = (connect("bob"), connect("kim"))
     expect bob.check_in("1 51.5 -0.12 1000") == "SET 1 0 666\nMARK 2 51.503 -0.12 334\n"
-    for report in ["LISTED 4 48 2", "RECOVERED 1", "CORRECTED 1 20 20 2", "DESTROYED 1 3"] {
+    for report in ["LISTED 4 48 2", "RECOVERED 1", "CORRECTED 1 20 20", "DESTROYED 1 1"] {
       expect kim.send(report).starts_with("OK ") and bob.receive() == ""
     }
 
