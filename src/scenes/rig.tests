@@ -20,11 +20,6 @@ pub fn with_server(data: [(Str, [u8])] = [], scenario: fn()) {
   )
 }
 
-// The program wrote these before reports had counts, as data/state.1. In each, kim listed marks 1
-// to 3 and then destroyed 3. In the second, ann had found 3 and 2 by then.
-pub const one_destroyed: [u8] = embed "../old_data/one_destroyed.bin"
-pub const two_found: [u8] = embed "../old_data/two_found.bin"
-
 // Marks 1 to 4 are in a row along the equator, where a thousandth of a degree is 111.3 m.
 pub fn list_row() {
   cy = connect("cy")
