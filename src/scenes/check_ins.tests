@@ -1,7 +1,7 @@
 // Checking in, and when a position is refused.
 import runtime
 import server/scenarios { power_loss, start, wait }
-import ./rig { connect, list_row, numbers_in, with_server }
+import ./rig { connect, list_row, numbers_in, with_long_row, with_server }
 
 with scenarios
 
@@ -13,6 +13,17 @@ test "a hunter is told the nearest marks, and a radius" {
     expect ann.check_in("2 0 0") == "SET 2 0 222\nMARK 1 0 0.001 111\nMARK 2 0 0.002 223\n"
     expect numbers_in(ann.check_in("3 0 0.0019")) == [2, 1]
     expect numbers_in(ann.check_in("4 0 0.0021")) == [2, 3]
+  })
+}
+
+test "a set has five marks by default, and a wider radius waits for the next check-in" {
+  with_long_row(() => {
+    ann = connect("ann")
+    marks = "MARK 11 0 0.001 111\nMARK 12 0 0.002 223\nMARK 13 0 0.003 334\n"
+      + "MARK 14 0 0.004 445\nMARK 15 0 0.005 557\n"
+    expect ann.check_in("1 0 0") == "SET 1 0 389\n{marks}"
+    expect connect("kim").send("DESTROYED 16") == "OK DESTROYED 16\n" and ann.receive(5s) == ""
+    expect ann.check_in("2 0 0") == "SET 2 0 445\n{marks}"
   })
 }
 
@@ -38,6 +49,15 @@ test "a delayed or repeated position is refused" {
     expect ann.check_in("9 0 0").starts_with("SET 9 ")
     expect ann.send("AT {each(0, 8, 9)} 1 1") == "STALE 9\n"
     expect connect("bob").check_in("1 0 0").starts_with("SET 1 ")
+  })
+}
+
+test "a position number may be up to 9223372036854775807, and then every other is stale" {
+  with_long_row(() => {
+    bob = connect("bob")
+    expect bob.send("AT 9223372036854775808 0 0") == "ERR syntax\n"
+    expect bob.check_in("9223372036854775807 0 0").starts_with("SET 9223372036854775807 0 ")
+    expect bob.send("AT 1 0 0") == "STALE 9223372036854775807\n"
   })
 }
 

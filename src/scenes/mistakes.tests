@@ -1,6 +1,6 @@
 // Putting mistakes right, by corrections and retractions.
 import server/scenarios { stored_rows }
-import ./rig { connect, list_row, numbers_in, with_server }
+import ./rig { anns_keeper_token, connect, list_row, numbers_in, Phone, with_long_row, with_server }
 
 with scenarios
 
@@ -43,6 +43,28 @@ test "only a keeper can move a mark or bring it back, and anyone else is told so
     expect keeper.send("CORRECTED 1 5 5") == "OK CORRECTED 1\n"
     expect keeper.send("CORRECTED 2 0 0.002 1") == "OK CORRECTED 2 1\n"
     expect numbers_in(ann.check_in("1 0 0")) == [2, 3]
+  })
+}
+
+test "a hunter with two tokens is a keeper by just one, and has the same finds by both" {
+  with_long_row(() => {
+    first = connect("ann")
+    second = Phone { ..first, token: anns_keeper_token }
+    expect first.send("CORRECTED 17 0 0.008") == "ERR keeper CORRECTED 17\n"
+    expect second.send("CORRECTED 17 0 0.008") == "OK CORRECTED 17\n"
+    expect first.send("RECOVERED 17") == "OK RECOVERED 17\n"
+    expect second.send("LOOK 17") == "INFO 17 0 0.008 STANDING 1 FOUND 1\n"
+  })
+}
+
+test "longitudes 180 and -180 are different places, so it takes a correction to swap them" {
+  with_server(() => {
+    connect("kim").expect_replies([
+      ("LISTED 18 0 180", "OK LISTED 18"),
+      ("LISTED 18 0 -180", "ERR taken LISTED 18"),
+      ("CORRECTED 18 0 -180", "OK CORRECTED 18"),
+      ("LOOK 18", "INFO 18 0 -180 STANDING 1 UNFOUND 0"),
+    ])
   })
 }
 

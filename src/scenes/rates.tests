@@ -1,7 +1,7 @@
 // Bursts of reports, and the limits on their rate.
 import random
 import server/scenarios { stored_rows, wait }
-import ./rig { connect, listings, with_server }
+import ./rig { connect, listings, with_long_row, with_server }
 
 with scenarios
 
@@ -19,6 +19,16 @@ test "a hunter's burst of reports is cut short, and holds nothing else back" {
     wait(2s)
     expect bob.send("LISTED {unsaved[0]} 10 10") == "OK LISTED {unsaved[0]}\n"
     expect kim.send("DESTROYED {unsaved[1]}") == "ERR unknown DESTROYED {unsaved[1]}\n"
+  })
+}
+
+test "a correction from someone who isn't a keeper counts as a report" {
+  with_long_row(() => {
+    bob = connect("bob")
+    replies = bob.send_burst(List.filled(25, "CORRECTED 11 1 1"))
+    expect replies.count(reply => reply == "ERR keeper CORRECTED 11\n") == 20
+    expect replies.count(reply => reply == "ERR busy\n") == 5
+    expect bob.send("LOOK 11") == "INFO 11 0 0.001 STANDING 0 UNFOUND 0\n"
   })
 }
 

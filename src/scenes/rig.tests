@@ -7,17 +7,38 @@ import ../main
 
 pub fn token_of(name: Str) -> Text { "secret-token-of-{name}" }
 
-// Only kim and lee are keepers.
-pub fn with_server(data: [(Str, [u8])] = [], scenario: fn()) {
-  hunters = [("ann", 0), ("bob", 0), ("cy", 0), ("kim", 1), ("lee", 1 << 30)]
-    .map(((name, number)) => "{name} {number} {token_of(name)}\n")
-    .join("")
+pub const crowd = List.filled_by(20, i => "walker{i}")
+pub const anns_keeper_token = "keeper-token-of-ann"
+
+// Only kim and lee are keepers, and ann when she uses her second token.
+fn file_of_hunters() -> Text {
+  named: List<(Text, Int)> = [("ann", 0), ("bob", 0), ("cy", 0), ("kim", 1), ("lee", 1 << 30)]
+  lines = (named + crowd.map(name => (name, 0))).map(
+    ((name, number)) => "{name} {number} {token_of(name)}\n"
+  )
+  lines.join("") + "ann 1 {anns_keeper_token}\n"
+}
+
+pub fn with_server(data: [(Str, [u8])] = [], options: [Str] = ["--nearest", "2"], scenario: fn()) {
+  hunters = file_of_hunters()
   scenarios.run(
     main.main,
-    settings: ["--listen", "127.0.0.1:8090", "--hunters", "hunters", "--nearest", "2"],
+    settings: ["--listen", "127.0.0.1:8090", "--hunters", "hunters"] + options,
     files: [("hunters", hunters.bytes)] + data,
     scenario,
   )
+}
+
+// Sets have their default size, and marks 11 to 17 are in a row from 0 0.001 to 0 0.007.
+pub fn with_long_row(scenario: fn()) {
+  with_server(options: [], () => {
+    kim = connect("kim")
+    for i in 1..=7 {
+      expect kim.send("LISTED 1{i} 0 0.00{i}") == "OK LISTED 1{i}\n"
+    }
+
+    scenario()
+  })
 }
 
 // Marks 1 to 4 are in a row along the equator, where a thousandth of a degree is 111.3 m.

@@ -1,6 +1,7 @@
 // What subscribers are sent, how often, and for how long.
+import tasks
 import server/scenarios { wait }
-import ./rig { connect, list_row, listings, numbers_in, with_server }
+import ./rig { connect, crowd, list_row, listings, numbers_in, with_long_row, with_server }
 
 with scenarios
 
@@ -52,6 +53,28 @@ test "a subscription lasts half an hour from the latest check-in, and others' la
     wait(1m)
     expect cy.send("DESTROYED 2") == "OK DESTROYED 2\n"
     expect ann.receive() == ""
+  })
+}
+
+// Each sweep has to end them all. If it only ended one, most would be left a second later.
+test "a crowd's subscriptions all end when their half hour is up, and not before" {
+  with_long_row(() => {
+    phones = crowd.map(name => connect(name))
+    began = Clock.monotonic()
+    updates = tasks.map(phones, phone => phone.send("AT 1 0 0"))
+    for i, update in updates {
+      expect numbers_in(update) == [11, 12, 13, 14, 15]
+      phones[i].acknowledge(update)
+    }
+
+    (later, is_subscribed) = each((30m + 1s, false), (30m - 1s, true))
+    wait(29m, jumps: 10)
+    kim = connect("kim")
+    wait(began + later - Clock.monotonic())
+    expect kim.send("DESTROYED 11") == "OK DESTROYED 11\n"
+    for update in tasks.map(phones, phone => phone.receive(5s)) {
+      expect if is_subscribed { update.ends_with("REPORT 8 DESTROYED 11\n") } else { update == "" }
+    }
   })
 }
 
