@@ -16,7 +16,8 @@ pub data Report { mark: MarkNumber, event: Event, count: Count = 0 }
 
 pub data Entry { hunter: Text, report: Report }
 
-pub type Refusal =
+// Why the journal won't take a report.
+pub type Objection =
   | taken    // The number belongs to a mark at another place.
   | unknown  // No mark has the number.
   | gone     // The mark has been destroyed.
@@ -142,7 +143,7 @@ fn count_after(report: Report?) -> Int { Int((report else return 0).count) + 1 }
 
 // Adds a report, unless what it says is already so. That succeeds, since its sender may have missed
 // an earlier reply.
-pub fn Journal.record(edit self, hunter: Str, report: Report) fails Refusal {
+pub fn Journal.record(edit self, hunter: Str, report: Report) fails Objection {
   claim if (old self).is_valid() { @is_valid() }
 
   // A report is only accepted if what it says is then so. If it was already so, it's accepted,
@@ -179,7 +180,7 @@ pub fn Journal.record(edit self, hunter: Str, report: Report) fails Refusal {
   }
 }
 
-pub fn Journal.is_news(self, hunter: Str, report: Report) -> Bool fails Refusal {
+pub fn Journal.is_news(self, hunter: Str, report: Report) -> Bool fails Objection {
   status = @status(hunter, report.mark) else {
     if report.event is not :listed(_) { fail :unknown }
     return true

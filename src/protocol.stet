@@ -1,5 +1,5 @@
 // The text of the datagrams. README.md describes it.
-import ./journal { Count, Event, MarkNumber, Report, Status }
+import ./journal { Count, Event, MarkNumber, Objection, Report, Status }
 import ./place { Degrees, Latitude, Longitude, Place }
 import ./space
 import ./subscription { PositionNumber, Stamp, Update }
@@ -20,6 +20,17 @@ pub type Command =
   | acknowledge(Stamp)
   | report(Report)
   | look(MarkNumber)
+
+// Each reason for an `ERR`.
+pub type Refusal =
+  | unknown_token
+  | bad_syntax
+  | too_often
+  | no_room_to_subscribe
+  | never_listed(MarkNumber)  // for a lookup
+  | not_a_keeper(Report)
+  | objected_to(Report, Objection)
+  | maybe_unsaved(Report)
 
 // No reply of the broker's passes for a request, so two brokers can't be set answering each other.
 pub fn parse_request(datagram: [u8]) -> Request? {
@@ -88,8 +99,6 @@ pub fn parse_command(text: Str) -> Command? {
 
 pub fn challenge(cookie: Str) -> Text { "COOKIE {cookie}\n" }
 
-pub fn rejection(reason: Str) -> Text { "ERR {reason}\n" }
-
 fn subject(report: Report) -> Text { "{report.event.name.upper_ascii()} {report.mark}" }
 
 // Replies may arrive in any order, so each says which report it's about.
@@ -99,8 +108,17 @@ fn subject_with_count(report: Report) -> Text {
 
 pub fn confirmation(report: Report) -> Text { "OK {subject_with_count(report)}\n" }
 
-pub fn refusal(report: Report, reason: Str) -> Text {
-  rejection("{reason} {subject_with_count(report)}")
+pub fn refusal_text(refusal: Refusal) -> Text {
+  match refusal {
+    :unknown_token => "ERR token\n"
+    :bad_syntax => "ERR syntax\n"
+    :too_often => "ERR busy\n"
+    :no_room_to_subscribe => "ERR retry\n"
+    :never_listed(mark) => "ERR unknown LOOK {mark}\n"
+    :not_a_keeper(report) => "ERR keeper {subject_with_count(report)}\n"
+    :objected_to(report, objection) => "ERR {objection.name} {subject_with_count(report)}\n"
+    :maybe_unsaved(report) => "ERR retry {subject_with_count(report)}\n"
+  }
 }
 
 pub fn stale(newest: PositionNumber) -> Text { "STALE {newest}\n" }

@@ -7,7 +7,7 @@ import server/rules
 import server/saved_state
 import ./gate { Gate }
 import ./hub
-import ./journal { database, MarkNumber, Refusal, Report }
+import ./journal { database, MarkNumber, Objection, Report }
 import ./protocol
 import ./room { Load }
 
@@ -117,7 +117,7 @@ fn respond(gate: Gate, datagram: Datagram) -> Text? {
   hunter = match gate.admit(request, datagram.sender, Clock.monotonic()) {
     :admitted(name) => name
     :needs_cookie(cookie) => return protocol.challenge(cookie)
-    :unknown_token => return protocol.rejection("token")
+    :unknown_token => return protocol.refusal_text(:unknown_token)
   }
 
   parsed = protocol.parse_command(request.command)
@@ -127,13 +127,19 @@ fn respond(gate: Gate, datagram: Datagram) -> Text? {
     rate.spend(requests_per_hunter, hunter, 1)
   }
 
-  if not is_allowed { return protocol.rejection("busy") }
-  command = parsed else return protocol.rejection("syntax")
+  if not is_allowed { return protocol.refusal_text(:too_often) }
+  command = parsed else return protocol.refusal_text(:bad_syntax)
   match command {
     :check_in(position, place, range) => {
       // This comes first, since counting a whole crowd's check-ins would take memory too.
-      if not hub.has_room_for_check_in(hunter, position) { return protocol.rejection("retry") }
-      if not rate.spend(check_ins_per_hunter, hunter, 1) { return protocol.rejection("busy") }
+      if not hub.has_room_for_check_in(hunter, position) {
+        return protocol.refusal_text(:no_room_to_subscribe)
+      }
+
+      if not rate.spend(check_ins_per_hunter, hunter, 1) {
+        return protocol.refusal_text(:too_often)
+      }
+
       update = hub.check_in(hunter, datagram.sender, position, place, range) catch stale {
         return protocol.stale(stale.newest)
       }
@@ -146,7 +152,7 @@ fn respond(gate: Gate, datagram: Datagram) -> Text? {
     }
     :report(report) => {
       if report.event is :corrected(_) and not gate.is_keeper(request.token) {
-        return protocol.refusal(report, "keeper")
+        return protocol.refusal_text(:not_a_keeper(report))
       }
 
       submit(hunter, report)
@@ -162,7 +168,7 @@ fn look_up(hunter: Str, mark: MarkNumber) -> Text {
   }
 
   status =
-    database.state().status(hunter, mark) else return protocol.rejection("unknown LOOK {mark}")
+    database.state().status(hunter, mark) else return protocol.refusal_text(:never_listed(mark))
   protocol.info(mark, status)
 }
 
@@ -174,6 +180,8 @@ fn spend_on_report(hunter: Str) -> Bool {
   if is_allowed { rate.commit(take receipt) } else { rate.refund(reports, take receipt) }
   is_allowed
 }
+
+type MemoryIsShort {}
 
 // Confirms a report only once it's on disk, and the broker has taken it in.
 fn submit(hunter: Str, report: Report) -> Text {
@@ -193,16 +201,16 @@ fn submit(hunter: Str, report: Report) -> Text {
 
   has_room = hub.load().has_room_for_report()
   database.change(rules.no_caller(), (saved, _) => {
-    if not has_room and saved.is_news(hunter, report) { fail error.new(507, "memory is short") }
+    if not has_room and saved.is_news(hunter, report) { fail MemoryIsShort {} }
     saved.record(hunter, report)
   }) catch e {
     match e {
-      Refusal(reason) => return protocol.refusal(report, reason.name)
-      error.Error(failure) => {
-        Log.line("can't save a report: {failure}")
-        return protocol.refusal(report, "retry")
-      }
+      Objection(objection) => return protocol.refusal_text(:objected_to(report, objection))
+      MemoryIsShort(_) => Log.line("can't save a report: memory is short")
+      error.Error(failure) => Log.line("can't save a report: {failure}")
     }
+
+    return protocol.refusal_text(:maybe_unsaved(report))
   }
 
   hub.catch_up()
