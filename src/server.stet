@@ -2,28 +2,22 @@
 import error
 import net
 import tasks
-import server/rate
 import server/rules
 import server/saved_state
+import ./allowance
 import ./gate { Gate }
 import ./hub
 import ./journal { database, MarkNumber, Objection, Report }
-import ./protocol
+import ./place { Place }
+import ./protocol { Command, Refusal, Request }
 import ./room { Load }
+import ./subscription { PositionNumber }
+import ./view { Range }
 
 // A request has this long to be saved and answered, and a shutdown waits for it.
 const request_timeout = 4s
 
 const sweep_interval = 250ms
-const requests_per_hunter = rate.Rate { name: "requests", n: 1_000, per: 1s, burst: 1_000 }
-
-// A search from the far side of the Earth, where all marks are about equally far, can take
-// milliseconds.
-const check_ins_per_hunter = rate.Rate { name: "check-ins", n: 5, per: 1s, burst: 20 }
-
-// Each report is worked through for every set that it touches, and nobody is answered meanwhile.
-// Keepers are let off this limit, so that they can import a catalog.
-const reports_per_hunter = rate.Rate { name: "reports", n: 1, per: 1s, burst: 20 }
 
 data Datagram { sender: net.Peer, bytes: List<u8> }
 
@@ -89,7 +83,7 @@ fn respond(gate: Gate, datagram: Datagram) -> Text? {
 
   // Only a keeper's report is taken without being counted.
   claim before submit(hunter, _) {
-    spend_on_report(hunter) returned true
+    allowance.spend_on_report(hunter) returned true
       or any Gate.is_keeper(_, token) returned true {
         protocol.parse_request(datagram.bytes)?.token == token
       }
@@ -114,77 +108,76 @@ fn respond(gate: Gate, datagram: Datagram) -> Text? {
   }
 
   request = try protocol.parse_request(datagram.bytes)
-  hunter = match gate.admit(request, datagram.sender, Clock.monotonic()) {
-    :admitted(name) => name
-    :needs_cookie(cookie) => return protocol.challenge(cookie)
-    :unknown_token => return protocol.refusal_text(:unknown_token)
-  }
-
-  parsed = protocol.parse_command(request.command)
-  is_allowed = if parsed is some(:report(_)) and not gate.is_keeper(request.token) {
-    spend_on_report(hunter)
-  } else {
-    rate.spend(requests_per_hunter, hunter, 1)
-  }
-
-  if not is_allowed { return protocol.refusal_text(:too_often) }
-  command = parsed else return protocol.refusal_text(:bad_syntax)
-  match command {
-    :check_in(position, place, range) => {
-      // This comes first, since counting a whole crowd's check-ins would take memory too.
-      if not hub.has_room_for_check_in(hunter, position) {
-        return protocol.refusal_text(:no_room_to_subscribe)
+  match gate.admit(request, datagram.sender, Clock.monotonic()) {
+    :needs_cookie(cookie) => protocol.challenge(cookie)
+    :unknown_token => protocol.refusal_text(:unknown_token)
+    :admitted(hunter) => {
+      carry_out(hunter, datagram.sender, permitted_command(gate, request, hunter)) catch refusal {
+        protocol.refusal_text(refusal)
       }
-
-      if not rate.spend(check_ins_per_hunter, hunter, 1) {
-        return protocol.refusal_text(:too_often)
-      }
-
-      update = hub.check_in(hunter, datagram.sender, position, place, range) catch stale {
-        return protocol.stale(stale.newest)
-      }
-
-      protocol.update_text(update)
     }
+  }
+}
+
+// Counts the request against its hunter, and returns its command if they may give it.
+fn permitted_command(gate: Gate, request: Request, hunter: Str) -> Command fails Refusal {
+  command = protocol.parse_command(request.command)
+
+  // A keeper's reports only count as requests, so that they can import a catalog.
+  if command is some(:report(report)) and not gate.is_keeper(request.token) {
+    if not allowance.spend_on_report(hunter) { fail :too_often }
+    if report.event is :corrected(_) { fail :not_a_keeper(report) }
+  } else if not allowance.spend_on_request(hunter) {
+    fail :too_often
+  }
+
+  command else fail :bad_syntax
+}
+
+// Returns the reply, if the command has one.
+fn carry_out(hunter: Str, sender: net.Peer, command: Command) -> Text? fails Refusal {
+  match command {
+    :check_in(position, place, range) => check_in(hunter, sender, position, place, range)
+    :report(report) => submit(hunter, report)
+    :look(mark) => look_up(hunter, mark)
     :acknowledge(stamp) => {
       hub.acknowledge(hunter, stamp)
       none
     }
-    :report(report) => {
-      if report.event is :corrected(_) and not gate.is_keeper(request.token) {
-        return protocol.refusal_text(:not_a_keeper(report))
-      }
-
-      submit(hunter, report)
-    }
-    :look(mark) => look_up(hunter, mark)
   }
 }
 
+fn check_in(
+  hunter: Str,
+  sender: net.Peer,
+  position: PositionNumber,
+  place: Place,
+  range: Range?,
+) -> Text fails Refusal {
+  // This comes first, since counting a whole crowd's check-ins would take memory too.
+  if not hub.has_room_for_check_in(hunter, position) { fail :no_room_to_subscribe }
+  if not allowance.spend_on_check_in(hunter) { fail :too_often }
+  update = hub.check_in(hunter, sender, position, place, range) catch stale {
+    return protocol.stale(stale.newest)
+  }
+
+  protocol.update_text(update)
+}
+
 // This reads what's on disk, which takes in every report that has been confirmed.
-fn look_up(hunter: Str, mark: MarkNumber) -> Text {
+fn look_up(hunter: Str, mark: MarkNumber) -> Text fails Refusal {
   claim before protocol.info(number, shown) {
     number == mark and journal.Journal.status(_, hunter, mark) returned some(shown)
   }
 
-  status =
-    database.state().status(hunter, mark) else return protocol.refusal_text(:never_listed(mark))
+  status = database.state().status(hunter, mark) else fail :never_listed(mark)
   protocol.info(mark, status)
-}
-
-// A report counts toward both limits or neither, so a flood of them can't hold back a check-in.
-fn spend_on_report(hunter: Str) -> Bool {
-  reports = rate.Rate { ..reports_per_hunter, max_keys: room.max_reporters() }
-  receipt = rate.try_charge(reports, hunter, 1) else return false
-  is_allowed = rate.spend(requests_per_hunter, hunter, 1)
-  if is_allowed { rate.commit(take receipt) } else { rate.refund(reports, take receipt) }
-  is_allowed
 }
 
 type MemoryIsShort {}
 
 // Confirms a report only once it's on disk, and the broker has taken it in.
-fn submit(hunter: Str, report: Report) -> Text {
+fn submit(hunter: Str, report: Report) -> Text fails Refusal {
   claim before protocol.confirmation(confirmed) {
     confirmed == report
       and journal.Journal.record returned _
@@ -205,12 +198,12 @@ fn submit(hunter: Str, report: Report) -> Text {
     saved.record(hunter, report)
   }) catch e {
     match e {
-      Objection(objection) => return protocol.refusal_text(:objected_to(report, objection))
+      Objection(objection) => fail :objected_to(report, objection)
       MemoryIsShort(_) => Log.line("can't save a report: memory is short")
       error.Error(failure) => Log.line("can't save a report: {failure}")
     }
 
-    return protocol.refusal_text(:maybe_unsaved(report))
+    fail :maybe_unsaved(report)
   }
 
   hub.catch_up()
