@@ -117,10 +117,10 @@ spec fn Broker.differs_only_for(self, before: Broker, hunter: Str) -> Bool {
 pub fn Broker.subscriber_count(self) -> Size { @subscriptions.size() }
 
 // Every subscriber whom the latest entry concerns has been told of it.
-pub fn Broker.is_settled(self) -> Bool { @news is none }
+pub fn Broker.has_told_everyone(self) -> Bool { @news is none }
 
 fn Broker.has_yet_to_hear(self, subscription: Subscription) -> Bool {
-  not @is_settled() and subscription.latest_heard < @entries_applied
+  not @has_told_everyone() and subscription.latest_heard < @entries_applied
 }
 
 // Whether a check-in with this position would begin a subscription.
@@ -139,7 +139,7 @@ pub fn Broker.check_in(
   range: Range?,
   now: MonotonicTime,
 ) fails Stale {
-  require @is_settled()  // Or a move could lose a copy.
+  require @has_told_everyone()  // Or a move could lose a copy.
 
   // A position is refused just when it's no newer than one before it, and then it changes nothing.
   claim fails == ((old self).newest_positions.get(hunter) is some(newest) and position <= newest)
@@ -251,7 +251,7 @@ pub fn Broker.hunters_due(self, now: MonotonicTime) -> List<Text> {
 // Takes in the journal's next entry. The caller then has to `tell` each of `hunters_to_tell`, until
 // there are none.
 pub fn Broker.apply(edit self, entry: Entry) {
-  require @is_settled()
+  require @has_told_everyone()
   claim @entries_applied == old @entries_applied + 1 and @catalog.follows(old @catalog, entry)
   claim @news is some(news) and news.entry == entry
   claim identical(@subscriptions, old @subscriptions)
@@ -266,13 +266,13 @@ pub fn Broker.apply(edit self, entry: Entry) {
 }
 
 // Those who have yet to hear the latest entry, and whose set or radius it might change. If there
-// are none, the broker is settled.
+// are none, everyone has been told.
 pub fn Broker.hunters_to_tell(edit self) -> List<Text> {
-  claim @is_settled() == result.is_empty()
+  claim @has_told_everyone() == result.is_empty()
   claim identical(self, old self) or identical(self, Broker { ..old self, news: none })
 
   // The report is only left untold if it doesn't touch the set, which is still the right one.
-  claim if @is_settled() and old @news is some(news) {
+  claim if @has_told_everyone() and old @news is some(news) {
     every hunter: Text {
       if @subscriptions.get(hunter) is some(subscription)
           and (old self).has_yet_to_hear(subscription) {
@@ -354,8 +354,7 @@ pub fn Broker.tell(edit self, hunter: Str, now: MonotonicTime) {
   @copies_waiting += subscription.backlog()
 }
 
-// Those who have more than `count` copies waiting.
-pub fn Broker.hunters_behind(self, count: Size) -> List<Text> {
+pub fn Broker.hunters_with_more_copies_than(self, count: Size) -> List<Text> {
   @subscriptions.keys_where((_, subscription) => subscription.backlog() > count)
 }
 
@@ -374,10 +373,10 @@ pub fn Broker.keep_newest_copies(edit self, hunter: Str, count: Size, now: Monot
   @copies_waiting += subscription.backlog()
 }
 
-// Whatever has been reported since they checked in, a settled broker's subscriber has the set that
-// a check-in with their range would give, from where they are or from anywhere within their radius.
+// Once everyone has been told, a subscriber has the set that a check-in with their range would
+// give, from where they are or from anywhere within their radius, whatever has been reported.
 pub proof fn subscription_is_current(broker: Broker, hunter: Text, to: Point, mark: Mark) {
-  require broker.is_settled()
+  require broker.has_told_everyone()
   claim if broker.subscriptions.get(hunter) is some(subscription) {
     fresh = broker.catalog.view_for(hunter, to, subscription.view.range, broker.set_size)
     (to != subscription.view.from or subscription.view.marks == fresh.marks)

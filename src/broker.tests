@@ -16,7 +16,7 @@ fn Broker.sweep(edit self, now: MonotonicTime) -> List<Text> {
 // Does what the hub does with an entry.
 fn Broker.take_in(edit self, entry: Entry, now: MonotonicTime) {
   @apply(entry)
-  while not @is_settled() {
+  while not @has_told_everyone() {
     for hunter in @hunters_to_tell() { @tell(hunter, now) }
   }
 }
@@ -33,7 +33,7 @@ test "copies are counted as they're queued, cut and left to lapse, and only long
   for _ in 0..300 { broker.report("kim", 7, :corrected(origin)) }
   broker.check_in("bob", 1, origin, none, now + 1m)
   for _ in 0..4 { broker.report("kim", 7, :corrected(origin)) }
-  expect broker.copies_waiting == 256 + 4 and broker.hunters_behind(4) == ["ann"]
+  expect broker.copies_waiting == 256 + 4 and broker.hunters_with_more_copies_than(4) == ["ann"]
 
   broker.keep_newest_copies("ann", 4, now)
   expect broker.copies_waiting == 8 and broker.take_update("ann", now)?.missed == 301
@@ -46,14 +46,14 @@ test "if telling a crowd is cut short, the next try tells the rest, and nobody g
   for hunter in ["ann", "bob", "cy"] { broker.check_in(hunter, 1, origin, none, now) }
   broker.apply(Entry { hunter: "kim", report: Report { mark: 7, event: :listed(origin) } })
   broker.tell("bob", now)
-  expect broker.hunters_to_tell().sorted() == ["ann", "cy"] and not broker.is_settled()
+  expect broker.hunters_to_tell().sorted() == ["ann", "cy"] and not broker.has_told_everyone()
 
   for hunter in ["ann", "bob", "cy"] {
     broker.tell(hunter, now)
     expect broker.take_update(hunter, now)?.copies.size == 1
   }
 
-  expect broker.hunters_to_tell().is_empty() and broker.is_settled()
+  expect broker.hunters_to_tell().is_empty() and broker.has_told_everyone()
 }
 
 test "a subscription lapses half an hour after its check-in, and a delayed one can't revive it" {
@@ -253,7 +253,7 @@ fn World.take_random_step(edit self, edit rng: random.Rng, step: PositionNumber)
   }
 }
 
-fn World.settle(edit self) {
+fn World.deliver_everything(edit self) {
   loop {
     while @in_flight.pop() is some(packet) { @deliver(packet) }
     @tick(64s)
@@ -292,7 +292,7 @@ fn play(
     expect world.broker.has_counted_its_copies()
     if restarts_at.has(step) { world.restart() }
     if step % 100 == 0 {
-      world.settle()
+      world.deliver_everything()
       for phone in world.phones { world.check(phone) }
     }
   }

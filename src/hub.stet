@@ -40,7 +40,10 @@ fn shed_copies() {
   while kept > 1 and not load().has_room_for_copies() {
     kept /= 2
     now = Clock.monotonic()
-    for hunter in shared_state.read(Hub, state => state.broker.hunters_behind(kept)) {
+    for hunter in shared_state.read(
+      Hub,
+      state => state.broker.hunters_with_more_copies_than(kept),
+    ) {
       shared_state.change(Hub, (state, _) => state.broker.keep_newest_copies(hunter, kept, now))
     }
   }
@@ -54,7 +57,7 @@ pub fn catch_up() {
   saved = database.state()
   loop {
     hunters = shared_state.change(Hub, (state, _) => {
-      if state.broker.is_settled() {
+      if state.broker.has_told_everyone() {
         state.broker.apply(saved.entry(state.broker.entries_applied + 1) else return none)
       }
 

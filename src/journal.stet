@@ -141,8 +141,8 @@ fn last_in<I: store.SavedKey>(
 
 fn count_after(report: Report?) -> Int { Int((report else return 0).count) + 1 }
 
-// Adds a report, unless what it says is already so. That succeeds, since its sender may have missed
-// an earlier reply.
+// Adds a report if it's judged to be new. One that's already so adds nothing, and succeeds unless
+// its count is too high, since its sender may have missed an earlier reply.
 pub fn Journal.record(edit self, hunter: Str, report: Report) fails Objection {
   claim if (old self).is_valid() { @is_valid() }
 
@@ -150,13 +150,13 @@ pub fn Journal.record(edit self, hunter: Str, report: Report) fails Objection {
   // unless its count is too high.
   claim if (old self).is_valid() and succeeds { @bears_out(hunter, report) }
   claim if (old self).is_valid() and (old self).bears_out(hunter, report) {
-    (succeeds or (old self).is_behind(hunter, report)) and identical(self, old self)
+    (succeeds or (old self).is_count_too_high(hunter, report)) and identical(self, old self)
   }
 
   // One whose count is higher than the present one is never accepted.
-  claim if succeeds { not (old self).is_behind(hunter, report) }
+  claim if succeeds { not (old self).is_count_too_high(hunter, report) }
 
-  // If it's news, it's then in the journal, and one that was there already never counts twice.
+  // If it's new, it's then in the journal, and one that was there already never counts twice.
   claim if succeeds {
     (old self).bears_out(hunter, report) or @holds(hunter, report)
   }
@@ -175,22 +175,25 @@ pub fn Journal.record(edit self, hunter: Str, report: Report) fails Objection {
     or ((old self).has_count(hunter, report.mark, report.event.counter(), report.count)
       and @has_count(hunter, report.mark, report.event.counter(), report.count + 1))
 
-  if @is_news(hunter, report) {
+  if @judge(hunter, report) is :new {
     @entries.insert(@entries.size() + 1, Entry { hunter, report })
   }
 }
 
-pub fn Journal.is_news(self, hunter: Str, report: Report) -> Bool fails Objection {
+pub type Verdict = new | already_so
+
+// Decides what the journal does with a report. Every one of its objections comes from here.
+pub fn Journal.judge(self, hunter: Str, report: Report) -> Verdict fails Objection {
   status = @status(hunter, report.mark) else {
     if report.event is not :listed(_) { fail :unknown }
-    return true
+    return :new
   }
 
   (is_so, present_count) = match report.event {
     :listed(place) => {
       if place != status.place { fail :taken }
       if status.is_destroyed { fail :gone }
-      return false
+      return :already_so
     }
     :recovered => (status.is_found, status.tally)
     :retracted => (not status.is_found, status.tally)
@@ -199,8 +202,8 @@ pub fn Journal.is_news(self, hunter: Str, report: Report) -> Bool fails Objectio
   }
 
   // A higher count means that it has overtaken a report that will make it untrue.
-  if is_so and report.count <= present_count { return false }
+  if is_so and report.count <= present_count { return :already_so }
   if report.event is :recovered and status.is_destroyed { fail :gone }
   if report.count != present_count { fail :changed }
-  true
+  :new
 }

@@ -194,7 +194,7 @@ fn submit(hunter: Str, report: Report) -> Text fails Refusal {
 
   has_room = hub.load().has_room_for_report()
   database.change(rules.no_caller(), (saved, _) => {
-    if not has_room and saved.is_news(hunter, report) { fail MemoryIsShort {} }
+    if not has_room and saved.judge(hunter, report) is :new { fail MemoryIsShort {} }
     saved.record(hunter, report)
   }) catch e {
     match e {

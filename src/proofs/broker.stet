@@ -32,7 +32,7 @@ fn Broker.answer(
   range: Range?,
   now: MonotonicTime,
 ) -> Answer {
-  require @is_settled()
+  require @has_told_everyone()
   claim @differs_only_for(old self, hunter)
   claim match result {
     :stale(stale) =>
@@ -62,7 +62,7 @@ pub fn keeps_position_private(
   asked: (PositionNumber, Place, Range?),
   now: MonotonicTime,
 ) -> Bool fails nothing {
-  require broker.is_settled()
+  require broker.has_told_everyone()
   claim result
 
   if outsider == owner { return true }

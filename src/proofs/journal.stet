@@ -78,7 +78,7 @@ spec fn Journal.has_count(
 }
 
 // The report's count is higher than the present one, so it has overtaken another.
-spec fn Journal.is_behind(self, hunter: Str, report: Report) -> Bool {
+spec fn Journal.is_count_too_high(self, hunter: Str, report: Report) -> Bool {
   report.event is not :listed(_)
     and report.count > 0
     and @has_none_after(hunter, report.mark, report.event.counter(), report.count - 1)
