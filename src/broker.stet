@@ -123,13 +123,18 @@ fn Broker.has_yet_to_hear(self, subscription: Subscription) -> Bool {
   not @has_told_everyone() and subscription.latest_heard < @entries_applied
 }
 
-// Whether a check-in with this position would begin a subscription.
-pub fn Broker.would_subscribe(self, hunter: Str, position: PositionNumber) -> Bool {
-  not @subscriptions.has(hunter)
-    and not (@newest_positions.get(hunter) is some(newest) and position <= newest)
+pub data Stale { newest: PositionNumber }
+
+// Returns none if the position is newer than any that the hunter has given.
+fn Broker.staleness_of(self, hunter: Str, position: PositionNumber) -> Stale? {
+  newest = try @newest_positions.get(hunter)
+  if position <= newest { Stale { newest } } else { none }
 }
 
-pub data Stale { newest: PositionNumber }
+// Whether a check-in with this position would begin a subscription.
+pub fn Broker.would_subscribe(self, hunter: Str, position: PositionNumber) -> Bool {
+  not @subscriptions.has(hunter) and @staleness_of(hunter, position) is none
+}
 
 pub fn Broker.check_in(
   edit self,
@@ -172,7 +177,7 @@ pub fn Broker.check_in(
 
   claim @differs_only_for(old self, hunter)
 
-  if @newest_positions.get(hunter) is some(newest) and position <= newest { fail Stale { newest } }
+  if @staleness_of(hunter, position) is some(stale) { fail stale }
   @newest_positions.put(hunter, position)
   view = @catalog.view_for(hunter, space.point_at(place), range, @set_size)
   if edit @subscriptions.get_to_edit(hunter) is some(subscription) {
