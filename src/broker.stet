@@ -7,6 +7,7 @@ import ./catalog { Catalog, News }
 import ./journal { Entry, Report }
 import ./place { Place }
 import ./space { Point }
+import ./subscribers { Subscribers }
 import ./subscription { PositionNumber, ReportCopy, Stamp, Subscription, Update }
 import ./view { Range, SetSize, View }
 
@@ -14,8 +15,7 @@ pub type Broker {
   set_size: SetSize,
   pub readonly entries_applied: Int = 0,
   catalog: Catalog = Catalog(),
-  subscriptions: Table<Text, Subscription> = Table(),
-  pub readonly copies_waiting: Int = 0,  // for all of the subscribers together
+  subscriptions: Subscribers = Subscribers(),
 
   // These outlast the subscriptions, so that a delayed position can't start a new one.
   newest_positions: Table<Text, PositionNumber> = Table(),
@@ -98,7 +98,7 @@ pub fn Broker.new(set_size: SetSize) -> Broker { Broker { set_size } }
 
 pub fn Broker.visit_tables(edit self, edit visitor: Visitor) {
   @catalog.visit_tables(edit visitor)
-  @subscriptions.visit(edit visitor)
+  @subscriptions.visit_tables(edit visitor)
   @newest_positions.visit(edit visitor)
 }
 
@@ -115,6 +115,8 @@ spec fn Broker.differs_only_for(self, before: Broker, hunter: Str) -> Bool {
 }
 
 pub fn Broker.subscriber_count(self) -> Size { @subscriptions.size() }
+
+pub fn Broker.copies_waiting(self) -> Int { @subscriptions.copies_waiting }
 
 // Every subscriber whom the latest entry concerns has been told of it.
 pub fn Broker.has_told_everyone(self) -> Bool { @news is none }
@@ -133,7 +135,7 @@ fn Broker.staleness_of(self, hunter: Str, position: PositionNumber) -> Stale? {
 
 // Whether a check-in with this position would begin a subscription.
 pub fn Broker.would_subscribe(self, hunter: Str, position: PositionNumber) -> Bool {
-  not @subscriptions.has(hunter) and @staleness_of(hunter, position) is none
+  @subscriptions.get(hunter) is none and @staleness_of(hunter, position) is none
 }
 
 pub fn Broker.check_in(
@@ -180,10 +182,10 @@ pub fn Broker.check_in(
   if @staleness_of(hunter, position) is some(stale) { fail stale }
   @newest_positions.put(hunter, position)
   view = @catalog.view_for(hunter, space.point_at(place), range, @set_size)
-  if edit @subscriptions.get_to_edit(hunter) is some(subscription) {
-    subscription.move(position, view, now)
+  if @subscriptions.get(hunter) is none {
+    @subscriptions.add(hunter, Subscription(position, view, now))
   } else {
-    @subscriptions.put(hunter, Subscription(position, view, now))
+    @subscriptions.change(hunter, subscription => subscription.move(position, view, now))
   }
 }
 
@@ -196,11 +198,7 @@ pub fn Broker.acknowledge(edit self, hunter: Str, stamp: Stamp, now: MonotonicTi
 
   claim @differs_only_for(old self, hunter)
 
-  if edit @subscriptions.get_to_edit(hunter) is some(subscription) {
-    @copies_waiting -= subscription.backlog()
-    subscription.acknowledge(stamp, now)
-    @copies_waiting += subscription.backlog()
-  }
+  @subscriptions.change(hunter, subscription => subscription.acknowledge(stamp, now))
 }
 
 // Returns the hunter's update, if one is due.
@@ -215,8 +213,9 @@ pub fn Broker.take_update(edit self, hunter: Str, now: MonotonicTime) -> Update?
 
   claim @differs_only_for(old self, hunter)
 
-  edit subscription = @subscriptions.get_to_edit(hunter) else return none
-  subscription.take_update(now)
+  var update: Update? = none
+  @subscriptions.change(hunter, subscription => { update = subscription.take_update(now) })
+  update
 }
 
 pub fn Broker.hunters_lapsed(self, now: MonotonicTime) -> List<Text> {
@@ -225,7 +224,7 @@ pub fn Broker.hunters_lapsed(self, now: MonotonicTime) -> List<Text> {
       == (@subscriptions.get(hunter) is some(subscription) and now >= subscription.ends_at())
   }
 
-  @subscriptions.keys_where((_, subscription) => subscription.has_lapsed(now))
+  @subscriptions.hunters_where((_, subscription) => subscription.has_lapsed(now))
 }
 
 // Returns true if it ended the subscription.
@@ -237,7 +236,6 @@ pub fn Broker.end_if_lapsed(edit self, hunter: Str, now: MonotonicTime) -> Bool 
 
   subscription = @subscriptions.get(hunter) else return false
   if not subscription.has_lapsed(now) { return false }
-  @copies_waiting -= subscription.backlog()
   @subscriptions.remove(hunter)
   true
 }
@@ -250,7 +248,7 @@ pub fn Broker.hunters_due(self, now: MonotonicTime) -> List<Text> {
     }
   }
 
-  @subscriptions.keys_where((_, subscription) => subscription.is_due(now))
+  @subscriptions.hunters_where((_, subscription) => subscription.is_due(now))
 }
 
 // Takes in the journal's next entry. The caller then has to `tell` each of `hunters_to_tell`, until
@@ -311,7 +309,7 @@ fn Broker.hunters_affected(self, news: News) -> List<Text> {
     }
   }
 
-  @subscriptions.keys_where(
+  @subscriptions.hunters_where(
     (hunter, subscription) => @has_yet_to_hear(subscription)
       and @catalog.radius_after(news, hunter, subscription.view, @set_size)
         != subscription.view.radius
@@ -353,14 +351,11 @@ pub fn Broker.tell(edit self, hunter: Str, now: MonotonicTime) {
   }
 
   report_copy = ReportCopy { number: @entries_applied, report: news.entry.report }
-  edit subscription = @subscriptions.at_to_edit(hunter)
-  @copies_waiting -= subscription.backlog()
-  subscription.hear(report_copy, view, now)
-  @copies_waiting += subscription.backlog()
+  @subscriptions.change(hunter, subscription => subscription.hear(report_copy, view, now))
 }
 
 pub fn Broker.hunters_with_more_copies_than(self, count: Size) -> List<Text> {
-  @subscriptions.keys_where((_, subscription) => subscription.backlog() > count)
+  @subscriptions.hunters_where((_, subscription) => subscription.backlog() > count)
 }
 
 pub fn Broker.keep_newest_copies(edit self, hunter: Str, count: Size, now: MonotonicTime) {
@@ -372,10 +367,7 @@ pub fn Broker.keep_newest_copies(edit self, hunter: Str, count: Size, now: Monot
 
   claim @differs_only_for(old self, hunter)
 
-  edit subscription = @subscriptions.get_to_edit(hunter) else return
-  @copies_waiting -= subscription.backlog()
-  subscription.keep_newest_copies(count, now)
-  @copies_waiting += subscription.backlog()
+  @subscriptions.change(hunter, subscription => subscription.keep_newest_copies(count, now))
 }
 
 // Once everyone has been told, a subscriber has the set that a check-in with their range would

@@ -21,8 +21,13 @@ fn Broker.take_in(edit self, entry: Entry, now: MonotonicTime) {
   }
 }
 
+fn Broker.subscription_of(self, hunter: Str) -> read Subscription {
+  @subscriptions.get(hunter) else panic("{hunter} isn't subscribed")
+}
+
 fn Broker.has_counted_its_copies(self) -> Bool {
-  @copies_waiting == @subscriptions.keys().sum(hunter => @subscriptions.at(hunter).backlog())
+  hunters = @subscriptions.hunters_where((_, _) => true)
+  @copies_waiting() == hunters.sum(hunter => @subscription_of(hunter).backlog())
 }
 
 test "copies are counted as they're queued, cut and left to lapse, and only long backlogs are cut" {
@@ -33,11 +38,11 @@ test "copies are counted as they're queued, cut and left to lapse, and only long
   for _ in 0..300 { broker.report("kim", 7, :corrected(origin)) }
   broker.check_in("bob", 1, origin, none, now + 1m)
   for _ in 0..4 { broker.report("kim", 7, :corrected(origin)) }
-  expect broker.copies_waiting == 256 + 4 and broker.hunters_with_more_copies_than(4) == ["ann"]
+  expect broker.copies_waiting() == 256 + 4 and broker.hunters_with_more_copies_than(4) == ["ann"]
 
   broker.keep_newest_copies("ann", 4, now)
-  expect broker.copies_waiting == 8 and broker.take_update("ann", now)?.missed == 301
-  expect broker.sweep(now + 30m) == ["bob"] and broker.copies_waiting == 4
+  expect broker.copies_waiting() == 8 and broker.take_update("ann", now)?.missed == 301
+  expect broker.sweep(now + 30m) == ["bob"] and broker.copies_waiting() == 4
 }
 
 test "if telling a crowd is cut short, the next try tells the rest, and nobody gets two copies" {
@@ -91,10 +96,10 @@ test "a report that doesn't touch a set costs little, wherever its subscriber is
     event = events[rng.below(events.size)]
     mark = if event is :listed(_) { unused } else { rng.below(300) }
 
-    was_in_set = watched.subscriptions.at("ann").view.has(MarkNumber(mark))
+    was_in_set = watched.subscription_of("ann").view.has(MarkNumber(mark))
     extra = steps_of(() => watched.report("kim", mark, event))
       - steps_of(() => alone.report("kim", mark, event))
-    is_in_set = watched.subscriptions.at("ann").view.has(MarkNumber(mark))
+    is_in_set = watched.subscription_of("ann").view.has(MarkNumber(mark))
     if not was_in_set and not is_in_set { expect extra < 10_000 }
   }
 }

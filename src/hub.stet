@@ -30,7 +30,7 @@ pub fn load() -> Load {
     entries_saved,
     entries_applied: state.broker.entries_applied,
     subscribers: state.broker.subscriber_count(),
-    copies: state.broker.copies_waiting,
+    copies: state.broker.copies_waiting(),
   })
 }
 
