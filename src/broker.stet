@@ -252,7 +252,7 @@ pub fn Broker.hunters_due(self, now: MonotonicTime) -> List<Text> {
 }
 
 // Takes in the journal's next entry. The caller then has to `tell` each of `hunters_to_tell`, until
-// there are none.
+// there are none, and then call `finish_telling`.
 pub fn Broker.apply(edit self, entry: Entry) {
   require @has_told_everyone()
   claim @entries_applied == old @entries_applied + 1 and @catalog.follows(old @catalog, entry)
@@ -268,14 +268,36 @@ pub fn Broker.apply(edit self, entry: Entry) {
   @news = News(entry)
 }
 
-// Those who have yet to hear the latest entry, and whose set or radius it might change. If there
-// are none, everyone has been told.
-pub fn Broker.hunters_to_tell(edit self) -> List<Text> {
-  claim @has_told_everyone() == result.is_empty()
-  claim identical(self, old self) or identical(self, Broker { ..old self, news: none })
+// The hunter has yet to hear the latest entry, and it might change their set or their radius.
+spec fn Broker.has_to_tell(self, hunter: Text) -> Bool {
+  @news is some(news)
+    and @subscriptions.get(hunter) is some(subscription)
+    and @has_yet_to_hear(subscription)
+    and @catalog.radius_after(news, hunter, subscription.view, @set_size)
+      != subscription.view.radius
+}
+
+pub fn Broker.hunters_to_tell(self) -> List<Text> {
+  claim every hunter: Text {
+    if @has_to_tell(hunter) { result.has(hunter) }
+  }
+
+  claim if @has_told_everyone() { result.is_empty() }
+
+  news = @news else return []
+  @subscriptions.hunters_where(
+    (hunter, subscription) => @has_yet_to_hear(subscription)
+      and @catalog.radius_after(news, hunter, subscription.view, @set_size)
+        != subscription.view.radius
+  )
+}
+
+pub fn Broker.finish_telling(edit self) {
+  proved require every hunter: Text { not @has_to_tell(hunter) }
+  claim identical(self, Broker { ..old self, news: none })
 
   // The report is only left untold if it doesn't touch the set, which is still the right one.
-  claim if @has_told_everyone() and old @news is some(news) {
+  claim if old @news is some(news) {
     every hunter: Text {
       if @subscriptions.get(hunter) is some(subscription)
           and (old self).has_yet_to_hear(subscription) {
@@ -284,11 +306,10 @@ pub fn Broker.hunters_to_tell(edit self) -> List<Text> {
     }
   }
 
-  news = @news else return []
-  hunters = @hunters_affected(news)
-  if not hunters.is_empty() { return hunters }
   prove every hunter: Text {
-    if @subscriptions.get(hunter) is some(subscription) and @has_yet_to_hear(subscription) {
+    if @news is some(news)
+        and @subscriptions.get(hunter) is some(subscription)
+        and @has_yet_to_hear(subscription) {
       not subscription.view.has(news.entry.report.mark)
         and @catalog.bears_out(hunter, subscription.view, @set_size)
     }
@@ -297,23 +318,6 @@ pub fn Broker.hunters_to_tell(edit self) -> List<Text> {
   }
 
   @news = none
-  []
-}
-
-fn Broker.hunters_affected(self, news: News) -> List<Text> {
-  claim every hunter: Text {
-    if @subscriptions.get(hunter) is some(subscription)
-        and @has_yet_to_hear(subscription)
-        and not result.has(hunter) {
-      @catalog.radius_after(news, hunter, subscription.view, @set_size) == subscription.view.radius
-    }
-  }
-
-  @subscriptions.hunters_where(
-    (hunter, subscription) => @has_yet_to_hear(subscription)
-      and @catalog.radius_after(news, hunter, subscription.view, @set_size)
-        != subscription.view.radius
-  )
 }
 
 pub fn Broker.tell(edit self, hunter: Str, now: MonotonicTime) {

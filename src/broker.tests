@@ -16,9 +16,9 @@ fn Broker.sweep(edit self, now: MonotonicTime) -> List<Text> {
 // Does what the hub does with an entry.
 fn Broker.take_in(edit self, entry: Entry, now: MonotonicTime) {
   @apply(entry)
-  while not @has_told_everyone() {
-    for hunter in @hunters_to_tell() { @tell(hunter, now) }
-  }
+  for hunter in @hunters_to_tell() { @tell(hunter, now) }
+  expect @hunters_to_tell().is_empty()
+  @finish_telling()
 }
 
 fn Broker.subscription_of(self, hunter: Str) -> read Subscription {
@@ -58,7 +58,9 @@ test "if telling a crowd is cut short, the next try tells the rest, and nobody g
     expect broker.take_update(hunter, now)?.copies.size == 1
   }
 
-  expect broker.hunters_to_tell().is_empty() and broker.has_told_everyone()
+  expect broker.hunters_to_tell().is_empty()
+  broker.finish_telling()
+  expect broker.has_told_everyone()
 }
 
 test "a subscription lapses half an hour after its check-in, and a delayed one can't revive it" {

@@ -57,11 +57,16 @@ pub fn catch_up() {
   saved = database.state()
   loop {
     hunters = shared_state.change(Hub, (state, _) => {
+      // The telling goes on just while there's someone to tell.
+      claim state.broker.has_told_everyone() == (result?.is_empty() else true)
+
       if state.broker.has_told_everyone() {
         state.broker.apply(saved.entry(state.broker.entries_applied + 1) else return none)
       }
 
-      some(state.broker.hunters_to_tell())
+      untold = state.broker.hunters_to_tell()
+      if untold.is_empty() { state.broker.finish_telling() }
+      some(untold)
     }) else return
 
     now = Clock.monotonic()
