@@ -99,7 +99,7 @@ The rules are numbered as in NOTES.md. Subscribers are told of a report one by o
 | 5. Saved reports | An accepted report is in the journal, unless what it says was already so. A repeat adds nothing, and no saved report is ever changed or removed. The code that saves a report only confirms it once the store says that it's saved. A report with a count only changes the journal if that count is the present one, which is then one higher. | Keeping reports through crashes, power cuts and disk faults. Which new reports are refused, and with what reason. That the broker goes on working, and can restart, when its memory is full. That the counts outlast a restart, and that an old folder's reports count toward them. |
 | 6. Tokens and addresses | A check-in, acknowledgment, report or lookup is only handed on in the name that its token belongs to, and only with a whole cookie for its sender's address and port, from a period that began in the last 10 minutes. A cookie is good for at least 5 minutes. Any other request gets at most one reply, which is no larger than it was. | That the rest of the program keeps to that name and address, that the cookies' key is new at each start, that an old cookie differs from the good ones, and the rate limits. |
 | 7. True confirmations | A report is only confirmed if the journal then says the same, which for a listing is that the mark is standing at that place, and never if its count is higher than the present one. The journal refuses no other that's already so. A lookup shows the journal's edition, state and, for a standing mark, place, with the asker's own find and tally. It saves nothing and subscribes nobody. | Whether a listing's refusal is `gone` or `taken`. That a lookup takes in every confirmed report, and its place for a destroyed mark. |
-| 8. Half-hour subscriptions | Every accepted check-in sets its subscription to end 30 minutes later, and nothing else moves that time. A sweep finds just those whose time is up, and can end no other. | That sweeps take place, and end each one that they find, even when memory is full. |
+| 8. Half-hour subscriptions | Every accepted check-in sets its subscription to end 30 minutes later, and nothing else moves that time. A sweep that finishes has ended every subscription whose time was up, and no other. | That sweeps take place, and finish even when memory is full. |
 | 9. Full memory | Nothing new is saved, of any kind or from anyone, unless the runtime said that there was room when that report was taken up. | That the room is enough to start again with, that copies give way to reports, and that the reply is `ERR retry`. |
 | 10. Who changes what | A correction is only taken if its token was judged to be a keeper's, and nothing else moves a mark or brings it back. Only a hunter's own recovery or retraction changes whether they've found a mark, even while it's destroyed. | Who's a keeper. |
 | 11. Sets that are up to date | No check-in is handled until the code that brings saved reports to the broker has run for it. | That it brings every one that has been confirmed or looked up. |

@@ -7,7 +7,7 @@ import ./place { Degrees, Latitude, Longitude }
 
 const origin = Place { latitude: 0, longitude: 0 }
 
-// Does what the hub's sweep does.
+// Stands in for the hub's sweep, which has a claim of its own, and is tested in scenes/updates.
 fn Broker.sweep(edit self, now: MonotonicTime) -> List<Text> {
   for hunter in @hunters_lapsed(now) { expect @end_if_lapsed(hunter, now) }
   @hunters_due(now)

@@ -115,14 +115,31 @@ pub fn acknowledge(hunter: Str, stamp: Stamp) {
 
 // Ends the subscriptions that have lapsed, and returns the hunters whose updates are due.
 pub fn sweep() -> List<Text> {
+  // It looks for those whose time is up, and ends every one.
+  claim any Broker.hunters_lapsed(_, now) returned lapsed {
+    Clock.monotonic returned now
+      and every hunter in lapsed { Broker.end_if_lapsed(_, hunter, now) returned _ }
+  }
+
   now = Clock.monotonic()
-  for hunter in shared_state.read(Hub, state => state.broker.hunters_lapsed(now)) {
-    shared_state.change(Hub, (state, _) => {
-      if state.broker.end_if_lapsed(hunter, now) { state.addresses.remove(hunter) }
-    })
+  lapsed = shared_state.read(Hub, state => state.broker.hunters_lapsed(now))
+  prove any Broker.hunters_lapsed(_, at) returned found { at == now and found == lapsed }
+  for done, hunter in lapsed {
+    invariant every ended in lapsed[..done] { Broker.end_if_lapsed(_, ended, now) returned _ }
+
+    end_if_lapsed(hunter, now)
   }
 
   shared_state.read(Hub, state => state.broker.hunters_due(now))
+}
+
+// Each is ended in a change of its own, since a whole crowd's may not fit in memory.
+fn end_if_lapsed(hunter: Str, now: MonotonicTime) {
+  claim Broker.end_if_lapsed(_, hunter, now) returned _
+
+  shared_state.change(Hub, (state, _) => {
+    if state.broker.end_if_lapsed(hunter, now) { state.addresses.remove(hunter) }
+  })
 }
 
 // A change copies each subscription that it edits, with its backlog, so this takes one at a time.
