@@ -1,30 +1,54 @@
 // Shares out the process's memory among reports, subscribers and the copies that wait for them.
+//
+// Two thresholds come from the runtime, and can't be changed here. Each is a part of the limit.
+// - `config.has_memory_for_growth(spare)` is true while what's in use, with `spare`, is under 70%.
+// - From 75%, a change that adds a row to a table panics.
 import runtime
 import server/config
 
-// A table that doubles takes up to this much more for each row that it has.
-const spare_bytes_per_entry = 64
+const kilobyte = 1_024
 
-// A subscriber may yet need this much more, for a full set, a copy and tables that double.
-const spare_bytes_per_subscriber = 1_200
+// ## Sizes, which come from measuring the built program
 
-const bytes_per_unapplied_entry = 256  // what the catalog may yet need for it
-const bytes_per_copy = 128
+// A listing takes about 200 bytes. The tables that hold it double as they grow, so each entry of
+// the journal may suddenly need this much more.
+const entry_growth_bytes = 64
 
-// Reports stop at 70% of the limit, less their spare bytes. That's always an eighth or more, which
-// subscribers may have, at about 1 KB each.
-const subscribers_share = 8
-const bytes_per_subscriber = 1_024
+const unapplied_entry_bytes = 256  // what the catalog may yet need for it, rounded up
+const copy_bytes = 128             // It takes about 80, in a list that doubles.
 
-// From 75%, the runtime lets no table grow.
-const max_percent_for_subscribers = 73
+// A subscriber with a full set takes 0.9 to 1.5 KB in all. This is only used to count how many fit
+// in their share.
+const typical_subscriber_bytes = kilobyte
 
-// However full the broker is, copies may have one part in this many of the limit.
-const copies_share = 128
+// One with an empty set takes as little as 0.6 KB. This allows for what they may need on top of
+// what they have: up to 0.9 KB for a full set, a copy and tables that double.
+const subscriber_growth_bytes = 1_200
+
+// ## Shares of the limit, which were chosen
+
+// Reports always leave this much of their 70% for subscribers.
+fn subscribers_share(limit: Int) -> Int { limit / 8 }
+
+// So there's room for one subscriber for each 8 KB of the limit, however many reports there are.
+fn promised_subscribers(limit: Int) -> Int { subscribers_share(limit) / typical_subscriber_bytes }
+
+expect promised_subscribers(32 * 1_024 * kilobyte) == 4_096
+
+// But even those have to stop short of the runtime's 75%.
+fn ceiling_for_subscribers(limit: Int) -> Int { limit / 100 * 73 }
+
+// However full the broker is, copies may have this much.
+fn copies_share(limit: Int) -> Int { limit / 128 }
 
 // The rate limiter keeps some 300 bytes for each hunter who has lately reported, and never gives
-// them back. So it may count one for each 16 KB of the limit, and any more have to share counts.
-pub fn max_reporters() -> Int? { (try runtime.read(:memory_limit)) / (16 << 10) }
+// them back. Counting one for each 16 KB holds that to 2% of the limit.
+const limit_per_reporter = 16 * kilobyte
+
+// Any more have to share counts.
+pub fn max_reporters() -> Int? { (try runtime.read(:memory_limit)) / limit_per_reporter }
+
+// ## What there's room for
 
 pub data Load { entries_saved: Int, entries_applied: Int, subscribers: Int, copies: Int }
 
@@ -32,31 +56,34 @@ pub data Load { entries_saved: Int, entries_applied: Int, subscribers: Int, copi
 // to take in every one, both now and after a restart. The store's own limit leaves none.
 fn Load.spare_bytes(self) -> Int {
   limit = runtime.read(:memory_limit) else 0
-  max(@entries_saved * spare_bytes_per_entry, limit / subscribers_share)
-    + (@entries_saved - @entries_applied) * bytes_per_unapplied_entry
+  max(@entries_saved * entry_growth_bytes, subscribers_share(limit))
+    + (@entries_saved - @entries_applied) * unapplied_entry_bytes
 }
 
+// It's the reports and their spare bytes together that stop at 70%. With 200 bytes and 64 spare for
+// each, the reports themselves then fill about half of the limit. That was measured as 48 to 52%,
+// with limits from 24 to 400 MB.
 pub fn Load.has_room_for_report(self) -> Bool {
   claim last config.has_memory_for_growth returned has_memory and result == has_memory
 
   config.has_memory_for_growth(@spare_bytes())
 }
 
-// Beyond their share, subscribers have to leave room for reports.
+// Beyond those who were promised room, subscribers have to leave room for reports.
 pub fn Load.has_room_for_subscriber(self) -> Bool {
   limit = runtime.read(:memory_limit) else return true
-  if @subscribers < limit / subscribers_share / bytes_per_subscriber {
+  if @subscribers < promised_subscribers(limit) {
     used = runtime.read(:memory_long_lived) else panic("memory that's limited is measured")
-    used < limit / 100 * max_percent_for_subscribers
+    used < ceiling_for_subscribers(limit)
   } else {
-    config.has_memory_for_growth(@spare_bytes() + @subscribers * spare_bytes_per_subscriber)
+    config.has_memory_for_growth(@spare_bytes() + @subscribers * subscriber_growth_bytes)
   }
 }
 
 // There's always room for one copy each. Beyond that and their share, they have to leave twice as
-// much for reports as they take.
+// much for reports as they take, so they get a third of the room that's left.
 pub fn Load.has_room_for_copies(self) -> Bool {
   limit = runtime.read(:memory_limit) else return true
-  extra = (@copies - @subscribers) * bytes_per_copy - limit / copies_share
+  extra = (@copies - @subscribers) * copy_bytes - copies_share(limit)
   extra <= 0 or config.has_memory_for_growth(@spare_bytes() + 2 * extra)
 }
