@@ -211,16 +211,30 @@ fn leeway_of(from: Point, marks: [Mark], rivals: [Mark], horizon: SquaredLength?
   leeway
 }
 
-// The distance to the plane that's halfway between the two points, less a little. Marks that share
-// a point never change places.
+// A distance is seldom a whole number of centimeters. Each is rounded whichever way makes a leeway
+// smaller.
+fn length_rounded_down(squared: SquaredLength) -> Int { squared.isqrt() }
+
+// This is 1 too many for a whole number, which is safe.
+fn length_rounded_up(squared: SquaredLength) -> Int { squared.isqrt() + 1 }
+
+// The longest walk that leaves a gap open, if each centimeter of it closes the gap by `rate`. At
+// least 1 has to be left, since a set can change at a tie, or on the very edge of a range.
+fn leeway_in(gap: Int, rate: Int) -> Centimeters {
+  if gap <= 0 { 0 } else { min((gap - 1) / rate, unlimited) }
+}
+
+// The distance to the plane that's halfway between the two points. Their squared distances differ
+// by `lead`, and a step straight toward that plane takes twice the length between them off it.
+// Marks that share a point never change places.
 fn leeway_against(from: Point, near: Point, far: Point) -> Centimeters {
   claim stays_ahead(from, result, near, far)
 
   if near == far { return unlimited }
   lead = squared_distance(from, far) - squared_distance(from, near)
   if lead <= 0 { return 0 }
-  apart = squared_distance(near, far).isqrt() + 1
-  leeway = min((lead - 1) / (2 * apart), unlimited)
+  apart = length_rounded_up(squared_distance(near, far))
+  leeway = leeway_in(lead, rate: 2 * apart)
   prove every to: Point {
     if is_within(from, to, leeway) { separation(to, near) < separation(to, far) }
   } by {
@@ -230,14 +244,15 @@ fn leeway_against(from: Point, near: Point, far: Point) -> Centimeters {
   leeway
 }
 
-// At worst, each step leads straight away from `near`, and straight toward a mark on the horizon.
+// At worst, each step leads straight away from `near`, and straight toward a mark on the horizon,
+// so it counts twice.
 fn leeway_within(from: Point, near: Point, horizon: SquaredLength) -> Centimeters {
   claim stays_ahead_of_horizon(from, result, near, horizon)
 
-  to_near = squared_distance(from, near).isqrt() + 1
-  lead = horizon.isqrt() - to_near
-  if lead <= 0 { return 0 }
-  leeway = (lead - 1) / 2
+  to_near = length_rounded_up(squared_distance(from, near))
+  to_horizon = length_rounded_down(horizon)
+  if to_horizon <= to_near { return 0 }
+  leeway = leeway_in(to_horizon - to_near, rate: 2)
   prove every to: Point {
     every far: Point {
       if is_within(from, to, leeway) and separation(from, far) >= horizon {
@@ -245,7 +260,7 @@ fn leeway_within(from: Point, near: Point, horizon: SquaredLength) -> Centimeter
       }
     }
   } by {
-    horizon_is_safe(from, to, near, far, leeway, to_near, horizon.isqrt())
+    horizon_is_safe(from, to, near, far, leeway, to_near, to_horizon)
   }
 
   leeway
@@ -262,14 +277,16 @@ fn leeway_of_range(
 ) -> Centimeters {
   meters = range else return unlimited
   edge = 100 * meters + 50  // From here on, a distance is shown as more than the range.
-  var leeway = unlimited
+  var leeway: Centimeters = unlimited
   if marks.last() is some(furthest) {
-    leeway = min(leeway, edge - squared_distance(from, furthest.point).isqrt() - 2)
+    to_furthest = length_rounded_up(squared_distance(from, furthest.point))
+    leeway = leeway_in(edge - to_furthest, rate: 1)
   }
 
   if marks.size < size and rivals.first() is some(next) {
-    leeway = min(leeway, squared_distance(from, next.point).isqrt() - edge - 1)
+    to_next = length_rounded_down(squared_distance(from, next.point))
+    leeway = min(leeway, leeway_in(to_next - edge, rate: 1))
   }
 
-  max(leeway, 0)
+  leeway
 }
