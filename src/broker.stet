@@ -273,8 +273,7 @@ spec fn Broker.has_to_tell(self, hunter: Text) -> Bool {
   @news is some(news)
     and @subscriptions.get(hunter) is some(subscription)
     and @has_yet_to_hear(subscription)
-    and @catalog.radius_after(news, hunter, subscription.view, @set_size)
-      != subscription.view.radius
+    and not @catalog.leaves_alone(news, hunter, subscription.view, @set_size)
 }
 
 pub fn Broker.hunters_to_tell(self) -> List<Text> {
@@ -287,8 +286,7 @@ pub fn Broker.hunters_to_tell(self) -> List<Text> {
   news = @news else return []
   @subscriptions.hunters_where(
     (hunter, subscription) => @has_yet_to_hear(subscription)
-      and @catalog.radius_after(news, hunter, subscription.view, @set_size)
-        != subscription.view.radius
+      and not @catalog.leaves_alone(news, hunter, subscription.view, @set_size)
   )
 }
 

@@ -167,22 +167,35 @@ pub fn News.new(take entry: Entry) -> News {
   News { entry, arrival }
 }
 
-// What's left of the radius of a view from just before the news, or none if it takes a search to
-// tell. That's only so if the news touches its set, or is its hunter's own retraction. Losing a
+// What the news does to a view from just before it. If the set is kept, `radius` is what's left of
+// the view's.
+pub type Effect = needs_search | keeps_set(radius: Radius)
+
+// A search is only needed if the news touches the set, or is its hunter's own retraction. Losing a
 // mark from outside a set can only make its radius safer.
-pub fn Catalog.radius_after(self, news: News, hunter: Text, view: View, size: SetSize) -> Radius? {
+pub fn Catalog.effect_of(self, news: News, hunter: Text, view: View, size: SetSize) -> Effect {
   Report { mark, event, .. } = news.entry.report
-  if event is not :listed(_) and view.has(mark) { return none }
-  if event is :retracted and hunter == news.entry.hunter { return none }
-  radius = view.radius_beside(news.arrival else return view.radius, size)
-  if radius != view.radius and @found.has((hunter, mark)) { view.radius } else { radius }
+  if event is not :listed(_) and view.has(mark) { return :needs_search }
+  if event is :retracted and hunter == news.entry.hunter { return :needs_search }
+  unchanged = Effect.keeps_set(view.radius)
+  effect: Effect = match view.placing_of(news.arrival else return unchanged, size) {
+    :joins_set => :needs_search
+    :stays_out(radius) => :keeps_set(radius)
+  }
+
+  // A mark that the hunter has found makes no difference, but few are worth looking up.
+  if effect != unchanged and @found.has((hunter, mark)) { unchanged } else { effect }
+}
+
+pub fn Catalog.leaves_alone(self, news: News, hunter: Text, view: View, size: SetSize) -> Bool {
+  @effect_of(news, hunter, view, size) == :keeps_set(view.radius)
 }
 
 pub fn Catalog.view_after(self, news: News, hunter: Text, view: View, size: SetSize) -> View {
-  radius = @radius_after(news, hunter, view, size)
-    else return @view_for(hunter, view.from, view.range, size)
-
-  View { ..view, radius }
+  match @effect_of(news, hunter, view, size) {
+    :needs_search => @view_for(hunter, view.from, view.range, size)
+    :keeps_set(radius) => View { ..view, radius }
+  }
 }
 
 // A hunter who checks in from anywhere within their radius, with the same range, is given the same

@@ -132,18 +132,20 @@ pub fn survey(
 
 fn radius_for(leeway: Centimeters) -> Radius { max(leeway - rounding_allowance, 0) / 100 }
 
+fn shows_in_range(from: Point, mark: Mark, range: Range?) -> Bool {
+  claim result == is_in_range(from, mark.point, range)
+
+  meters = range else return true
+  space.meters_between(from, mark.point) <= meters
+}
+
 // How many of the marks, which are nearest first, come before the first that's out of range.
 fn count_in_range(from: Point, marks: [Mark], range: Range?) -> Size {
   claim result <= marks.size
   claim every mark in marks[..result] { is_in_range(from, mark.point, range) }
   claim result == marks.size or not is_in_range(from, marks[result].point, range)
 
-  meters = range else return marks.size
-  prove every mark in marks {
-    is_in_range(from, mark.point, range) == (space.meters_between(from, mark.point) <= meters)
-  }
-
-  marks.find_where(mark => space.meters_between(from, mark.point) > meters) else marks.size
+  marks.find_where(mark => not shows_in_range(from, mark, range)) else marks.size
 }
 
 pub fn View.has(self, number: MarkNumber) -> Bool {
@@ -153,20 +155,22 @@ pub fn View.has(self, number: MarkNumber) -> Bool {
   @marks.any(mark => mark.number == number)
 }
 
-// The radius that's left once there's one more mark, or none if that belongs in the set. It needs
-// no search, which can take milliseconds from far away.
-pub fn View.radius_beside(self, mark: Mark, size: SetSize) -> Radius? {
-  claim if result is some(radius) { radius <= @radius }
-  claim if result is some(radius) and @is_sound(size) {
+// Where one more mark goes. If it stays out of the set, `radius` is what's left of the view's.
+pub type Placing = joins_set | stays_out(radius: Radius)
+
+// This needs no search, which can take milliseconds from far away.
+pub fn View.placing_of(self, mark: Mark, size: SetSize) -> Placing {
+  claim if result is :stays_out(radius) { radius <= @radius }
+  claim if result is :stays_out(radius) and @is_sound(size) {
     every to: Point {
       if View { ..self, radius }.covers(to) { @is_fair_to(mark, to, size) }
     }
   }
 
-  if not @reaches(mark.point) { return @radius }
-  if count_in_range(@from, [mark], @range) == 1
+  if not @reaches(mark.point) { return :stays_out(@radius) }
+  if shows_in_range(@from, mark, @range)
       and (@marks.size < size or is_nearer(@from, mark, @marks[size - 1])) {
-    return none
+    return :joins_set
   }
 
   leeway = min(
@@ -180,7 +184,7 @@ pub fn View.radius_beside(self, mark: Mark, size: SetSize) -> Radius? {
     newcomer_stays_out(View { ..self, radius }, size, to, mark)
   }
 
-  radius
+  :stays_out(radius)
 }
 
 // Whether a new mark at this point could change the set, here or anywhere within the radius.

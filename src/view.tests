@@ -197,9 +197,10 @@ test "a new mark joins a set just if a search says so, and narrows its radius no
     var larger = copy atlas
     larger.add(mark)
     searched = survey(larger, from, range, size, _ => true)
-    match view.radius_beside(mark, size) {
-      none => expect searched.has(100)
-      some(radius) => expect not searched.has(100) and radius >= min(view.radius, searched.radius)
+    match view.placing_of(mark, size) {
+      :joins_set => expect searched.has(100)
+      :stays_out(radius) =>
+        expect not searched.has(100) and radius >= min(view.radius, searched.radius)
     }
   }
 }

@@ -7,8 +7,7 @@ proof fn unaffected_view_is_right(broker: Broker, hunter: Text) {
   claim if broker.news is some(news)
       and broker.subscriptions.get(hunter) is some(subscription)
       and broker.has_yet_to_hear(subscription)
-      and broker.catalog.radius_after(news, hunter, subscription.view, broker.set_size)
-        == subscription.view.radius {
+      and broker.catalog.leaves_alone(news, hunter, subscription.view, broker.set_size) {
     not subscription.view.has(news.entry.report.mark)
       and broker.catalog.bears_out(hunter, subscription.view, broker.set_size)
   }

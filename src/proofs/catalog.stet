@@ -94,11 +94,11 @@ pub proof fn view_outlasts_news(
   size: SetSize,
 ) {
   require before.bears_out(hunter, view, size), after.follows(before, news.entry)
-  claim if after.radius_after(news, hunter, view, size) is some(radius) {
+  claim if after.effect_of(news, hunter, view, size) is :keeps_set(radius) {
     not view.has(news.entry.report.mark) and after.bears_out(hunter, View { ..view, radius }, size)
   }
 
-  radius = after.radius_after(news, hunter, view, size) else return
+  :keeps_set(radius) = after.effect_of(news, hunter, view, size) else return
   narrowed = View { ..view, radius }
   prove every to: Point {
     if narrowed.covers(to) { view.covers(to) }
