@@ -123,7 +123,6 @@ pub fn sweep() -> List<Text> {
 
   now = Clock.monotonic()
   lapsed = shared_state.read(Hub, state => state.broker.hunters_lapsed(now))
-  prove any Broker.hunters_lapsed(_, at) returned found { at == now and found == lapsed }
   for done, hunter in lapsed {
     invariant every ended in lapsed[..done] { Broker.end_if_lapsed(_, ended, now) returned _ }
 

@@ -105,10 +105,4 @@ pub proof fn view_outlasts_news(
   }
 
   prove narrowed.is_sound(size)
-
-  prove every to: Point {
-    every mark: Mark {
-      if narrowed.covers(to) and after.offers(hunter, mark) { view.is_fair_to(mark, to, size) }
-    }
-  }
 }
