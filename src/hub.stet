@@ -40,10 +40,8 @@ fn shed_copies() {
   while kept > 1 and not load().has_room_for_copies() {
     kept /= 2
     now = Clock.monotonic()
-    for hunter in shared_state.read(
-      Hub,
-      state => state.broker.hunters_with_more_copies_than(kept),
-    ) {
+    hunters = shared_state.read(Hub, state => state.broker.hunters_with_more_copies_than(kept))
+    for hunter in hunters {
       shared_state.change(Hub, (state, _) => state.broker.keep_newest_copies(hunter, kept, now))
     }
   }
