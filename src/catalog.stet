@@ -172,8 +172,15 @@ pub fn News.new(take entry: Entry) -> News {
 pub type Effect = needs_search | keeps_set(radius: Radius)
 
 // A search is only needed if the news touches the set, or is its hunter's own retraction. Losing a
-// mark from outside a set can only make its radius safer.
-pub fn Catalog.effect_of(self, news: News, hunter: Text, view: View, size: SetSize) -> Effect {
+// mark from outside a set can only make its radius safer. This is inline because every report asks
+// it of every subscriber.
+pub inline fn Catalog.effect_of(
+  self,
+  news: News,
+  hunter: Text,
+  view: View,
+  size: SetSize,
+) -> Effect {
   Report { mark, event, .. } = news.entry.report
   if event is not :listed(_) and view.has(mark) { return :needs_search }
   if event is :retracted and hunter == news.entry.hunter { return :needs_search }
